@@ -1,0 +1,46 @@
+// These tests run the real server beside an empty database, on a simulated network and clock, which
+// starts on Monday 2027-03-01.
+import json
+import keys { FakeKeys }
+import server/db { Schema }
+import server/scenarios { TestClient, anonymous, as_user }
+import server/test_db
+
+with scenarios
+
+const admin_token: Str = "the admin's token for tests"
+
+// The test database accepts any client, so its password is empty.
+with Keys, KeyChecks =
+  FakeKeys.with_keys([("DATABASE_URL", "".bytes), ("ADMIN_TOKEN", admin_token.bytes)])
+
+fn with_server(scene: fn()) { test_db.run(main, database.Migrations.steps, scene) }
+
+// ## Accounts
+
+fn with_token(name: Str, token: Str) -> TestClient {
+  as_user(name).with_header("authorization", "Bearer {token}")
+}
+
+fn admin() -> TestClient { with_token("admin", admin_token) }
+
+fn hire(name: Str, role: Str) -> TestClient {
+  id = admin()
+    .post("/accounts", json.object().put("name", name).put("role", role).finish())
+    .int_at("id")
+  with_token(name, admin().post("/accounts/{id}/token", "").text_at("token"))
+}
+
+test "only coordinators hand out tokens, and a replaced or revoked one stops working" {
+  with_server(() => {
+    (cora, carl) = (hire("cora", "coordinator"), hire("carl", "coordinator"))
+    expect hire("dev", "driver").post("/accounts/2/token", "").status() == 403
+    expect anonymous().get("/accounts").status() == 401
+    expect cora.get("/accounts").int_at("items.size") == 4
+
+    expect cora.post("/accounts/3/token", "").status() == 201
+    expect carl.get("/accounts").status() == 401
+    expect admin().delete("/accounts/2/token").status() == 204
+    expect cora.get("/accounts").status() == 401
+  })
+}
