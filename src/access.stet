@@ -1,6 +1,7 @@
 // Who is calling, and which tables they may reach. A statement takes each table from one of these
 // functions, so a handler can only write what its caller may.
 
+import error
 import json { Json }
 import keys
 import sql { Row }
@@ -8,6 +9,7 @@ import server/auth
 import server/http { SignedIn, Staff }
 import server/row_ids { Id }
 import server/tables
+import server/verbs
 
 // ## Callers
 
@@ -19,6 +21,21 @@ pub Role is Row
 // Anyone who works for the service, in any role.
 pub type Worker = SignedIn<Text>
 pub type Coordinator = Staff<Text>
+
+// Someone from the kitchen, or a coordinator.
+pub check Kitchen {}
+
+pub Kitchen is verbs.Caller<Text> {
+  checks = ["not a driver"]
+  fn admit(take by: Worker, _given: (), edit _tx: verbs.NoDatabase) -> Kitchen {
+    require_role(by, :kitchen)
+    Kitchen {}
+  }
+}
+
+fn require_role(worker: Worker, role: Role) {
+  if worker.role != Int(role) and worker.role != Int(Role.coordinator) { fail error.forbidden() }
+}
 
 // The first migration adds this account, which is a coordinator's.
 const admin_id: Str = "1"
@@ -55,3 +72,28 @@ pub Accounts is row_ids.Table {
 }
 
 pub fn accounts(_: Coordinator) -> Editable<Accounts> { Accounts.rows() }
+
+// ### The menu
+
+pub type Ingredients {}
+Ingredients is tables.Shared { name = "ingredient" }
+
+pub fn ingredients() -> sql.Rows<Ingredients> { Ingredients.rows().read_only() }
+pub fn editable_ingredients(_: Kitchen) -> Editable<Ingredients> { Ingredients.rows() }
+
+pub type Dishes {}
+Dishes is tables.Shared { name = "dish" }
+
+pub Dishes is row_ids.Table {
+  Key = Int
+  fn column() -> row_ids.Column { Dishes.whole().ids_in("id") }
+}
+
+pub fn dishes() -> sql.Rows<Dishes> { Dishes.rows().read_only() }
+pub fn editable_dishes(_: Kitchen) -> Editable<Dishes> { Dishes.rows() }
+
+pub type Recipes {}
+Recipes is tables.Shared { name = "recipe" }
+
+pub fn recipes() -> sql.Rows<Recipes> { Recipes.rows().read_only() }
+pub fn editable_recipes(_: Kitchen) -> Editable<Recipes> { Recipes.rows() }

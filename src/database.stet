@@ -22,5 +22,20 @@ pub Migrations is db.Schema {
         insert into account (name, role) values ('admin', 'coordinator')
         """,
     ),
+    db.step(
+      "create_menu",
+      """
+        create table ingredient (name text primary key check (name <> ''));
+        create table dish (
+          id bigserial primary key,
+          name text not null unique,
+          count bigint not null check (count >= 0));
+        create table recipe (
+          dish_id bigint not null references dish,
+          ingredient text not null references ingredient,
+          noted_at timestamptz not null default now(),
+          primary key (dish_id, ingredient))
+        """,
+    ),
   ]
 }

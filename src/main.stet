@@ -11,9 +11,13 @@ import server/http
 import ./access { Role }
 import ./accounts
 import ./database
+import ./dishes
+import ./ingredients
 
 fn add_routes(edit router: http.Router<Text>) {
   accounts.add_routes(edit router)
+  ingredients.add_routes(edit router)
+  dishes.add_routes(edit router)
   router.health("/healthz", () => true)
 }
 

@@ -44,3 +44,40 @@ test "only coordinators hand out tokens, and a replaced or revoked one stops wor
     expect cora.get("/accounts").status() == 401
   })
 }
+
+// ## The menu
+
+fn add_dish(name: Str, recipe: List<Text>, count: Int) -> Int {
+  expect admin().post("/ingredients", json.object().put("names", recipe).finish()).status() == 204
+  body = json.object().put("name", name).put("ingredients", recipe).put("count", count).finish()
+  admin().post("/dishes", body).int_at("id")
+}
+
+test "a dish's ingredients come from the list, however they're capitalized" {
+  with_server(() => {
+    kim = hire("kim", "kitchen")
+    expect kim.post("/ingredients", `{"names":["Peanut","rice","RICE"]}`).status() == 204
+    expect kim.get("/ingredients").json_at("items") == `[{"name":"peanut"},{"name":"rice"}]`
+
+    satay = kim.post("/dishes", `{"name":"Satay","ingredients":["rice"," PEANUT"]}`)
+    expect satay.json_at("ingredients") == `["peanut","rice"]`
+    expect kim.post("/dishes", `{"name":"Satay","ingredients":["rice"]}`).status() == 409
+    expect kim.post("/dishes", `{"name":"Stew","ingredients":[]}`).status() == 400
+
+    misspelled = kim.post("/dishes", `{"name":"Stew","ingredients":["peenut"]}`)
+    expect misspelled.text_at("code") == "unknown_ingredient"
+    expect kim.get("/dishes").int_at("items.size") == 1
+  })
+}
+
+test "the kitchen corrects recipes and counts, and a driver can't" {
+  with_server(() => {
+    (kim, stew) = (hire("kim", "kitchen"), add_dish("Stew", ["beef", "celery"], 5))
+    corrected = kim.put("/dishes/{stew}/ingredients", `{"ingredients":["beef"]}`)
+    expect corrected.json_at("ingredients") == `["beef"]`
+    expect kim.put("/dishes/{stew}/count", `{"count":9}`).int_at("count") == 9
+    expect kim.put("/dishes/{stew}/count", `{"count":-1}`).status() == 400
+    expect kim.put("/dishes/99/count", `{"count":1}`).status() == 404
+    expect hire("dev", "driver").put("/dishes/{stew}/count", `{"count":1}`).status() == 403
+  })
+}

@@ -1,0 +1,87 @@
+// The kitchen's dishes, what's in them and how many there are.
+import error
+import json { Json }
+import sql { Row }
+import server/db { Page, Tx }
+import server/http { Created }
+import server/row_ids { Id }
+import server/verbs { Verbs }
+import ./access { Dishes, Kitchen, Worker }
+import ./ingredients { Names }
+import ./inputs { Name, Paging }
+
+pub fn add_routes(edit router: http.Router<Text>) {
+  router.read("GET /dishes", list_dishes)
+  router.query("GET /dishes/:id", show_dish)
+  router.change("POST /dishes", add_dish)
+  router.change("PUT /dishes/:id/ingredients", correct_recipe)
+  router.change("PUT /dishes/:id/count", recount)
+}
+
+type Stock = Int where 0 <= it <= 1_000_000
+
+data Dish is Json, Row {
+  id: Id<Dishes>,
+  name: Text,
+  ingredients: List<Text>,
+  count: Stock,  // All that haven't been delivered, including those in boxes.
+}
+
+fn dish_rows() -> sql.Rows<Dish> {
+  """
+    select id, name, count,
+      array(select ingredient from {access.recipes()} recipe
+        where recipe.dish_id = dish.id order by ingredient) as ingredients
+    from {access.dishes()} dish
+    """
+}
+
+fn find(edit tx: Tx, id: Int) -> Dish { error.found(tx.find<Dish>(dish_rows(), id)) }
+
+fn list_dishes(_: Worker, paging: Paging) -> Page<Dish> {
+  db.page<Dish>(dish_rows(), "id", paging.page())
+}
+
+fn show_dish(_: Worker, edit tx: Tx, id: Int) -> Dish { find(edit tx, id) }
+
+// A dish with no ingredients would pass every exclusion.
+type Recipe = Names where not it.is_empty(), "can't be empty"
+
+data NewDish is Json { name: Name, ingredients: Recipe, count: Stock = 0 }
+
+fn add_dish(kitchen: Kitchen, edit tx: Tx, new: NewDish) -> Created<Dish> {
+  id = tx.execute_one<Int>("""
+    insert into {access.editable_dishes(kitchen)} (name, count) values ({new.name}, {new.count})
+    on conflict (name) do nothing returning id
+    """)
+    else fail error.conflict("another dish has that name", code: "name_taken")
+
+  save_recipe(kitchen, edit tx, id, new.ingredients)
+  Created(find(edit tx, id))
+}
+
+data Correction is Json { ingredients: Recipe }
+
+// This also applies to meals that are already in boxes and freezers. A new recipe is a new dish.
+fn correct_recipe(kitchen: Kitchen, edit tx: Tx, id: Int, correction: Correction) -> Dish {
+  _ = find(edit tx, id)
+  save_recipe(kitchen, edit tx, id, correction.ingredients)
+  find(edit tx, id)
+}
+
+data RecipeRow is Row { dish_id: Int, ingredient: Text }
+
+fn save_recipe(kitchen: Kitchen, edit tx: Tx, dish_id: Int, recipe: Recipe) {
+  names = ingredients.look_up(edit tx, recipe)
+  recipes = access.editable_recipes(kitchen)
+  tx.execute("delete from {recipes} where dish_id = {dish_id} and ingredient <> all({names})")
+  rows = names.map(ingredient => RecipeRow { dish_id, ingredient })
+  _ = tx.insert_all(recipes, rows, on_conflict: "do nothing")
+}
+
+data Recount is Json { count: Stock }
+
+fn recount(kitchen: Kitchen, edit tx: Tx, id: Int, new: Recount) -> Dish {
+  tx.must_change("update {access.editable_dishes(kitchen)} set count = {new.count} where id = {id}")
+  find(edit tx, id)
+}
