@@ -97,3 +97,22 @@ Recipes is tables.Shared { name = "recipe" }
 
 pub fn recipes() -> sql.Rows<Recipes> { Recipes.rows().read_only() }
 pub fn editable_recipes(_: Kitchen) -> Editable<Recipes> { Recipes.rows() }
+
+// ### Households
+
+pub type Households {}
+Households is tables.Shared { name = "household" }
+
+pub Households is row_ids.Table {
+  Key = Int
+  fn column() -> row_ids.Column { Households.whole().ids_in("id") }
+}
+
+pub fn households() -> sql.Rows<Households> { Households.rows().read_only() }
+pub fn editable_households(_: Coordinator) -> Editable<Households> { Households.rows() }
+
+pub type Exclusions {}
+Exclusions is tables.Shared { name = "exclusion" }
+
+pub fn exclusions() -> sql.Rows<Exclusions> { Exclusions.rows().read_only() }
+pub fn editable_exclusions(_: Coordinator) -> Editable<Exclusions> { Exclusions.rows() }

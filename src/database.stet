@@ -37,5 +37,28 @@ pub Migrations is db.Schema {
           primary key (dish_id, ingredient))
         """,
     ),
+    db.step(
+      "create_household",
+      """
+        create table household (
+          id bigserial primary key,
+          enrolled_at timestamptz not null default now(),
+          name text not null,
+          address text not null,
+          phone text not null,
+          delivery_day text not null,
+          freezer_capacity bigint not null check (freezer_capacity >= 0),
+          meals_per_week bigint not null check (meals_per_week > 0),
+          reserve_target bigint not null check (reserve_target >= 0),
+          is_active boolean not null,
+          likes bigint[] not null,
+          dislikes bigint[] not null);
+        create table exclusion (
+          household_id bigint not null references household,
+          ingredient text not null references ingredient,
+          noted_at timestamptz not null default now(),
+          primary key (household_id, ingredient))
+        """,
+    ),
   ]
 }

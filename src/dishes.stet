@@ -38,6 +38,14 @@ fn dish_rows() -> sql.Rows<Dish> {
 
 fn find(edit tx: Tx, id: Int) -> Dish { error.found(tx.find<Dish>(dish_rows(), id)) }
 
+// Fails with 400 unless each of these is a dish's id. No dish is ever deleted, so they stay valid.
+pub fn require_known(edit tx: Tx, ids: [Int]) {
+  known = tx.all<Int>("select id from {access.dishes()} where id = any({ids})")
+  if ids.first_where(id => not known.has(id)) is some(unknown) {
+    fail error.bad_request("there's no dish {unknown}", code: "unknown_dish")
+  }
+}
+
 fn list_dishes(_: Worker, paging: Paging) -> Page<Dish> {
   db.page<Dish>(dish_rows(), "id", paging.page())
 }

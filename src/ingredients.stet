@@ -15,7 +15,9 @@ pub fn add_routes(edit router: http.Router<Text>) {
   router.change("POST /ingredients", add_ingredients)
 }
 
-pub type Names = List<Name> where it.size <= 200
+// Folding its case can make a name longer, and the folded one has to be a Name too.
+pub type Spelling = Name where Name.of(unicode.name_key(it)) is not none
+pub type Names = List<Spelling> where it.size <= 200
 
 data Ingredient is Json, Row { name: Text }
 data NewIngredients is Json { names: Names }
@@ -29,12 +31,12 @@ fn add_ingredients(kitchen: Kitchen, edit tx: Tx, new: NewIngredients) {
   _ = tx.insert_all(access.editable_ingredients(kitchen), rows, on_conflict: "do nothing")
 }
 
-fn normalized(names: [Name]) -> List<Text> {
+fn normalized(names: [Spelling]) -> List<Text> {
   Set.of(names.map(name => unicode.name_key(name))).keys().sorted()
 }
 
 // Returns the names as the list spells them, and fails with 400 if one isn't on it.
-pub fn look_up(edit tx: Tx, names: [Name]) -> List<Text> {
+pub fn look_up(edit tx: Tx, names: [Spelling]) -> List<Text> {
   known =
     tx.all<Text>("select name from {access.ingredients()} where name = any({normalized(names)})")
   if names.find_where(name => not known.has(unicode.name_key(name))) is some(at) {

@@ -11,6 +11,7 @@ import server/http
 import ./access { Role }
 import ./accounts
 import ./database
+import ./households
 import ./dishes
 import ./ingredients
 
@@ -18,6 +19,7 @@ fn add_routes(edit router: http.Router<Text>) {
   accounts.add_routes(edit router)
   ingredients.add_routes(edit router)
   dishes.add_routes(edit router)
+  households.add_routes(edit router)
   router.health("/healthz", () => true)
 }
 

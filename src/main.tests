@@ -81,3 +81,58 @@ test "the kitchen corrects recipes and counts, and a driver can't" {
     expect hire("dev", "driver").put("/dishes/{stew}/count", `{"count":1}`).status() == 403
   })
 }
+
+// ## Households
+
+fn enroll(
+  name: Str,
+  capacity: Int = 20,
+  reserve: Int = 0,
+  excludes: List<Text> = [],
+  on: Str = "monday",
+) -> Int {
+  body = json.object()
+    .put("name", name)
+    .put("phone", "555-0100")
+    .put("delivery_day", on)
+    .put("freezer_capacity", capacity)
+    .put("reserve_target", reserve)
+    .put("excludes", excludes)
+  admin().post("/households", body.finish()).int_at("id")
+}
+
+fn amend(household: Int, patch: Str) {
+  expect admin().patch("/households/{household}", patch).status() == 200
+}
+
+test "a coordinator notes preferences, and a patch keeps what it leaves out" {
+  with_server(() => {
+    _ = add_dish("Satay", ["peanut", "rice"], 0)
+    ada = enroll("Ada", excludes: ["Peanut"])
+    amend(ada, `{"dislikes":[1],"meals_per_week":5}`)
+
+    dev = hire("dev", "driver")
+    shown = dev.get("/households/{ada}")
+    expect shown.json_at("excludes") == `["peanut"]` and shown.json_at("dislikes") == "[1]"
+    expect shown.int_at("meals_per_week") == 5 and shown.int_at("reserve_target") == 0
+
+    amend(ada, `{"excludes":["rice"]}`)
+    expect dev.get("/households").json_at("items.0.excludes") == `["rice"]`
+    expect dev.patch("/households/{ada}", `{"excludes":[]}`).status() == 403
+  })
+}
+
+test "preferences that are missing, misspelled or at odds are refused" {
+  with_server(() => {
+    _ = add_dish("Satay", ["peanut"], 0)
+    unasked = `{"name":"Ada","delivery_day":"monday","freezer_capacity":9}`
+    expect admin().post("/households", unasked).status() == 400
+
+    path = "/households/{enroll("Ada", excludes: ["peanut"])}"
+    expect admin().patch(path, `{"excludes":["peanuts"]}`).text_at("code") == "unknown_ingredient"
+    expect admin().patch(path, `{"excludes":null}`).status() == 400
+    expect admin().patch(path, `{"likes":[2]}`).text_at("code") == "unknown_dish"
+    expect admin().patch(path, `{"likes":[1],"dislikes":[1]}`).status() == 400
+    expect admin().get(path).json_at("excludes") == `["peanut"]`
+  })
+}
