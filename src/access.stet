@@ -116,3 +116,9 @@ Exclusions is tables.Shared { name = "exclusion" }
 
 pub fn exclusions() -> sql.Rows<Exclusions> { Exclusions.rows().read_only() }
 pub fn editable_exclusions(_: Coordinator) -> Editable<Exclusions> { Exclusions.rows() }
+
+pub type Absences {}
+Absences is tables.Shared { name = "absence" }
+
+pub fn absences() -> sql.Rows<Absences> { Absences.rows().read_only() }
+pub fn editable_absences(_: Coordinator) -> Editable<Absences> { Absences.rows() }

@@ -60,5 +60,16 @@ pub Migrations is db.Schema {
           primary key (household_id, ingredient))
         """,
     ),
+    db.step(
+      "create_absence",
+      """
+        create table absence (
+          id bigserial primary key,
+          household_id bigint not null references household,
+          first_day date not null,
+          last_day date check (last_day >= first_day));
+        create index absence_by_household on absence (household_id, id)
+        """,
+    ),
   ]
 }

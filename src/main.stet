@@ -5,12 +5,15 @@ import cores
 import keys
 import settings
 import system
+import tzdata
+import zone
 import server/config
 import server/db { Db, Tx }
 import server/http
 import ./access { Role }
 import ./accounts
 import ./database
+import ./absences
 import ./households
 import ./dishes
 import ./ingredients
@@ -20,6 +23,7 @@ fn add_routes(edit router: http.Router<Text>) {
   ingredients.add_routes(edit router)
   dishes.add_routes(edit router)
   households.add_routes(edit router)
+  absences.add_routes(edit router)
   router.health("/healthz", () => true)
 }
 
@@ -33,6 +37,8 @@ fn main() {
     fail config.invalid("ADMIN_TOKEN", "it's under 16 bytes, so it could be guessed")
   }
 
+  local_zone = settings.parsed("TIME_ZONE", tzdata.load, "a zone such as America/Chicago")
+    else zone.Zone.new_utc()
   http_config = http.Config { max_body: 65_536, staff_role: Int(Role.coordinator) }
 
   // Check the settings first, since a migration can't be undone.
@@ -46,7 +52,7 @@ fn main() {
   // Up to four cores serve requests. They share what's created above, and the database's
   // connections. Each has its own copy of anything that's created inside this call.
   cores.each(config.core_count(port), _ => {
-    with Db = opened {
+    with Db = opened, settings.Given = settings.give(local_zone) {
       http.serve(
         host,
         port,

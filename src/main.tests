@@ -3,7 +3,7 @@
 import json
 import keys { FakeKeys }
 import server/db { Schema }
-import server/scenarios { TestClient, anonymous, as_user }
+import server/scenarios { Reply, TestClient, anonymous, as_user }
 import server/test_db
 
 with scenarios
@@ -134,5 +134,27 @@ test "preferences that are missing, misspelled or at odds are refused" {
     expect admin().patch(path, `{"likes":[2]}`).text_at("code") == "unknown_dish"
     expect admin().patch(path, `{"likes":[1],"dislikes":[1]}`).status() == 400
     expect admin().get(path).json_at("excludes") == `["peanut"]`
+  })
+}
+
+// ## Days away
+
+fn note_away(household: Int, first_day: Str, last_day: Str) -> Reply {
+  body = json.object().put("first_day", first_day).put("last_day", last_day).finish()
+  admin().post("/households/{household}/absences", body)
+}
+
+test "an absence can be left open, ended and removed, but can't run backward" {
+  with_server(() => {
+    ada = enroll("Ada")
+    expect note_away(ada, "2027-03-05", "2027-03-04").status() == 400
+    expect note_away(99, "2027-03-05", "2027-03-05").status() == 404
+
+    path = "/households/{ada}/absences"
+    id = admin().post(path, `{"first_day":"2027-03-02"}`).int_at("id")
+    _ = admin().put("/absences/{id}", `{"first_day":"2027-03-02","last_day":"2027-03-09"}`)
+    expect admin().get(path).text_at("items.0.last_day") == "2027-03-09"
+    expect admin().delete("/absences/{id}").status() == 204
+    expect admin().get(path).int_at("items.size") == 0
   })
 }
