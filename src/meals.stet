@@ -1,0 +1,14 @@
+// Some meals of one dish, as a box holds them or a driver counts them.
+import json { Json }
+import sql { Row }
+
+// A reserve meal is kept for a storm, or any other day when the daily meals have run out.
+pub type Purpose = daily | reserve
+pub Purpose is Json
+pub Purpose is Row
+
+pub type Count = Int where 0 <= it <= 500
+
+pub data Meals is Json, Row { dish_id: Int, purpose: Purpose = :daily, count: Count }
+
+pub fn total(lines: [Meals]) -> Int { lines.sum(line => line.count) }
