@@ -15,6 +15,8 @@ pub type Shelf { pub readonly lots: List<Lot> = [] }
 
 pub fn Shelf.total(self) -> Size { @count(_ => true) }
 
+pub fn Shelf.edible(self, excluded: [Int]) -> Size { @count(lot => not excluded.has(lot.dish_id)) }
+
 pub fn Shelf.count(self, matches: fn(Lot) -> Bool) -> Size {
   @lots.sum(lot => if matches(lot) { lot.count } else { 0 })
 }

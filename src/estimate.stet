@@ -1,0 +1,174 @@
+// Estimates a freezer by replaying its household's history, a day at a time. No estimate is stored,
+// so a visit or an absence that's noted late corrects everything that followed it.
+import json { Json }
+import sql { Row }
+import ./calendar { Day }
+import ./freezer { Freezer }
+import ./intake { Mark, Percent, Reading, Totals }
+import ./meals { Meals }
+import ./schedule { Schedule }
+
+// A check sets the pace for this many days, and then another is due.
+const check_life = 28
+
+// The next check is due sooner for a client who's eating much less.
+const worrying_check_life = 7
+
+// A dish is piling up if a check finds this many that have been there for `pile_age` days.
+const pile_size = 3
+const pile_age = 7
+
+pub type VisitKind = drop | discard | check
+pub VisitKind is Json
+pub VisitKind is Row
+
+pub data Visit { id: Int, day: Day, kind: VisitKind, meals: List<Meals> }
+
+// A meal plan that was replaced on the day `until`.
+pub data EarlierPlan { until: Day, meals_per_week: Size }
+
+// A dish that has been known to have an excluded ingredient since that day.
+pub data ExcludedDish { dish_id: Int, since: Day }
+
+pub data History {
+  enrolled_on: Day,
+  schedule: Schedule,
+  meals_per_week: Size,
+  earlier_plans: List<EarlierPlan> = [],  // Oldest first.
+  excluded_dishes: List<ExcludedDish> = [],
+  visits: List<Visit> = [],  // Oldest first.
+}
+
+fn History.meals_per_week_on(self, day: Day) -> Size {
+  @earlier_plans.first_where(plan => day < plan.until)?.meals_per_week else @meals_per_week
+}
+
+pub fn History.excluded_on(self, day: Day) -> List<Int> {
+  @excluded_dishes.filter(dish => dish.since <= day).map(dish => dish.dish_id)
+}
+
+// A reading, and the visit at which it was taken.
+pub data Finding { visit_id: Int, reading: Reading, is_much_less: Bool }
+
+// A household on one day, after that day's visits and before its meals.
+pub type Estimate {
+  pub readonly day: Day,
+  pub readonly freezer: Freezer = Freezer(),
+  pub readonly checked_on: Day? = none,
+  pub readonly piling_up: Map<Int, Int> = Map(),  // By dish, as the last check found them.
+  pub readonly finding: Finding? = none,          // The latest.
+
+  // The freezer if nothing had been eaten since the last check, which dates what the next one
+  // finds.
+  untouched: Freezer = Freezer(),
+
+  // The daily meals that would be left if the client had kept to their plan since the last check.
+  left_on_plan: Size = 0,
+  totals: Totals = Totals {},
+  marks: List<Mark>,
+  pace: Percent = 100,
+
+  // Parts of a meal that carry over: in sevenths for the plan, and in hundredths for the pace.
+  plan_carry: Size = 0,
+  pace_carry: Size = 0,
+}
+
+pub fn History.estimate(self, day: Day) -> Estimate {
+  // A freezer is taken to be empty at enrollment, as if it had been checked.
+  start = Mark { day: @enrolled_on, totals: Totals {}, is_check: true }
+  var estimate = Estimate { day: @enrolled_on, marks: [start] }
+  for visit in @visits {
+    estimate.advance(self, visit.day)
+    match visit.kind {
+      :drop => estimate.note_drop(visit.meals)
+      :discard => estimate.note_discard(self, visit)
+      :check => estimate.note_check(self, visit)
+    }
+  }
+
+  estimate.advance(self, day)
+  estimate
+}
+
+pub fn Estimate.needs_check(self, history: History) -> Bool {
+  is_worrying = @finding?.is_much_less else false
+  @day - (@checked_on else history.enrolled_on)
+    >= if is_worrying { worrying_check_life } else { check_life }
+}
+
+// Eats the meals of each day before `day`.
+fn Estimate.advance(edit self, history: History, day: Day) {
+  while @day < day {
+    if history.schedule.is_home(@day) {
+      @plan_carry += history.meals_per_week_on(@day)
+      for _ in 0..@plan_carry / 7 { @pass_mealtime(history.excluded_on(@day)) }
+      @plan_carry %= 7
+    }
+
+    @day += 1
+    if @checked_on == @day - check_life { @pace = 100 }
+  }
+}
+
+fn Estimate.pass_mealtime(edit self, excluded: [Int]) {
+  @left_on_plan = min(@left_on_plan, @freezer.daily.edible(excluded))
+  if @left_on_plan > 0 {
+    @left_on_plan -= 1
+    @totals.expected += 1
+  }
+
+  @pace_carry += @pace
+  if @pace_carry < 100 { return }
+  @pace_carry -= 100
+
+  before = @freezer.total()
+  @freezer.eat_one(@piling_up.keys(), excluded)
+  @totals.eaten += before - @freezer.total()
+}
+
+fn Estimate.note_drop(edit self, dropped: [Meals]) {
+  daily_before = @freezer.daily.total()
+  @freezer.receive(@day, dropped)
+  @untouched.receive(@day, dropped)
+  @left_on_plan += @freezer.daily.total() - daily_before
+  @mark(is_check: false)
+}
+
+fn Estimate.note_discard(edit self, history: History, visit: Visit) {
+  excluded = history.excluded_on(@day)
+  (before, edible_before) = (@freezer.total(), @freezer.daily.edible(excluded))
+  @freezer.discard(@day, visit.meals, excluded)
+  @untouched.discard(@day, visit.meals, excluded)
+  @left_on_plan -= min(@left_on_plan, edible_before - @freezer.daily.edible(excluded))
+
+  // The driver threw out more than was thought to be there, so those weren't eaten after all.
+  uneaten = meals.total(visit.meals) - (before - @freezer.total())
+  @totals.eaten -= uneaten
+  @mark(is_check: false)
+  if uneaten > 0 { _ = @take_reading(history, visit) }
+}
+
+fn Estimate.note_check(edit self, history: History, visit: Visit) {
+  @totals.eaten += @freezer.total() - meals.total(visit.meals)
+  @freezer = @untouched.recounted(@day, visit.meals, @checked_on else history.enrolled_on)
+  @untouched = @freezer
+  @left_on_plan = @freezer.daily.total()
+  @checked_on = @day
+
+  @piling_up = @freezer.daily.by_dish(lot => @day - lot.since >= pile_age)
+  @piling_up.retain((_, count) => count >= pile_size)
+
+  @mark(is_check: true)
+  @pace = @take_reading(history, visit)?.pace() else 100
+}
+
+fn Estimate.mark(edit self, is_check: Bool) {
+  @marks.push(Mark { day: @day, totals: @totals, is_check })
+}
+
+fn Estimate.take_reading(edit self, history: History, visit: Visit) -> Reading? {
+  reading = try intake.latest_reading(@marks)
+  is_much_less = reading.is_much_less(history.meals_per_week_on(@day))
+  @finding = Finding { visit_id: visit.id, reading, is_much_less }
+  reading
+}

@@ -1,0 +1,102 @@
+import ./samples { daily, fish, reserve, satay, stew }
+import ./schedule { Absence }
+
+fn enrolled(meals_per_week: Size = 7) -> History {
+  History { enrolled_on: 0, schedule: Schedule { delivery_day: :thursday }, meals_per_week }
+}
+
+fn History.then(take self, day: Day, kind: VisitKind, take lines: List<Meals>) -> History {
+  @visits.push(Visit { id: @visits.size, day, kind, meals: lines })
+  self
+}
+
+fn History.left(self, day: Day) -> Int { @estimate(day).freezer.total() }
+fn History.worries(self, day: Day) -> Bool { @estimate(day).finding?.is_much_less else false }
+
+test "meals go at the plan's rate, except on days away" {
+  var history = enrolled(5).then(0, :drop, [daily(stew, 12)])
+  expect history.left(0) == 12 and history.left(7) == 7 and history.left(70) == 0
+  history.schedule.absences = [Absence { first: 3, last: 8 }, Absence { first: 6, last: 9 }]
+  expect history.left(14) == 7
+}
+
+test "a new plan or a new exclusion doesn't change what was eaten before it" {
+  var history = enrolled(14).then(0, :drop, [daily(satay, 20)])
+  history.earlier_plans = [EarlierPlan { until: 3, meals_per_week: 7 }]
+  history.excluded_dishes = [ExcludedDish { dish_id: satay, since: 5 }]
+  expect history.left(30) == 20 - 3 - 2 * 2
+}
+
+test "a check's slower pace lasts four weeks" {
+  history = enrolled().then(0, :drop, [daily(stew, 46)]).then(8, :check, [daily(stew, 40)])
+  expect history.left(8) == 40 and history.left(36) == 19 and history.left(40) == 15
+  expect not history.estimate(35).needs_check(history) and history.estimate(36).needs_check(history)
+}
+
+test "a dish that's left week after week is piling up, and one that has just come isn't" {
+  var history = enrolled()
+  for day in [0, 7, 14, 21] {
+    history = history.then(day, :drop, [daily(fish, 1), daily(stew, 6)])
+  }
+
+  history = history.then(21, :check, [daily(fish, 4), daily(stew, 6)])
+  expect history.estimate(21).piling_up == Map.of_pairs([(fish, 3)])
+  expect history.estimate(25).freezer.daily.count(lot => lot.dish_id == fish) == 4
+  expect not history.worries(21)
+}
+
+test "a check doesn't make an old reserve new" {
+  history = enrolled().then(0, :drop, [reserve(stew, 3)]).then(89, :check, [reserve(stew, 3)])
+  expect history.estimate(89).freezer.reserve.lots.map(lot => lot.since) == [0]
+}
+
+test "uneaten meals are a worry, whether they're counted or thrown out" {
+  history =
+    enrolled().then(0, :drop, [daily(stew, 7)]).then(7, each(:check, :discard), [daily(stew, 5)])
+  expect history.worries(7)
+  expect history.estimate(7).finding?.reading
+    == Reading { since: 0, until: 7, eaten: 2, expected: 7 }
+  expect history.estimate(14).needs_check(history)
+}
+
+test "clearing out a freezer before counting it doesn't hide a poor appetite" {
+  history = enrolled().then(0, :drop, [daily(stew, 7)]).then(7, :discard, [daily(stew, 6)])
+  expect history.then(7, :check, []).worries(7)
+}
+
+test "running out, a spoiled freezer and a trip aren't a poor appetite" {
+  var history = enrolled().then(0, :drop, [daily(stew, 7), reserve(fish, 3)])
+  expect not history.then(30, :check, [reserve(fish, 3)]).worries(30)
+
+  spoiled = history.then(1, :discard, [daily(stew, 6), reserve(fish, 3)])
+  expect not spoiled.then(7, :check, []).worries(7)
+
+  history.schedule.absences = [Absence { first: 1, last: 13 }]
+  expect not history.then(14, :check, [daily(stew, 6), reserve(fish, 3)]).worries(14)
+}
+
+type Few = Int where 0 <= it <= 9
+type MealsADay = Int where 1 <= it <= 3
+data RealDay { dropped: Few, spoiled: Few, is_checked: Bool, is_away: Bool }
+
+test "the estimate is exact for a client who keeps to the plan" (
+  meals_a_day: MealsADay,
+  days: List<RealDay>,
+) {
+  var history = enrolled(7 * meals_a_day), real = 0
+  for day, events in days.first_items(50) {
+    spoiled = min(real, events.spoiled / 3)
+    real += events.dropped - spoiled
+    history = history
+      .then(day, :discard, [daily(stew, spoiled)])
+      .then(day, :drop, [daily(day % 3, events.dropped)])
+    if events.is_checked { history = history.then(day, :check, [daily(stew, real)]) }
+    expect history.left(day) == real and not history.worries(day)
+
+    if events.is_away {
+      history.schedule.absences.push(Absence { first: day, last: day })
+    } else {
+      real -= min(real, meals_a_day)
+    }
+  }
+}
