@@ -33,6 +33,21 @@ pub Kitchen is verbs.Caller<Text> {
   }
 }
 
+// A driver, or a coordinator.
+pub check Driver { pub readonly worker: Worker }
+
+pub Driver is verbs.Caller<Text> {
+  checks = ["not from the kitchen"]
+  fn admit(take by: Worker, _given: (), edit _tx: verbs.NoDatabase) -> Driver {
+    require_role(by, :driver)
+    Driver { worker: by }
+  }
+}
+
+pub fn account_id(worker: Worker) -> Int {
+  worker.id.to_int() else panic("sign_in names each caller by their account's id")
+}
+
 fn require_role(worker: Worker, role: Role) {
   if worker.role != Int(role) and worker.role != Int(Role.coordinator) { fail error.forbidden() }
 }
@@ -122,3 +137,12 @@ Absences is tables.Shared { name = "absence" }
 
 pub fn absences() -> sql.Rows<Absences> { Absences.rows().read_only() }
 pub fn editable_absences(_: Coordinator) -> Editable<Absences> { Absences.rows() }
+
+// ### Visits
+
+pub type Visits {}
+Visits is tables.Shared { name = "visit" }
+
+pub fn visits() -> sql.Rows<Visits> { Visits.rows().read_only() }
+pub fn visits_to_record(_: Driver) -> Editable<Visits> { Visits.rows() }
+pub fn visits_to_correct(_: Coordinator) -> Editable<Visits> { Visits.rows() }

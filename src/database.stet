@@ -71,5 +71,18 @@ pub Migrations is db.Schema {
         create index absence_by_household on absence (household_id, id)
         """,
     ),
+    db.step(
+      "create_visit",
+      """
+        create table visit (
+          id bigserial primary key,
+          household_id bigint not null references household,
+          kind text not null,
+          day date not null,
+          meals jsonb not null,
+          recorded_by bigint not null references account);
+        create index visit_by_household on visit (household_id, day, id)
+        """,
+    ),
   ]
 }

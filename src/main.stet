@@ -13,6 +13,7 @@ import server/http
 import ./access { Role }
 import ./accounts
 import ./database
+import ./visits
 import ./absences
 import ./households
 import ./dishes
@@ -24,6 +25,7 @@ fn add_routes(edit router: http.Router<Text>) {
   dishes.add_routes(edit router)
   households.add_routes(edit router)
   absences.add_routes(edit router)
+  visits.add_routes(edit router)
   router.health("/healthz", () => true)
 }
 

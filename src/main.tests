@@ -3,8 +3,10 @@
 import json
 import keys { FakeKeys }
 import server/db { Schema }
-import server/scenarios { Reply, TestClient, anonymous, as_user }
+import server/scenarios { Reply, TestClient, anonymous, as_user, kill, start, wait }
 import server/test_db
+import ./meals { Meals }
+import ./samples { daily }
 
 with scenarios
 
@@ -156,5 +158,53 @@ test "an absence can be left open, ended and removed, but can't run backward" {
     expect admin().get(path).text_at("items.0.last_day") == "2027-03-09"
     expect admin().delete("/absences/{id}").status() == 204
     expect admin().get(path).int_at("items.size") == 0
+  })
+}
+
+// ## Visits
+
+// Time passes quickest while the server is off.
+fn pass_days(days: Int) {
+  kill()
+  wait(24h * days)
+  start([])
+}
+
+fn report(lines: List<Meals>) -> Text { json.object().put("meals", lines).finish() }
+
+fn check_freezer(household: Int, found: List<Meals>) -> ignorable Int {
+  admin().post("/households/{household}/checks", report(found)).int_at("id")
+}
+
+test "drivers record visits, and only a coordinator removes one" {
+  with_server(() => {
+    (dev, stew, path) =
+      (hire("dev", "driver"), add_dish("Stew", ["beef"], 0), "/households/{enroll("Ada")}")
+    expect dev.post("{path}/checks", report([daily(stew, 5)])).int_at("recorded_by") == 2
+    mistake = dev.post("{path}/discards", report([daily(stew, 2)])).int_at("id")
+    expect hire("kim", "kitchen").post("{path}/checks", report([])).status() == 403
+
+    expect dev.delete("/visits/{mistake}").status() == 403
+    expect admin().delete("/visits/{mistake}").status() == 204
+    listed = dev.get("{path}/visits")
+    expect listed.int_at("items.size") == 1 and listed.int_at("items.0.meals.0.count") == 5
+  })
+}
+
+test "a report needs real dishes, and a day from enrollment to today" {
+  with_server(() => {
+    path = "/households/{enroll("Ada")}"
+    expect admin().post("{path}/checks", report([daily(9, 1)])).text_at("code") == "unknown_dish"
+    expect admin().post("{path}/discards", report([])).status() == 400
+    expect admin().post("{path}/checks", `{"day":"2027-02-28","meals":[]}`).status() == 400
+    expect admin().post("{path}/checks", `{"day":"2027-03-02","meals":[]}`).status() == 400
+    expect admin().post("{path}/checks", `{"day":"2027-03-01","meals":[]}`).status() == 201
+  })
+}
+
+test "today is the day in TIME_ZONE" {
+  test_db.run(main, database.Migrations.steps, settings: ["TIME_ZONE=Pacific/Honolulu"], () => {
+    expect admin().post("/households/{enroll("Ada")}/checks", report([])).text_at("day")
+      == "2027-02-28"
   })
 }

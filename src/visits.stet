@@ -1,0 +1,82 @@
+// Drivers record what they left in a freezer, threw out of it and found in it.
+import error
+import json { Json }
+import sql { Row }
+import time { Date }
+import server/db { Page, Tx }
+import server/http { Created }
+import server/row
+import server/verbs { Verbs }
+import ./access { Coordinator, Driver, Worker }
+import ./calendar
+import ./dishes
+import ./estimate { VisitKind }
+import ./households
+import ./inputs { Paging }
+import ./meals { Meals }
+
+pub fn add_routes(edit router: http.Router<Text>) {
+  router.query("GET /households/:id/visits", list_visits)
+  router.change("POST /households/:id/discards", add_discard)
+  router.change("POST /households/:id/checks", add_check)
+  router.change("DELETE /visits/:id", remove_visit)
+}
+
+type Lines = List<Meals> where it.size <= 500
+
+// What a driver sends. The day is today unless it's given.
+pub data Report is Json { day: Date? = none, meals: Lines }
+
+pub data VisitRow is Json, Row {
+  id: Int,
+  household_id: Int,
+  kind: VisitKind,
+  day: Date,
+  meals: json.AsText<List<Meals>>,
+  recorded_by: Int,
+}
+
+fn list_visits(_: Worker, edit tx: Tx, id: Int, paging: Paging) -> Page<VisitRow> {
+  household = households.find(edit tx, id)
+  rows = access.visits().where("household_id = {household.id}")
+  tx.page<VisitRow>(rows, "day desc, id desc", paging.page())
+}
+
+fn add_discard(driver: Driver, edit tx: Tx, id: Int, report: Report) -> Created<VisitRow> {
+  Created(record(driver, edit tx, id, :discard, report))
+}
+
+fn add_check(driver: Driver, edit tx: Tx, id: Int, report: Report) -> Created<VisitRow> {
+  Created(record(driver, edit tx, id, :check, report))
+}
+
+// The driver was there, so a report is never refused for disagreeing with the estimate.
+pub fn record(
+  driver: Driver,
+  edit tx: Tx,
+  household_id: Int,
+  kind: VisitKind,
+  report: Report,
+) -> VisitRow {
+  household = households.find(edit tx, household_id)
+  today = calendar.today()
+  day = report.day?.day_number() else today
+  error.check(
+    calendar.day_at(household.enrolled_at) <= day <= today,
+    "the day has to be from enrollment to today",
+  )
+  error.check(kind is :check or meals.total(report.meals) > 0, "only a check can have no meals")
+  dishes.require_known(edit tx, report.meals.map(line => line.dish_id))
+
+  lines = json.AsText(report.meals.filter(line => line.count > 0))
+  row.required(tx.execute_one<VisitRow>("""
+    insert into {access.visits_to_record(driver)} (household_id, kind, day, meals, recorded_by)
+    values ({household_id}, {kind}, {calendar.date_of(day)}, {lines}, {access.account_id(driver.worker)})
+    returning *
+    """))
+}
+
+// This is for a report that was made by mistake.
+fn remove_visit(coordinator: Coordinator, edit tx: Tx, id: Int) {
+  tx.must_change("delete from {access.visits_to_correct(coordinator)} where id = {id}")
+}
