@@ -132,6 +132,12 @@ Exclusions is tables.Shared { name = "exclusion" }
 pub fn exclusions() -> sql.Rows<Exclusions> { Exclusions.rows().read_only() }
 pub fn editable_exclusions(_: Coordinator) -> Editable<Exclusions> { Exclusions.rows() }
 
+pub type EarlierPlans {}
+EarlierPlans is tables.Shared { name = "earlier_plan" }
+
+pub fn earlier_plans() -> sql.Rows<EarlierPlans> { EarlierPlans.rows().read_only() }
+pub fn editable_earlier_plans(_: Coordinator) -> Editable<EarlierPlans> { EarlierPlans.rows() }
+
 pub type Absences {}
 Absences is tables.Shared { name = "absence" }
 

@@ -84,5 +84,15 @@ pub Migrations is db.Schema {
         create index visit_by_household on visit (household_id, day, id)
         """,
     ),
+    db.step(
+      "create_earlier_plan",
+      """
+        create table earlier_plan (
+          household_id bigint not null references household,
+          until_day date not null,
+          meals_per_week bigint not null check (meals_per_week > 0),
+          primary key (household_id, until_day))
+        """,
+    ),
   ]
 }

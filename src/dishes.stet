@@ -9,6 +9,7 @@ import server/verbs { Verbs }
 import ./access { Dishes, Kitchen, Worker }
 import ./ingredients { Names }
 import ./inputs { Name, Paging }
+import ./menu { Menu, MenuDish }
 
 pub fn add_routes(edit router: http.Router<Text>) {
   router.read("GET /dishes", list_dishes)
@@ -92,4 +93,8 @@ data Recount is Json { count: Stock }
 fn recount(kitchen: Kitchen, edit tx: Tx, id: Int, new: Recount) -> Dish {
   tx.must_change("update {access.editable_dishes(kitchen)} set count = {new.count} where id = {id}")
   find(edit tx, id)
+}
+
+pub fn load_menu(edit tx: Tx) -> Menu {
+  Menu { dishes: tx.all<MenuDish>("select * from {dish_rows()} dish order by id") }
 }

@@ -74,6 +74,16 @@ pub fn Freezer.new() -> Freezer { Freezer { daily: Shelf {}, reserve: Shelf {} }
 
 pub fn Freezer.total(self) -> Size { @daily.total() + @reserve.total() }
 
+pub fn Freezer.by_dish(self, matches: fn(Lot) -> Bool) -> Map<Int, Int> {
+  var counts = @daily.by_dish(matches)
+  for dish_id, count in @reserve.by_dish(matches) { counts.get_or_insert(dish_id, 0) += count }
+  counts
+}
+
+pub fn Freezer.aging_reserve(self, day: Day, excluded: [Int]) -> Map<Int, Int> {
+  @reserve.by_dish(lot => lot.is_aging(day) and not excluded.has(lot.dish_id))
+}
+
 // A check can find more than the freezer was thought to fit.
 pub fn Freezer.room(self, capacity: Size) -> Size { max(capacity - @total(), 0) }
 

@@ -88,8 +88,13 @@ fn change_profile(
   id: Int,
   patch: http.Patch<Profile>,
 ) -> HouseholdView {
-  new = patch.applied_to(find(edit tx, id).profile)
+  before = find(edit tx, id).profile
+  new = patch.applied_to(before)
   check_tastes(edit tx, new)
+  if new.meals_per_week != before.meals_per_week {
+    keep_earlier_plan(coordinator, edit tx, id, before)
+  }
+
   tx.must_change("""
     update {access.editable_households(coordinator)}
     set name = {new.name}, address = {new.address}, phone = {new.phone},
@@ -100,6 +105,16 @@ fn change_profile(
     """)
   save_exclusions(coordinator, edit tx, id, new.excludes)
   find(edit tx, id).view()
+}
+
+// Past days are still estimated by the plan that they had. One that's replaced on the day that it
+// began never applied, so it isn't kept.
+fn keep_earlier_plan(coordinator: Coordinator, edit tx: Tx, id: Int, before: Profile) {
+  tx.execute("""
+    insert into {access.editable_earlier_plans(coordinator)} (household_id, until_day, meals_per_week)
+    values ({id}, {calendar.date_of(calendar.today())}, {before.meals_per_week})
+    on conflict do nothing
+    """)
 }
 
 fn check_tastes(edit tx: Tx, profile: Profile) {

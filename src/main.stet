@@ -13,6 +13,7 @@ import server/http
 import ./access { Role }
 import ./accounts
 import ./database
+import ./freezer_reports
 import ./visits
 import ./absences
 import ./households
@@ -26,6 +27,7 @@ fn add_routes(edit router: http.Router<Text>) {
   households.add_routes(edit router)
   absences.add_routes(edit router)
   visits.add_routes(edit router)
+  freezer_reports.add_routes(edit router)
   router.health("/healthz", () => true)
 }
 

@@ -208,3 +208,49 @@ test "today is the day in TIME_ZONE" {
       == "2027-02-28"
   })
 }
+
+// ## Estimates
+
+fn freezer_of(household: Int) -> Reply { admin().get("/households/{household}/freezer") }
+
+// A list of dishes in a reply, as in "2 Stew, 1 Fish".
+fn dishes_at(reply: Reply, path: Str) -> Text {
+  List
+    .filled_by(reply.int_at("{path}.size"), at => {
+      "{reply.int_at("{path}.{at}.count")} {reply.text_at("{path}.{at}.dish")}"
+    })
+    .join(", ")
+}
+
+test "the estimate follows each day's plan, and what's noted late" {
+  with_server(() => {
+    (stew, ada) = (add_dish("Stew", ["beef"], 0), enroll("Ada"))
+    check_freezer(ada, [daily(stew, 15)])
+    pass_days(4)
+    amend(ada, `{"meals_per_week":21}`)
+    amend(ada, `{"meals_per_week":14}`)
+    pass_days(1)
+    expect dishes_at(freezer_of(ada), "daily") == "9 Stew" and freezer_of(ada).int_at("room") == 11
+
+    _ = note_away(ada, "2027-03-02", "2027-03-03")
+    _ = admin()
+      .post("/households/{ada}/discards", `{"day":"2027-03-02","meals":[{"dish_id":1,"count":3}]}`)
+    expect admin().get("/freezers").int_at("items.0.total") == 9 + 2 - 3
+  })
+}
+
+test "a freezer shows the dishes that are piling up, and those that have been excluded" {
+  with_server(() => {
+    (fish, satay) = (add_dish("Fish", ["cod"], 0), add_dish("Satay", ["peanut"], 0))
+    ada = enroll("Ada")
+    check_freezer(ada, [daily(fish, 4), daily(satay, 9)])
+    pass_days(7)
+    check_freezer(ada, [daily(fish, 4), daily(satay, 2)])
+    expect dishes_at(freezer_of(ada), "piling_up") == "4 Fish"
+
+    amend(ada, `{"excludes":["peanut"]}`)
+    pass_days(7)
+    expect dishes_at(freezer_of(ada), "excluded") == "2 Satay"
+    expect dishes_at(freezer_of(ada), "daily") == ""
+  })
+}

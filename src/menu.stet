@@ -1,0 +1,23 @@
+// The kitchen's dishes, as the rules and the replies see them.
+import json { Json }
+import sql { Row }
+import server/row_ids { Id }
+import ./access { Dishes }
+
+pub data MenuDish is Row { id: Int, name: Text, ingredients: List<Text> }
+
+// Every dish that there has ever been.
+pub data Menu { dishes: List<MenuDish> }
+
+pub fn Menu.dish(self, id: Int) -> read MenuDish {
+  @dishes.first_where(dish => dish.id == id) else panic("a stored dish id is always on the menu")
+}
+
+pub data DishCount is Json { dish_id: Id<Dishes>, dish: Text, count: Int }
+
+// Turns counts by dish id into a list for a reply.
+pub fn Menu.named(self, counts: Map<Int, Int>) -> List<DishCount> {
+  counts.keys()
+    .sorted()
+    .map(id => DishCount { dish_id: Id<Dishes>(id), dish: @dish(id).name, count: counts[id] })
+}
