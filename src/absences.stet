@@ -8,6 +8,7 @@ import server/http { Created }
 import server/row
 import server/verbs { Verbs }
 import ./access { Coordinator }
+import ./calls
 import ./households
 import ./inputs { Paging }
 
@@ -40,19 +41,28 @@ fn add_absence(
   dates: Dates,
 ) -> Created<AbsenceRow> {
   household = households.find(edit tx, id)
-  Created(row.required(tx.execute_one<AbsenceRow>("""
+  absence = row.required(tx.execute_one<AbsenceRow>("""
     insert into {access.editable_absences(coordinator)} (household_id, first_day, last_day)
     values ({household.id}, {dates.first_day}, {dates.last_day}) returning *
-    """)))
+    """))
+  calls.raise_if_needed(edit tx, household.id)
+  Created(absence)
 }
 
 fn change_absence(coordinator: Coordinator, edit tx: Tx, id: Int, dates: Dates) -> AbsenceRow {
-  error.found(tx.execute_one<AbsenceRow>("""
+  absence = error.found(tx.execute_one<AbsenceRow>("""
     update {access.editable_absences(coordinator)}
     set first_day = {dates.first_day}, last_day = {dates.last_day} where id = {id} returning *
     """))
+  calls.raise_if_needed(edit tx, absence.household_id)
+  absence
 }
 
 fn remove_absence(coordinator: Coordinator, edit tx: Tx, id: Int) {
-  tx.must_change("delete from {access.editable_absences(coordinator)} where id = {id}")
+  household_id = error.found(
+    tx.execute_one<Int>(
+      "delete from {access.editable_absences(coordinator)} where id = {id} returning household_id"
+    )
+  )
+  calls.raise_if_needed(edit tx, household_id)
 }

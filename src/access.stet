@@ -152,3 +152,14 @@ Visits is tables.Shared { name = "visit" }
 pub fn visits() -> sql.Rows<Visits> { Visits.rows().read_only() }
 pub fn visits_to_record(_: Driver) -> Editable<Visits> { Visits.rows() }
 pub fn visits_to_correct(_: Coordinator) -> Editable<Visits> { Visits.rows() }
+
+// ### Calls
+
+pub type Calls {}
+Calls is tables.Shared { name = "call" }
+
+pub fn calls(_: Coordinator) -> Editable<Calls> { Calls.rows() }
+
+// A driver's report can raise a call, though drivers can't see them. package.stet lets only
+// calls.stet use this.
+pub fn calls_to_raise() -> Editable<Calls> { Calls.rows() }

@@ -94,5 +94,22 @@ pub Migrations is db.Schema {
           primary key (household_id, until_day))
         """,
     ),
+    db.step(
+      "create_call",
+      """
+        create table call (
+          id bigserial primary key,
+          household_id bigint not null references household,
+          visit_id bigint unique references visit on delete set null,
+          raised_on date not null,
+          since date not null,
+          until date not null,
+          eaten bigint not null,
+          expected bigint not null,
+          closed_by bigint references account,
+          outcome text);
+        create unique index one_open_call on call (household_id) where closed_by is null
+        """,
+    ),
   ]
 }

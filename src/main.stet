@@ -13,6 +13,7 @@ import server/http
 import ./access { Role }
 import ./accounts
 import ./database
+import ./calls
 import ./freezer_reports
 import ./visits
 import ./absences
@@ -28,6 +29,7 @@ fn add_routes(edit router: http.Router<Text>) {
   absences.add_routes(edit router)
   visits.add_routes(edit router)
   freezer_reports.add_routes(edit router)
+  calls.add_routes(edit router)
   router.health("/healthz", () => true)
 }
 

@@ -254,3 +254,44 @@ test "a freezer shows the dishes that are piling up, and those that have been ex
     expect dishes_at(freezer_of(ada), "daily") == ""
   })
 }
+
+// ## Calls
+
+fn open_calls() -> Int { admin().get("/calls").int_at("items.size") }
+
+test "eating much less raises one call, and after that's closed only a new report raises another" {
+  with_server(() => {
+    (stew, ada) = (add_dish("Stew", ["beef"], 0), enroll("Ada"))
+    check_freezer(ada, [daily(stew, 14)])
+    pass_days(7)
+    check_freezer(ada, [daily(stew, 13)])
+    check_freezer(ada, [daily(stew, 12)])
+    listed = admin().get("/calls")
+    expect listed.int_at("items.size") == 1 and listed.text_at("items.0.phone") == "555-0100"
+    expect listed.int_at("items.0.eaten") == 2 and listed.int_at("items.0.expected") == 7
+    expect hire("dev", "driver").get("/calls").status() == 403
+
+    expect admin().post("/calls/1/close", `{"outcome":"She has a cold."}`).status() == 204
+    expect admin().post("/calls/1/close", `{"outcome":"No answer."}`).status() == 409
+    expect admin().get("/calls?closed=true").text_at("items.0.outcome") == "She has a cold."
+    _ = note_away(ada, "2027-06-01", "2027-06-02")
+    expect open_calls() == 0
+
+    pass_days(7)
+    check_freezer(ada, [daily(stew, 11)])
+    expect open_calls() == 1
+  })
+}
+
+test "days away raise no call, until they turn out to have been at home" {
+  with_server(() => {
+    (stew, ada) = (add_dish("Stew", ["beef"], 0), enroll("Ada"))
+    check_freezer(ada, [daily(stew, 7)])
+    trip = note_away(ada, "2027-03-01", "2027-03-07").int_at("id")
+    pass_days(7)
+    check_freezer(ada, [daily(stew, 7)])
+    expect open_calls() == 0
+    _ = admin().delete("/absences/{trip}")
+    expect open_calls() == 1
+  })
+}

@@ -9,6 +9,7 @@ import server/row
 import server/verbs { Verbs }
 import ./access { Coordinator, Driver, Worker }
 import ./calendar
+import ./calls
 import ./dishes
 import ./estimate { VisitKind }
 import ./households
@@ -69,14 +70,21 @@ pub fn record(
   dishes.require_known(edit tx, report.meals.map(line => line.dish_id))
 
   lines = json.AsText(report.meals.filter(line => line.count > 0))
-  row.required(tx.execute_one<VisitRow>("""
+  visit = row.required(tx.execute_one<VisitRow>("""
     insert into {access.visits_to_record(driver)} (household_id, kind, day, meals, recorded_by)
     values ({household_id}, {kind}, {calendar.date_of(day)}, {lines}, {access.account_id(driver.worker)})
     returning *
     """))
+  calls.raise_if_needed(edit tx, household_id)
+  visit
 }
 
 // This is for a report that was made by mistake.
 fn remove_visit(coordinator: Coordinator, edit tx: Tx, id: Int) {
-  tx.must_change("delete from {access.visits_to_correct(coordinator)} where id = {id}")
+  household_id = error.found(
+    tx.execute_one<Int>(
+      "delete from {access.visits_to_correct(coordinator)} where id = {id} returning household_id"
+    )
+  )
+  calls.raise_if_needed(edit tx, household_id)
 }

@@ -1,0 +1,83 @@
+// Asks a coordinator to call a client who seems to be eating much less.
+import error
+import json { Json }
+import sql { Row }
+import time { Date }
+import server/db { Page, Tx }
+import server/http
+import server/verbs { Verbs }
+import ./access { Coordinator }
+import ./calendar
+import ./homes
+import ./inputs { Note, Paging }
+
+pub fn add_routes(edit router: http.Router<Text>) {
+  router.read("GET /calls", list_calls)
+  router.change("POST /calls/:id/close", close_call)
+}
+
+// Call this after changing a household's visits or absences. A household has one open call at most,
+// which has the latest figures, and only a coordinator closes it.
+pub fn raise_if_needed(edit tx: Tx, household_id: Int) {
+  today = calendar.today()
+  finding = homes.find(edit tx, household_id).history.estimate(today).finding else return
+  if not finding.is_much_less { return }
+
+  calls = access.calls_to_raise()
+  answered = tx.one<Int>(
+    "select id from {calls} where visit_id = {finding.visit_id} and closed_by is not null"
+  )
+  if answered is not none { return }
+
+  reading = finding.reading
+  tx.execute("""
+    insert into {calls} (household_id, visit_id, raised_on, since, until, eaten, expected)
+    values ({household_id}, {finding.visit_id}, {calendar.date_of(today)},
+      {calendar.date_of(reading.since)}, {calendar.date_of(reading.until)},
+      {reading.eaten}, {reading.expected})
+    on conflict (household_id) where closed_by is null do update
+    set visit_id = excluded.visit_id, since = excluded.since, until = excluded.until,
+      eaten = excluded.eaten, expected = excluded.expected
+    """)
+}
+
+data Call is Json, Row {
+  id: Int,
+  household_id: Int,
+  name: Text,
+  phone: Text,
+  raised_on: Date,
+  since: Date,
+  until: Date,
+  eaten: Int,
+  expected: Int,
+  closed_by: Int?,
+  outcome: Text?,
+}
+
+data Filter is http.Query { closed: Bool = false }
+
+fn list_calls(coordinator: Coordinator, filter: Filter, paging: Paging) -> Page<Call> {
+  rows: sql.Rows<Call> = """
+    select call.*, name, phone
+    from {access.calls(coordinator)} call
+    join {access.households()} household on household.id = call.household_id
+    where (closed_by is not null) = {filter.closed}
+    """
+  db.page<Call>(rows, "id", paging.page())
+}
+
+data Closing is Json { outcome: Note }
+
+fn close_call(coordinator: Coordinator, edit tx: Tx, id: Int, closing: Closing) {
+  calls = access.calls(coordinator)
+  is_closed = error.found(tx.one<Bool>("select closed_by is not null from {calls} where id = {id}"))
+  if is_closed {
+    fail error.conflict("that call is already closed", code: "already_closed")
+  }
+
+  closed_by = access.account_id(http.caller_of_staff(coordinator))
+  tx.must_change(
+    "update {calls} set closed_by = {closed_by}, outcome = {closing.outcome} where id = {id}"
+  )
+}
