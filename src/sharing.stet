@@ -36,19 +36,53 @@ pub fn share(requests: [Request], stock: [Size]) -> Shares {
     left: copy stock,
   }
 
+  var is_dead_end = List.filled(stock.size, false)
   for round in 1..rounds + 1 {
-    for household, request in requests { shares.fill(requests, household, request.quota(round)) }
+    for household, request in requests {
+      shares.fill(requests, household, request.quota(round), edit is_dead_end)
+    }
   }
 
   shares
 }
 
-fn Shares.fill(edit self, requests: [Request], household: Size, quota: Int) {
+// A household takes the meal that it's offered, and gives up one of another dish.
+data Trade { household: Size, gives_up: Size }
+
+// A way to get one meal: take `dish` from the stock, and make each trade in turn.
+data Source { dish: Size, trades: List<Trade> = [] }
+
+fn Shares.fill(
+  edit self,
+  requests: [Request],
+  household: Size,
+  quota: Int,
+  edit is_dead_end: List<Bool>,
+) {
+  request = requests[household]
   while @given[household].sum() < quota {
-    dish = @best_dish(requests[household], household) else return
-    @left[dish] -= 1
-    @given[household][dish] += 1
+    direct = @best_dish(request, household).map(dish => Source { dish })
+    source = direct else @find_trades(requests, request, edit is_dead_end) else return
+    @give(requests, household, source)
   }
+}
+
+fn Shares.give(edit self, requests: [Request], household: Size, source: Source) {
+  var offered = source.dish
+  @left[offered] -= 1
+  for trade in source.trades {
+    @add(requests, trade.household, offered)
+    offered = trade.gives_up
+    @given[trade.household][offered] -= 1
+  }
+
+  @add(requests, household, offered)
+}
+
+fn Shares.add(edit self, requests: [Request], household: Size, dish: Size) {
+  require requests[household].allows(dish)
+
+  @given[household][dish] += 1
 }
 
 // Picks the dish that the household has least of, and an avoided one only if there's no other. A
@@ -68,4 +102,55 @@ fn Shares.available_to(self, request: Request) -> List<Size> {
   }
 
   dishes
+}
+
+// All that this household can eat has been given out. Searches, breadth first, for others who could
+// give up such a meal and have something else instead.
+//
+// A dish from which no trades lead to any stock stays that way, since the stock only falls. So
+// `is_dead_end` remembers those, and a shortage doesn't cost a whole search for each household.
+fn Shares.find_trades(
+  self,
+  requests: [Request],
+  request: Request,
+  edit is_dead_end: List<Bool>,
+) -> Source? {
+  var search = Search { is_seen: is_dead_end, taken_in: List.filled(@left.size, none) }
+  search.reach(request, none)
+  while search.queue.pop_front() is some(dish) {
+    for household, row in @given {
+      if row[dish] == 0 or not search.asked.add(household) { continue }
+      search.reach(requests[household], Trade { household, gives_up: dish })
+      if @best_dish(requests[household], household) is some(other) { return search.source(other) }
+    }
+  }
+
+  is_dead_end = search.is_seen
+  none
+}
+
+type Search {
+  is_seen: List<Bool>,
+  taken_in: List<Trade?>,  // For each dish, the trade that would accept it, if it needs one.
+  queue: Deque<Size> = Deque(),
+  asked: Set<Size> = Set(),
+}
+
+fn Search.reach(edit self, request: Request, trade: Trade?) {
+  for dish in 0..@is_seen.size {
+    if @is_seen[dish] or not request.allows(dish) { continue }
+    @is_seen[dish] = true
+    @taken_in[dish] = trade
+    @queue.push_back(dish)
+  }
+}
+
+fn Search.source(self, dish: Size) -> Source {
+  var source = Source { dish }, offered = dish
+  while @taken_in[offered] is some(trade) {
+    source.trades.push(trade)
+    offered = trade.gives_up
+  }
+
+  source
 }

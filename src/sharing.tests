@@ -22,3 +22,48 @@ test "a shortage is spread evenly, and the barest freezer comes first" {
 
 expect share([], [3]).left == [3]
 expect share([asks(7, [])], []).given[0].is_empty()
+
+test "households trade along a chain, so that the most restricted one is fed" {
+  requests = [
+    asks(1, [:liked, :neutral, :excluded]),
+    asks(1, [:excluded, :liked, :neutral]),
+    asks(1, [:neutral, :excluded, :excluded]),
+  ]
+  expect share(requests, [1, 1, 1]).given == [[0, 1, 0], [0, 0, 1], [1, 0, 0]]
+}
+
+test "a household that trades isn't handed a dish that it avoids while there's another" {
+  requests = [asks(1, [:liked, :avoided, :neutral]), asks(1, [:neutral, :excluded, :excluded])]
+  expect share(requests, [1, 5, 5]).given == [[0, 0, 1], [1, 0, 0]]
+}
+
+type Few = Int where 0 <= it <= 5
+data Sample { count: Few, held: Few, can_eat: [Bool; 4] }
+
+// The most meals that any sharing could hand out. Whichever dishes are picked, it's no more than
+// their stock plus the requests of all who can eat another, and the least such bound is exact.
+fn most_possible(samples: [Sample], stock: [Few; 4]) -> Int {
+  bounds = List.filled_by(16, picked => {
+    (inside, outside) = (
+      [0, 1, 2, 3].filter(dish => ((picked >> dish) & 1) == 1),
+      [0, 1, 2, 3].filter(dish => ((picked >> dish) & 1) == 0),
+    )
+    others = samples.filter(sample => outside.any(dish => sample.can_eat[dish]))
+    inside.sum(dish => stock[dish]) + others.sum(sample => sample.count)
+  })
+
+  bounds.sorted()[0]
+}
+
+test "no other sharing hands out more meals" (samples: [Sample; 5], stock: [Few; 4]) {
+  requests = samples.map(sample => {
+    asks(
+      sample.count,
+      sample.can_eat.map(can => if can { Taste.neutral } else { Taste.excluded }),
+      [sample.held],
+    )
+  })
+
+  shares = share(requests, stock.map(count => Size(count)))
+  expect shares.given.sum(row => row.sum()) == most_possible(samples, stock)
+}
