@@ -96,5 +96,7 @@ fn recount(kitchen: Kitchen, edit tx: Tx, id: Int, new: Recount) -> Dish {
 }
 
 pub fn load_menu(edit tx: Tx) -> Menu {
-  Menu { dishes: tx.all<MenuDish>("select * from {dish_rows()} dish order by id") }
+  Menu {
+    dishes: tx.all<MenuDish>("select *, count as available from {dish_rows()} dish order by id"),
+  }
 }

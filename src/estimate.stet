@@ -55,8 +55,8 @@ pub type Estimate {
   pub readonly day: Day,
   pub readonly freezer: Freezer = Freezer(),
   pub readonly checked_on: Day? = none,
-  pub readonly piling_up: Map<Int, Int> = Map(),  // By dish, as the last check found them.
-  pub readonly finding: Finding? = none,          // The latest.
+  pub readonly piling_up: Map<Int, Size> = Map(),  // By dish, as the last check found them.
+  pub readonly finding: Finding? = none,           // The latest.
 
   // The freezer if nothing had been eaten since the last check, which dates what the next one
   // finds.

@@ -22,8 +22,8 @@ pub fn Shelf.count(self, matches: fn(Lot) -> Bool) -> Size {
 }
 
 // Adds up the lots that match, for each dish.
-pub fn Shelf.by_dish(self, matches: fn(Lot) -> Bool) -> Map<Int, Int> {
-  var counts = Map<Int, Int>()
+pub fn Shelf.by_dish(self, matches: fn(Lot) -> Bool) -> Map<Int, Size> {
+  var counts = Map<Int, Size>()
   for lot in @lots {
     if matches(lot) { counts.get_or_insert(lot.dish_id, 0) += lot.count }
   }
@@ -74,13 +74,13 @@ pub fn Freezer.new() -> Freezer { Freezer { daily: Shelf {}, reserve: Shelf {} }
 
 pub fn Freezer.total(self) -> Size { @daily.total() + @reserve.total() }
 
-pub fn Freezer.by_dish(self, matches: fn(Lot) -> Bool) -> Map<Int, Int> {
+pub fn Freezer.by_dish(self, matches: fn(Lot) -> Bool) -> Map<Int, Size> {
   var counts = @daily.by_dish(matches)
   for dish_id, count in @reserve.by_dish(matches) { counts.get_or_insert(dish_id, 0) += count }
   counts
 }
 
-pub fn Freezer.aging_reserve(self, day: Day, excluded: [Int]) -> Map<Int, Int> {
+pub fn Freezer.aging_reserve(self, day: Day, excluded: [Int]) -> Map<Int, Size> {
   @reserve.by_dish(lot => lot.is_aging(day) and not excluded.has(lot.dish_id))
 }
 

@@ -4,7 +4,12 @@ import sql { Row }
 import server/row_ids { Id }
 import ./access { Dishes }
 
-pub data MenuDish is Row { id: Int, name: Text, ingredients: List<Text> }
+// `available` is how many may go in new boxes.
+pub data MenuDish is Row { id: Int, name: Text, ingredients: List<Text>, available: Size }
+
+pub fn MenuDish.is_free_of(self, excludes: [Text]) -> Bool {
+  not @ingredients.any(ingredient => excludes.has(ingredient))
+}
 
 // Every dish that there has ever been.
 pub data Menu { dishes: List<MenuDish> }
@@ -16,7 +21,7 @@ pub fn Menu.dish(self, id: Int) -> read MenuDish {
 pub data DishCount is Json { dish_id: Id<Dishes>, dish: Text, count: Int }
 
 // Turns counts by dish id into a list for a reply.
-pub fn Menu.named(self, counts: Map<Int, Int>) -> List<DishCount> {
+pub fn Menu.named(self, counts: Map<Int, Size>) -> List<DishCount> {
   counts.keys()
     .sorted()
     .map(id => DishCount { dish_id: Id<Dishes>(id), dish: @dish(id).name, count: counts[id] })
