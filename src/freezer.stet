@@ -87,13 +87,18 @@ pub fn Freezer.aging_reserve(self, day: Day, excluded: [Int]) -> Map<Int, Size> 
 // A check can find more than the freezer was thought to fit.
 pub fn Freezer.room(self, capacity: Size) -> Size { max(capacity - @total(), 0) }
 
-// With each drop, the driver moves the aging reserve to the daily meals, ahead of the new ones.
-pub fn Freezer.receive(edit self, day: Day, dropped: [Meals]) {
+// Moves the aging reserve to the daily meals.
+pub fn Freezer.rotate(edit self, day: Day) {
   for lot in @reserve.lots {
     if lot.is_aging(day) { @daily.add(Lot { ..lot, since: day }) }
   }
 
   @reserve.lots.retain(lot => not lot.is_aging(day))
+}
+
+// The driver rotates the reserve with each drop.
+pub fn Freezer.receive(edit self, day: Day, dropped: [Meals]) {
+  @rotate(day)
   for line in dropped {
     edit shelf = if line.purpose is :daily { @daily } else { @reserve }
     shelf.add(Lot { dish_id: line.dish_id, count: line.count, since: day })

@@ -4,13 +4,17 @@ import time { Date }
 import server/db { Tx }
 import ./absences { AbsenceRow }
 import ./access
-import ./calendar
+import ./calendar { Day }
 import ./estimate { EarlierPlan, ExcludedDish, History, Visit }
 import ./households { Household, Profile }
 import ./schedule { Absence, Schedule }
 import ./visits { VisitRow }
 
 pub data Home { id: Int, profile: Profile, history: History }
+
+pub fn Home.expects_box_on(self, day: Day) -> Bool {
+  @profile.is_active and @history.schedule.is_home(day)
+}
 
 pub fn find(edit tx: Tx, id: Int) -> Home { load(edit tx, [households.find(edit tx, id)])[0] }
 

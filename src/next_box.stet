@@ -1,0 +1,61 @@
+// Works out when a household's next box is due, and what it has to make up.
+import ./calendar { Day }
+import ./homes { Home }
+import ./inspection { MealBox }
+import ./menu { Menu }
+import ./packing { Need, Want }
+
+pub data NextBox { household_id: Int, due_on: Day, need: Need }
+
+// Returns none if no box is due within a week. If the household has sealed boxes, this one goes
+// with them, and only needs what they lack.
+pub fn for_home(home: Home, sealed: [MealBox], menu: Menu, today: Day) -> NextBox? {
+  due_on = try (sealed.first()?.arrives_on(today) else next_delivery(home, today))
+  if not home.expects_box_on(due_on) { return none }
+  NextBox { household_id: home.id, due_on, need: need_on(due_on, home, sealed, menu) }
+}
+
+fn next_delivery(home: Home, today: Day) -> Day? {
+  if is_overdue(home, today) { return today }
+  home.history.schedule.next_delivery(if has_drop_since(home, today) { today + 1 } else { today })
+}
+
+fn has_drop_since(home: Home, day: Day) -> Bool {
+  home.history.visits.any(visit => visit.kind is :drop and visit.day >= day)
+}
+
+// This week's box never came, as after a storm, and the daily meals won't last until the next.
+fn is_overdue(home: Home, today: Day) -> Bool {
+  history = home.history
+  week_start = history.schedule.delivery_day.on_or_before(today)
+  if week_start < history.enrolled_on or has_drop_since(home, week_start) { return false }
+
+  to_be_eaten = history.schedule.days_to_cover(today) * history.meals_per_week / 7
+  history.schedule.is_home(today)
+    and history.estimate(today).freezer.daily.edible(history.excluded_on(today)) < to_be_eaten
+}
+
+fn need_on(day: Day, home: Home, sealed: [MealBox], menu: Menu) -> Need {
+  profile = home.profile
+  estimate = home.history.estimate(day)
+  excluded = home.history.excluded_on(day)
+
+  // The aging reserve will be this week's daily meals, so replacing it takes no extra room.
+  var freezer = inspection.after_boxes(estimate.freezer, sealed, home, menu, day)
+  freezer.rotate(day)
+
+  Need {
+    excludes: profile.excludes,
+    likes: profile.likes,
+    avoids: profile.dislikes + estimate.piling_up.keys(),
+    room: freezer.room(profile.freezer_capacity),
+    daily: Want {
+      target: (home.history.schedule.days_to_cover(day) * profile.meals_per_week).ceil_div(7),
+      held: freezer.daily.by_dish(lot => not excluded.has(lot.dish_id)),
+    },
+    reserve: Want {
+      target: profile.reserve_target,
+      held: freezer.reserve.by_dish(lot => not excluded.has(lot.dish_id)),
+    },
+  }
+}
