@@ -163,3 +163,18 @@ pub fn calls(_: Coordinator) -> Editable<Calls> { Calls.rows() }
 // A driver's report can raise a call, though drivers can't see them. package.stet lets only
 // calls.stet use this.
 pub fn calls_to_raise() -> Editable<Calls> { Calls.rows() }
+
+// ### Boxes
+
+pub type Boxes {}
+Boxes is tables.Shared { name = "box" }
+
+pub type BoxLines {}
+BoxLines is tables.Shared { name = "box_line" }
+
+pub fn boxes() -> sql.Rows<Boxes> { Boxes.rows().read_only() }
+pub fn box_lines() -> sql.Rows<BoxLines> { BoxLines.rows().read_only() }
+
+// Only a packing run puts meals in boxes. package.stet lets no other module use these two.
+pub fn unsealed_boxes() -> Editable<Boxes> { Boxes.rows().where("not is_sealed") }
+pub fn lines_to_pack() -> Editable<BoxLines> { BoxLines.rows() }

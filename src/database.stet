@@ -1,5 +1,6 @@
 // The tables, and the rules that the database keeps.
 import server/db
+import server/db_rules
 import server/idempotency_sql
 
 pub type Migrations {}
@@ -110,6 +111,30 @@ pub Migrations is db.Schema {
           outcome text);
         create unique index one_open_call on call (household_id) where closed_by is null
         """,
+    ),
+    db.step(
+      "create_box",
+      """
+        create table box (
+          id bigserial primary key,
+          household_id bigint not null references household,
+          due_on date not null,
+          is_sealed boolean not null default false);
+        create index box_by_household on box (household_id);
+        create unique index one_unsealed_box on box (household_id) where not is_sealed;
+        create table box_line (
+          box_id bigint not null references box on delete cascade,
+          dish_id bigint not null references dish,
+          purpose text not null,
+          count bigint not null check (count > 0),
+          primary key (box_id, dish_id, purpose));
+        create index box_line_by_dish on box_line (dish_id)
+        """,
+    ),
+    db_rules.always(
+      "packed_within_count",
+      "dish",
+      "count >= (select coalesce(sum(count), 0) from box_line where dish_id = dish.id)",
     ),
   ]
 }

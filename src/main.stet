@@ -13,6 +13,8 @@ import server/http
 import ./access { Role }
 import ./accounts
 import ./database
+import ./boxes
+import ./packing_runs
 import ./calls
 import ./freezer_reports
 import ./visits
@@ -30,6 +32,8 @@ fn add_routes(edit router: http.Router<Text>) {
   visits.add_routes(edit router)
   freezer_reports.add_routes(edit router)
   calls.add_routes(edit router)
+  packing_runs.add_routes(edit router)
+  boxes.add_routes(edit router)
   router.health("/healthz", () => true)
 }
 

@@ -1,12 +1,13 @@
 // These tests run the real server beside an empty database, on a simulated network and clock, which
 // starts on Monday 2027-03-01.
+import error
 import json
 import keys { FakeKeys }
 import server/db { Schema }
 import server/scenarios { Reply, TestClient, anonymous, as_user, kill, start, wait }
 import server/test_db
 import ./meals { Meals }
-import ./samples { daily }
+import ./samples { daily, reserve }
 
 with scenarios
 
@@ -293,5 +294,73 @@ test "days away raise no call, until they turn out to have been at home" {
     expect open_calls() == 0
     _ = admin().delete("/absences/{trip}")
     expect open_calls() == 1
+  })
+}
+
+// ## Packing
+
+fn run_packing() -> ignorable Reply {
+  reply = admin().post("/packing-runs", "")
+  expect reply.status() == 200
+  reply
+}
+
+// The household's oldest box.
+fn box_of(household: Int) -> Reply {
+  admin().get("/boxes/{admin().get("/boxes?household_id={household}").int_at("items.0.id")}")
+}
+
+test "a run fills each box by its household's exclusions, tastes and space" {
+  with_server(() => {
+    for (name, ingredient) in [("Stew", "beef"), ("Fish", "cod"), ("Satay", "peanut")] {
+      _ = add_dish(name, [ingredient], 50)
+    }
+
+    (ada, ben) = (enroll("Ada", excludes: ["peanut"]), enroll("Ben", capacity: 4, on: "friday"))
+    amend(ada, `{"likes":[2]}`)
+    amend(ben, `{"dislikes":[2]}`)
+    expect hire("dev", "driver").post("/packing-runs", "").status() == 403
+    expect run_packing().json_at("short")
+      == `[{"household_id":2,"due_on":"2027-03-05","daily":3,"reserve":0,"cause":"space"}]`
+    expect dishes_at(box_of(ada), "meals") == "2 Stew, 5 Fish"
+    expect dishes_at(box_of(ben), "meals") == "2 Stew, 2 Satay"
+    expect admin().get("/boxes?due_by=2027-03-04").int_at("items.size") == 1
+  })
+}
+
+test "Monday's reserve gives way to Friday's daily meals" {
+  with_server(() => {
+    _ = add_dish("Stew", ["beef"], 15)
+    ada = enroll("Ada", reserve: 3)
+    expect run_packing().int_at("meals") == 10
+
+    ben = enroll("Ben", on: "friday")
+    expect run_packing().text_at("short.0.cause") == "stock"
+    expect dishes_at(box_of(ada), "meals") == "7 Stew, 1 Stew"
+    expect box_of(ada).text_at("meals.1.purpose") == "reserve"
+    expect dishes_at(box_of(ben), "meals") == "7 Stew"
+  })
+}
+
+test "a dish that's piling up isn't sent again" {
+  with_server(() => {
+    (_, fish, ada) = (add_dish("Stew", ["beef"], 50), add_dish("Fish", ["cod"], 50), enroll("Ada"))
+    amend(ada, `{"meals_per_week":14}`)
+    pass_days(7)
+    check_freezer(ada, [daily(fish, 3)])
+    run_packing()
+    expect dishes_at(box_of(ada), "meals") == "11 Stew"
+  })
+}
+
+test "the database itself refuses to have more packed than counted" {
+  with_server(() => {
+    _ = (add_dish("Stew", ["beef"], 7), enroll("Ada"))
+    run_packing()
+    with db.Pool = db.new_pool(), db.Db = test_db.of_scene() {
+      expect db.execute(db.unchecked("update box_line set count = 8")) fails error.Error { .. }
+      expect db.execute(db.unchecked("update dish set count = 6")) fails error.Error { .. }
+      expect db.execute(db.unchecked("update box_line set count = 6")) == 1
+    }
   })
 }

@@ -3,6 +3,7 @@ import json { Json }
 import sql { Row }
 import server/row_ids { Id }
 import ./access { Dishes }
+import ./meals { Meals, Purpose }
 
 // `available` is how many may go in new boxes.
 pub data MenuDish is Row { id: Int, name: Text, ingredients: List<Text>, available: Size }
@@ -25,4 +26,15 @@ pub fn Menu.named(self, counts: Map<Int, Size>) -> List<DishCount> {
   counts.keys()
     .sorted()
     .map(id => DishCount { dish_id: Id<Dishes>(id), dish: @dish(id).name, count: counts[id] })
+}
+
+pub data NamedMeals is Json { dish_id: Id<Dishes>, dish: Text, purpose: Purpose, count: Int }
+
+pub fn Menu.named_meals(self, lines: [Meals]) -> List<NamedMeals> {
+  lines.map(line => NamedMeals {
+    dish_id: Id<Dishes>(line.dish_id),
+    dish: @dish(line.dish_id).name,
+    purpose: line.purpose,
+    count: line.count,
+  })
 }

@@ -1,0 +1,107 @@
+// A packing run plans the next box of every household at once, whatever its delivery day. Packing a
+// route at a time would let Monday's reserves use up Tuesday's daily meals.
+import json { Json }
+import sql { Row }
+import time { Date }
+import server/db { Tx }
+import server/http
+import server/verbs { Verbs }
+import ./access { Kitchen }
+import ./boxes { BoxRow, LineRow }
+import ./calendar
+import ./dishes
+import ./homes
+import ./households { Household }
+import ./menu { Menu, MenuDish }
+import ./next_box { NextBox }
+import ./packing { Packed }
+
+// For a route that may replay every household's history.
+pub const long_request = http.Options { cpu: 30s, time_limit: 2m }
+
+pub fn add_routes(edit router: http.Router<Text>) {
+  router.with(long_request, group => group.change("POST /packing-runs", start_run))
+}
+
+type Cause = stock | space
+
+// The meals that a household should have had in its box, and didn't get.
+data Shortfall { household_id: Int, due_on: Date, daily: Int, reserve: Int, cause: Cause }
+pub data Summary is Json { boxes: Int, meals: Int, short: List<Shortfall> }
+
+data Plan { next: NextBox, packed: Packed }
+
+fn Plan.size(self) -> Int { @packed.daily.sum() + @packed.reserve.sum() }
+
+fn Plan.shortfall(self) -> Shortfall? {
+  daily = @next.need.daily.missing() - @packed.daily.sum()
+  reserve = @next.need.reserve.missing() - @packed.reserve.sum()
+  if daily == 0 and reserve == 0 { return none }
+
+  cause: Cause = if @size() == @next.need.room { :space } else { :stock }
+  Shortfall {
+    household_id: @next.household_id,
+    due_on: calendar.date_of(@next.due_on),
+    daily,
+    reserve,
+    cause,
+  }
+}
+
+fn start_run(_: Kitchen, edit tx: Tx) -> Summary { run(edit tx) }
+
+// Replaces every box that isn't sealed.
+pub fn run(edit tx: Tx) -> Summary {
+  menu = dishes.load_menu(edit tx)
+  due = boxes_due(edit tx, menu)
+  in_stock = menu.dishes.filter(dish => dish.available > 0)
+  packed = packing.pack(due.map(next => next.need), in_stock)
+
+  plans = List.filled_by(due.size, at => Plan { next: due[at], packed: packed[at] })
+  filled = plans.filter(plan => plan.size() > 0)
+  save(edit tx, filled, in_stock)
+  Summary {
+    boxes: filled.size,
+    meals: filled.sum(plan => plan.size()),
+    short: plans.filter_map(plan => plan.shortfall()),
+  }
+}
+
+// Only this many histories are in memory at a time.
+const batch_size = 100
+
+// The soonest is first, which gives it the odd meal in a shortage.
+fn boxes_due(edit tx: Tx, menu: Menu) -> List<NextBox> {
+  today = calendar.today()
+  active =
+    tx.all<Household>("select * from {households.rows()} household where is_active order by id")
+  var due = List<NextBox>()
+  for batch in active.chunks(batch_size) {
+    waiting = boxes.load(edit tx, batch.map(household => household.id))
+    for home in homes.load(edit tx, batch) {
+      sealed = waiting.filter(box => box.household_id == home.id and box.is_sealed)
+      if next_box.for_home(home, sealed, menu, today) is some(next) { due.push(next) }
+    }
+  }
+
+  due.sort_by(next => next.due_on)
+  due
+}
+
+data NewBox is Row { household_id: Int, due_on: Date }
+
+fn save(edit tx: Tx, plans: [Plan], packed_from: [MenuDish]) {
+  unsealed = access.unsealed_boxes()
+  tx.execute("delete from {unsealed}")
+  _ = tx.insert_all(unsealed, plans.map(plan => {
+    NewBox { household_id: plan.next.household_id, due_on: calendar.date_of(plan.next.due_on) }
+  }))
+
+  box_ids = Map.of(tx.all<BoxRow>("select * from {unsealed}"), box => (box.household_id, box.id))
+  lines = plans.flat_map(plan => {
+    box_id = box_ids[plan.next.household_id]
+    plan.packed.lines(packed_from).map(meals => LineRow { box_id, meals })
+  })
+
+  _ = tx.insert_all(access.lines_to_pack(), lines)
+}
