@@ -174,6 +174,7 @@ BoxLines is tables.Shared { name = "box_line" }
 
 pub fn boxes() -> sql.Rows<Boxes> { Boxes.rows().read_only() }
 pub fn box_lines() -> sql.Rows<BoxLines> { BoxLines.rows().read_only() }
+pub fn editable_boxes(_: Kitchen) -> Editable<Boxes> { Boxes.rows() }
 
 // Only a packing run puts meals in boxes. package.stet lets no other module use these two.
 pub fn unsealed_boxes() -> Editable<Boxes> { Boxes.rows().where("not is_sealed") }

@@ -7,7 +7,7 @@ import server/db { Page, Tx }
 import server/http
 import server/row_ids { Id }
 import server/verbs { Verbs }
-import ./access { Households, Worker }
+import ./access { Households, Kitchen, Worker }
 import ./calendar { Day }
 import ./dishes
 import ./homes { Home }
@@ -20,6 +20,8 @@ import ./menu { DishCount, Menu, NamedMeals }
 pub fn add_routes(edit router: http.Router<Text>) {
   router.query("GET /boxes", list_boxes)
   router.query("GET /boxes/:id", show_box)
+  router.change("POST /boxes/:id/seal", seal)
+  router.change("DELETE /boxes/:id", unpack)
 }
 
 // ## Loading
@@ -116,3 +118,25 @@ fn list_boxes(_: Worker, edit tx: Tx, filter: Filter, paging: Paging) -> Page<Sl
 fn show_box(_: Worker, edit tx: Tx, id: Int) -> Slip { find_slip(edit tx, id) }
 
 fn find_slip(edit tx: Tx, id: Int) -> Slip { slips(edit tx, [find_row(edit tx, id)])[0] }
+
+// ## Sealing
+
+// The kitchen seals a box once it has put the meals in. Later runs then leave it alone.
+fn seal(kitchen: Kitchen, edit tx: Tx, id: Int) -> Slip {
+  slip = find_slip(edit tx, id)
+  if slip.is_sealed { return slip }
+  if not slip.is_expected or not slip.hold_back.is_empty() {
+    fail error.conflict(
+      "this box no longer suits its household, so run the packing again",
+      code: "out_of_date",
+    )
+  }
+
+  tx.must_change("update {access.editable_boxes(kitchen)} set is_sealed = true where id = {id}")
+  Slip { ..slip, is_sealed: true }
+}
+
+// Its meals are free for the next run.
+fn unpack(kitchen: Kitchen, edit tx: Tx, id: Int) {
+  tx.must_change("delete from {access.editable_boxes(kitchen)} where id = {id}")
+}

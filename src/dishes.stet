@@ -10,13 +10,14 @@ import ./access { Dishes, Kitchen, Worker }
 import ./ingredients { Names }
 import ./inputs { Name, Paging }
 import ./menu { Menu, MenuDish }
+import ./packing_runs
 
 pub fn add_routes(edit router: http.Router<Text>) {
   router.read("GET /dishes", list_dishes)
   router.query("GET /dishes/:id", show_dish)
   router.change("POST /dishes", add_dish)
   router.change("PUT /dishes/:id/ingredients", correct_recipe)
-  router.change("PUT /dishes/:id/count", recount)
+  router.with(packing_runs.long_request, group => group.change("PUT /dishes/:id/count", recount))
 }
 
 type Stock = Int where 0 <= it <= 1_000_000
@@ -26,14 +27,21 @@ data Dish is Json, Row {
   name: Text,
   ingredients: List<Text>,
   count: Stock,  // All that haven't been delivered, including those in boxes.
+  packed: Int,
+  sealed: Int,  // Those of the packed meals that a run can no longer move.
 }
 
 fn dish_rows() -> sql.Rows<Dish> {
   """
-    select id, name, count,
+    select id, name, count, coalesce(packed, 0) as packed, coalesce(sealed, 0) as sealed,
       array(select ingredient from {access.recipes()} recipe
         where recipe.dish_id = dish.id order by ingredient) as ingredients
     from {access.dishes()} dish
+    left join (
+      select dish_id, sum(line.count) as packed, sum(line.count) filter (where is_sealed) as sealed
+      from {access.box_lines()} line join {access.boxes()} box on box.id = line.box_id
+      group by dish_id
+    ) boxed on boxed.dish_id = dish.id
     """
 }
 
@@ -92,11 +100,28 @@ data Recount is Json { count: Stock }
 
 fn recount(kitchen: Kitchen, edit tx: Tx, id: Int, new: Recount) -> Dish {
   tx.must_change("update {access.editable_dishes(kitchen)} set count = {new.count} where id = {id}")
+  fit_boxes_to_counts(edit tx)
   find(edit tx, id)
+}
+
+// Call this after lowering a count. Unsealed boxes give way, by being planned again. Sealed ones
+// can't, since their meals are really in them.
+fn fit_boxes_to_counts(edit tx: Tx) {
+  overdrawn = tx.all<Dish>("select * from {dish_rows()} dish where packed > count")
+  if overdrawn.first_where(dish => dish.sealed > dish.count) is some(dish) {
+    fail error.conflict(
+      "sealed boxes hold {dish.sealed} of dish {dish.id}, so unpack some first",
+      code: "in_sealed_boxes",
+    )
+  }
+
+  if not overdrawn.is_empty() { _ = packing_runs.run(edit tx) }
 }
 
 pub fn load_menu(edit tx: Tx) -> Menu {
   Menu {
-    dishes: tx.all<MenuDish>("select *, count as available from {dish_rows()} dish order by id"),
+    dishes: tx.all<MenuDish>(
+      "select *, count - sealed as available from {dish_rows()} dish order by id"
+    ),
   }
 }

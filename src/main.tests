@@ -364,3 +364,71 @@ test "the database itself refuses to have more packed than counted" {
     }
   })
 }
+
+// ## Sealing
+
+fn seal_box_of(household: Int) -> ignorable Int {
+  admin().post("/boxes/{box_of(household).int_at("id")}/seal", "").int_at("id")
+}
+
+test "a run leaves a sealed box alone, and adds a second when more stock comes" {
+  with_server(() => {
+    (stew, ada) = (add_dish("Stew", ["beef"], 4), enroll("Ada"))
+    run_packing()
+    box = seal_box_of(ada)
+    expect run_packing().int_at("boxes") == 0
+
+    _ = admin().put("/dishes/{stew}/count", `{"count":50}`)
+    run_packing()
+    listed = admin().get("/boxes")
+    expect listed.int_at("items.0.id") == box and dishes_at(listed, "items.1.meals") == "3 Stew"
+  })
+}
+
+test "a lower count shrinks the unsealed boxes, and can't go below the sealed ones" {
+  with_server(() => {
+    path = "/dishes/{add_dish("Stew", ["beef"], 20)}/count"
+    (ada, ben) = (enroll("Ada"), enroll("Ben"))
+    run_packing()
+    box = seal_box_of(ada)
+    expect admin().put(path, `{"count":9}`).int_at("packed") == 9
+    expect dishes_at(box_of(ben), "meals") == "2 Stew"
+
+    expect admin().put(path, `{"count":6}`).text_at("code") == "in_sealed_boxes"
+    expect admin().delete("/boxes/{box}").status() == 204
+    expect admin().put(path, `{"count":6}`).int_at("sealed") == 0
+  })
+}
+
+// Each of these is news that Ada's box of 4 Stew and 3 Satay didn't allow for.
+type News = new_exclusion | corrected_recipe | fuller_freezer | smaller_freezer
+
+fn learn(news: News, ada: Int) {
+  match news {
+    :new_exclusion => amend(ada, `{"excludes":["peanut"]}`)
+    :corrected_recipe =>
+      _ = admin().put("/dishes/2/ingredients", `{"ingredients":["peanut","cod"]}`)
+    :fuller_freezer => _ = check_freezer(ada, [daily(1, 16)])
+    :smaller_freezer => amend(ada, `{"freezer_capacity":4}`)
+  }
+}
+
+test "news after packing holds meals back, and stops a box from being sealed" {
+  (news, is_sealed) = (each(News.all), each(false, true))
+  with_server(() => {
+    _ = (
+      add_dish("Stew", ["beef"], 4),
+      add_dish("Satay", ["peanut"], 3),
+      add_dish("Fish", ["cod"], 0),
+    )
+    ada = enroll("Ada", excludes: ["cod"])
+    run_packing()
+    if is_sealed { seal_box_of(ada) }
+
+    learn(news, ada)
+    slip = box_of(ada)
+    expect dishes_at(slip, "meals") == "4 Stew" and dishes_at(slip, "hold_back") == "3 Satay"
+    expect admin().post("/boxes/{slip.int_at("id")}/seal", "").status()
+      == if is_sealed { 200 } else { 409 }
+  })
+}
