@@ -105,6 +105,7 @@ pub Dishes is row_ids.Table {
 }
 
 pub fn dishes() -> sql.Rows<Dishes> { Dishes.rows().read_only() }
+pub fn dishes_to_withdraw(_: Driver) -> Editable<Dishes> { Dishes.rows() }
 pub fn editable_dishes(_: Kitchen) -> Editable<Dishes> { Dishes.rows() }
 
 pub type Recipes {}
@@ -174,6 +175,7 @@ BoxLines is tables.Shared { name = "box_line" }
 
 pub fn boxes() -> sql.Rows<Boxes> { Boxes.rows().read_only() }
 pub fn box_lines() -> sql.Rows<BoxLines> { BoxLines.rows().read_only() }
+pub fn boxes_to_drop(_: Driver) -> Editable<Boxes> { Boxes.rows() }
 pub fn editable_boxes(_: Kitchen) -> Editable<Boxes> { Boxes.rows() }
 
 // Only a packing run puts meals in boxes. package.stet lets no other module use these two.

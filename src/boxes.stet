@@ -54,6 +54,11 @@ fn BoxRow.without_meals(self) -> MealBox {
 
 fn find_row(edit tx: Tx, id: Int) -> BoxRow { error.found(tx.find<BoxRow>(access.boxes(), id)) }
 
+pub fn find(edit tx: Tx, id: Int) -> MealBox {
+  household_id = find_row(edit tx, id).household_id
+  load(edit tx, [household_id]).filter(box => box.id == id)[0]
+}
+
 // ## Showing
 
 // All that the packer and the driver need to know.

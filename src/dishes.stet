@@ -6,9 +6,10 @@ import server/db { Page, Tx }
 import server/http { Created }
 import server/row_ids { Id }
 import server/verbs { Verbs }
-import ./access { Dishes, Kitchen, Worker }
+import ./access { Dishes, Driver, Kitchen, Worker }
 import ./ingredients { Names }
 import ./inputs { Name, Paging }
+import ./meals { Meals }
 import ./menu { Menu, MenuDish }
 import ./packing_runs
 
@@ -104,9 +105,26 @@ fn recount(kitchen: Kitchen, edit tx: Tx, id: Int, new: Recount) -> Dish {
   find(edit tx, id)
 }
 
+// Takes delivered meals off the kitchen's count. Going in the order of the ids keeps two drivers
+// from deadlocking.
+pub fn withdraw(driver: Driver, edit tx: Tx, lines: [Meals]) {
+  for line in lines.sorted_by(line => line.dish_id) {
+    changed = tx.execute_and_count("""
+      update {access.dishes_to_withdraw(driver)} set count = count - {line.count}
+      where id = {line.dish_id} and count >= {line.count}
+      """)
+    if changed == 0 {
+      fail error.conflict(
+        "the kitchen's count of dish {line.dish_id} is lower than that",
+        code: "not_in_stock",
+      )
+    }
+  }
+}
+
 // Call this after lowering a count. Unsealed boxes give way, by being planned again. Sealed ones
 // can't, since their meals are really in them.
-fn fit_boxes_to_counts(edit tx: Tx) {
+pub fn fit_boxes_to_counts(edit tx: Tx) {
   overdrawn = tx.all<Dish>("select * from {dish_rows()} dish where packed > count")
   if overdrawn.first_where(dish => dish.sealed > dish.count) is some(dish) {
     fail error.conflict(

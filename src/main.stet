@@ -13,6 +13,7 @@ import server/http
 import ./access { Role }
 import ./accounts
 import ./database
+import ./drops
 import ./boxes
 import ./packing_runs
 import ./calls
@@ -34,6 +35,7 @@ fn add_routes(edit router: http.Router<Text>) {
   calls.add_routes(edit router)
   packing_runs.add_routes(edit router)
   boxes.add_routes(edit router)
+  drops.add_routes(edit router)
   router.health("/healthz", () => true)
 }
 

@@ -3,6 +3,7 @@
 import error
 import json
 import keys { FakeKeys }
+import tasks
 import server/db { Schema }
 import server/scenarios { Reply, TestClient, anonymous, as_user, kill, start, wait }
 import server/test_db
@@ -430,5 +431,103 @@ test "news after packing holds meals back, and stops a box from being sealed" {
     expect dishes_at(slip, "meals") == "4 Stew" and dishes_at(slip, "hold_back") == "3 Satay"
     expect admin().post("/boxes/{slip.int_at("id")}/seal", "").status()
       == if is_sealed { 200 } else { 409 }
+  })
+}
+
+// ## Drops
+
+fn drop_box(driver: TestClient, box: Int, left: List<Meals>) -> Reply {
+  driver.post("/boxes/{box}/drop", report(left))
+}
+
+fn kitchen_count(dish: Int) -> Int { admin().get("/dishes/{dish}").int_at("count") }
+
+test "a drop moves what the driver left, and the rest goes back to the kitchen" {
+  with_server(() => {
+    (dev, stew, ada) = (hire("dev", "driver"), add_dish("Stew", ["beef"], 20), enroll("Ada"))
+    run_packing()
+    box = seal_box_of(ada)
+    expect drop_box(dev, box, [daily(stew, 4), daily(stew, 4)]).text_at("code") == "not_in_box"
+    expect drop_box(dev, box, [daily(stew, 5)]).status() == 201
+    expect kitchen_count(stew) == 15 and freezer_of(ada).int_at("total") == 5
+
+    run_packing()
+    expect box_of(ada).text_at("due_on") == "2027-03-08"
+  })
+}
+
+test "a drop with no box needs a key, counts once, and takes from unsealed boxes if it must" {
+  with_server(() => {
+    (dev, stew, ada) =
+      (hire("dev", "driver"), add_dish("Stew", ["beef"], 7), enroll("Ada", on: "friday"))
+    run_packing()
+    (path, body) = ("/households/{ada}/drops", report([daily(stew, 4)]))
+    expect dev.post(path, body).status() == 400
+    for _ in 0..2 {
+      expect dev.with_header("idempotency-key", "a").post(path, body).status() == 201
+    }
+
+    expect kitchen_count(stew) == 3 and dishes_at(box_of(ada), "meals") == "3 Stew"
+    expect dev.with_header("idempotency-key", "b").post(path, body).text_at("code")
+      == "not_in_stock"
+    expect freezer_of(ada).int_at("total") == 4
+  })
+}
+
+test "a box's drop counts once, even if a reply is lost" {
+  set_time_limit(120s)
+  with_server(() => {
+    (stew, ada) = (add_dish("Stew", ["beef"], 20), enroll("Ada"))
+    run_packing()
+    box = seal_box_of(ada)
+    _ = simulate(only: [:lost_reply], () => drop_box(admin(), box, [daily(stew, 7)]))
+    _ = drop_box(admin(), box, [daily(stew, 7)])
+    expect kitchen_count(stew) == 13 and freezer_of(ada).int_at("total") == 7
+  })
+}
+
+test "two drops and two runs at once neither count a meal twice nor pack one twice" {
+  with_server(() => {
+    (stew, ada) = (add_dish("Stew", ["beef"], 10), enroll("Ada"))
+    run_packing()
+    box = seal_box_of(ada)
+    _ = enroll("Ben")
+    statuses = tasks.map_index(4, at => {
+      if at % 2 == 0 {
+        run_packing().status()
+      } else {
+        drop_box(admin(), box, [daily(stew, 7)]).status()
+      }
+    })
+
+    expect statuses.sorted() == [200, 200, 201, 404]
+    expect kitchen_count(stew) == 3 and admin().get("/dishes/{stew}").int_at("packed") == 3
+    expect freezer_of(ada).int_at("total") == 7
+  })
+}
+
+test "over fifteen weeks a small freezer stays stocked, and its reserve is replaced once" {
+  set_time_limit(120s)
+  with_server(() => {
+    (stew, ada) = (add_dish("Stew", ["beef"], 200), enroll("Ada", capacity: 10, reserve: 3))
+    for week in 0..15 {
+      run_packing()
+      slip = box_of(ada)
+      lines = json.decode<List<Meals>>(slip.json_at("meals"))
+      expected: List<Meals> = match week {
+        0 => [daily(stew, 7), reserve(stew, 3)]
+        13 => [daily(stew, 4), reserve(stew, 3)]
+        else => [daily(stew, 7)]
+      }
+
+      expect lines == expected
+      expect dishes_at(slip, "move_to_daily") == if week == 13 { "3 Stew" } else { "" }
+
+      _ = drop_box(admin(), seal_box_of(ada), lines)
+      expect dishes_at(freezer_of(ada), "daily") == "7 Stew"
+      pass_days(7)
+    }
+
+    expect kitchen_count(stew) == 200 - 15 * 7 - 3 and open_calls() == 0
   })
 }

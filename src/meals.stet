@@ -12,3 +12,7 @@ pub type Count = Int where 0 <= it <= 500
 pub data Meals is Json, Row { dish_id: Int, purpose: Purpose = :daily, count: Count }
 
 pub fn total(lines: [Meals]) -> Int { lines.sum(line => line.count) }
+
+pub fn total_of(lines: [Meals], dish_id: Int) -> Int {
+  lines.sum(line => if line.dish_id == dish_id { line.count } else { 0 })
+}

@@ -1,0 +1,44 @@
+// A drop moves meals from the kitchen's count to a household's freezer.
+import error
+import server/db { Tx }
+import server/http { Created }
+import server/verbs { Verbs }
+import ./access { Driver }
+import ./boxes
+import ./dishes
+import ./meals
+import ./packing_runs
+import ./visits { Report, VisitRow }
+
+pub fn add_routes(edit router: http.Router<Text>) {
+  router.change("POST /boxes/:id/drop", drop_box)
+
+  // With no box to use up, only the key can tell a retry from a second drop.
+  router.with(packing_runs.long_request, group => {
+    group.change("POST /households/:id/drops", drop_extras, key: :required)
+  })
+}
+
+// The driver says what they left, since the slip may have changed after they read it. The rest goes
+// back to the kitchen.
+fn drop_box(driver: Driver, edit tx: Tx, id: Int, report: Report) -> Created<VisitRow> {
+  box = boxes.find(edit tx, id)
+  for line in report.meals {
+    in_box = meals.total_of(box.meals, line.dish_id)
+    if meals.total_of(report.meals, line.dish_id) > in_box {
+      fail error.conflict("the box only had {in_box} of dish {line.dish_id}", code: "not_in_box")
+    }
+  }
+
+  visit = visits.record(driver, edit tx, box.household_id, :drop, report)
+  dishes.withdraw(driver, edit tx, report.meals)
+  tx.must_change("delete from {access.boxes_to_drop(driver)} where id = {id}")
+  Created(visit)
+}
+
+fn drop_extras(driver: Driver, edit tx: Tx, id: Int, report: Report) -> Created<VisitRow> {
+  visit = visits.record(driver, edit tx, id, :drop, report)
+  dishes.withdraw(driver, edit tx, report.meals)
+  dishes.fit_boxes_to_counts(edit tx)
+  Created(visit)
+}
