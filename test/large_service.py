@@ -1,0 +1,158 @@
+#!/usr/bin/env python3
+# Runs a large meal service on the built server, and checks the rules from its replies alone. It's
+# given the program's path in PROGRAM, a free port in PORT and an empty database in DATABASE_URL.
+import datetime
+import http.client
+import json
+import os
+import random
+import socket
+import subprocess
+import time
+from collections import Counter
+from concurrent.futures import ThreadPoolExecutor
+
+HOUSEHOLDS = 500
+WEEKS = 104
+DISHES = 40
+INGREDIENTS = [f"ingredient {n}" for n in range(200)]
+WEEKDAYS = ["monday", "tuesday", "wednesday", "thursday", "friday", "saturday", "sunday"]
+PORT = int(os.environ["PORT"])
+TOKEN = "the-admins-token-for-tests"
+rng = random.Random(1)
+
+
+def wait_until_listening(server):
+    while server.poll() is None:
+        try:
+            return socket.create_connection(("127.0.0.1", PORT)).close()
+        except ConnectionRefusedError:
+            time.sleep(0.05)
+    raise AssertionError("the server didn't start")
+
+
+def call(method, path, body=None):
+    headers = {"Content-Type": "application/json", "Authorization": f"Bearer {TOKEN}"}
+    connection = http.client.HTTPConnection("127.0.0.1", PORT, timeout=150)
+    connection.request(method, path, None if body is None else json.dumps(body), headers)
+    response = connection.getresponse()
+    text = response.read()
+    connection.close()
+    assert response.status < 300, (method, path, response.status, text)
+    return json.loads(text or "null")
+
+
+def every(path):
+    page = call("GET", path)
+    items = page["items"]
+    while page.get("next"):
+        page = call("GET", f"{path}?after={page['next']}")
+        items += page["items"]
+    return items
+
+
+def timed(label, work):
+    began = time.monotonic()
+    result = work()
+    print(f"{label}: {time.monotonic() - began:.2f} s", flush=True)
+    return result
+
+
+def set_up():
+    call("POST", "/ingredients", {"names": INGREDIENTS})
+    for n in range(DISHES):
+        call("POST", "/dishes", {"name": f"Dish {n}", "ingredients": rng.sample(INGREDIENTS[:12], 3)})
+    for n in range(HOUSEHOLDS):
+        call("POST", "/households", {
+            "name": f"Client {n}",
+            "delivery_day": rng.choice(WEEKDAYS),
+            "freezer_capacity": rng.randint(4, 20),
+            "excludes": rng.sample(INGREDIENTS[:12], rng.randint(0, 7)),
+            "likes": rng.sample(range(1, DISHES + 1), 3),
+        })
+
+
+def add_history():
+    """The API takes no visit from before enrollment, so this writes them. They end five weeks ago,
+    which leaves every freezer empty."""
+    meals = json.dumps([{"dish_id": dish, "count": 1} for dish in range(1, 8)])
+    subprocess.run(["psql", os.environ["DATABASE_URL"], "-qc", f"""
+        update household set enrolled_at = now() - interval '{WEEKS + 6} weeks';
+        insert into visit (household_id, kind, day, meals, recorded_by)
+        select id, case when week % 5 = 0 then 'check' else 'drop' end, current_date - 7 * week, '{meals}', 1
+        from generate_series({WEEKS + 4}, 5, -1) week, household;
+        analyze"""], check=True)
+
+
+def pack_with(meals_per_household):
+    for dish in range(1, DISHES + 1):
+        call("PUT", f"/dishes/{dish}/count", {"count": int(meals_per_household * HOUSEHOLDS / DISHES)})
+    summary = timed(f"packing with {meals_per_household} meals each", lambda: call("POST", "/packing-runs"))
+    check_rules(summary, timed("listing the boxes", lambda: every("/boxes")))
+
+
+def check_rules(summary, boxes):
+    dishes = {dish["id"]: dish for dish in every("/dishes")}
+    homes = {home["id"]: home for home in every("/households")}
+
+    def can_eat(household_id, dish_id):
+        return not set(homes[household_id]["excludes"]) & set(dishes[dish_id]["ingredients"])
+
+    packed = {"daily": Counter(), "reserve": Counter()}
+    for box in boxes:
+        assert not box["hold_back"], box
+        assert sum(line["count"] for line in box["meals"]) <= homes[box["household_id"]]["freezer_capacity"], box
+        for line in box["meals"]:
+            assert can_eat(box["household_id"], line["dish_id"]), box
+            packed[line["purpose"]][line["dish_id"]] += line["count"]
+
+    assert 0 < summary["meals"] == sum(dish["packed"] for dish in dishes.values())
+    hungry = [short for short in summary["short"] if short["daily"] and short["cause"] == "stock"]
+    for dish_id, dish in dishes.items():
+        assert packed["daily"][dish_id] + packed["reserve"][dish_id] == dish["packed"] <= dish["count"], dish
+        if any(can_eat(short["household_id"], dish_id) for short in hungry):
+            assert packed["daily"][dish_id] == dish["count"], dish
+
+
+def deliver(box):
+    meals = [{field: line[field] for field in ("dish_id", "purpose", "count")} for line in box["meals"]]
+    call("POST", f"/boxes/{box['id']}/drop", {"meals": meals})
+    return sum(line["count"] for line in meals)
+
+
+def deliver_during_a_run():
+    before = sum(dish["count"] for dish in every("/dishes"))
+    sealed = [call("POST", f"/boxes/{box['id']}/seal") for box in call("GET", "/boxes")["items"]]
+    with ThreadPoolExecutor(5) as pool:
+        run = pool.submit(call, "POST", "/packing-runs")
+        delivered = sum(pool.map(deliver, sealed))
+        run.result()
+    assert sum(dish["count"] for dish in every("/dishes")) == before - delivered
+
+
+def send_largest_requests():
+    call("POST", "/dishes", {"name": "x" * 100, "ingredients": INGREDIENTS, "count": 1_000_000})
+    call("PATCH", "/households/2", {"excludes": INGREDIENTS})
+    call("PATCH", "/households/3", {"freezer_capacity": 500, "meals_per_week": 21, "reserve_target": 42})
+    call("POST", "/households/4/absences", {"first_day": str(datetime.date.min), "last_day": str(datetime.date.max)})
+    meals = [{"dish_id": 1 + n % DISHES, "purpose": "reserve", "count": 500} for n in range(500)]
+    call("POST", "/households/1/checks", {"meals": meals})
+    assert call("GET", "/households/1/freezer")["total"] == 250_000
+    call("POST", "/packing-runs")
+    call("POST", "/households/1/discards", {"meals": meals})
+    assert call("GET", "/households/1/freezer")["total"] == 0
+
+
+server = subprocess.Popen([os.environ["PROGRAM"]], env={**os.environ, "ADMIN_TOKEN": TOKEN})
+try:
+    wait_until_listening(server)
+    timed("setting up", set_up)
+    add_history()
+    assert len(timed("listing the freezers", lambda: every("/freezers"))) == HOUSEHOLDS
+    for meals_per_household in (2, 4, 5, 20):
+        pack_with(meals_per_household)
+    timed("delivering during a run", deliver_during_a_run)
+    timed("the largest requests", send_largest_requests)
+finally:
+    server.terminate()
+    server.wait()
