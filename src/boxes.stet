@@ -18,7 +18,7 @@ import ./meals { Meals }
 import ./menu { DishCount, Menu, NamedMeals }
 
 pub fn add_routes(edit router: http.Router<Text>) {
-  router.query("GET /boxes", list_boxes)
+  router.with(homes.long_request, group => group.query("GET /boxes", list_boxes))
   router.query("GET /boxes/:id", show_box)
   router.change("POST /boxes/:id/seal", seal)
   router.change("DELETE /boxes/:id", unpack)

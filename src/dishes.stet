@@ -7,6 +7,7 @@ import server/http { Created }
 import server/row_ids { Id }
 import server/verbs { Verbs }
 import ./access { Dishes, Driver, Kitchen, Worker }
+import ./homes
 import ./ingredients { Names }
 import ./inputs { Name, Paging }
 import ./meals { Meals }
@@ -18,7 +19,7 @@ pub fn add_routes(edit router: http.Router<Text>) {
   router.query("GET /dishes/:id", show_dish)
   router.change("POST /dishes", add_dish)
   router.change("PUT /dishes/:id/ingredients", correct_recipe)
-  router.with(packing_runs.long_request, group => group.change("PUT /dishes/:id/count", recount))
+  router.with(homes.long_request, group => group.change("PUT /dishes/:id/count", recount))
 }
 
 type Stock = Int where 0 <= it <= 1_000_000

@@ -6,15 +6,15 @@ import server/verbs { Verbs }
 import ./access { Driver }
 import ./boxes
 import ./dishes
+import ./homes
 import ./meals
-import ./packing_runs
 import ./visits { Report, VisitRow }
 
 pub fn add_routes(edit router: http.Router<Text>) {
   router.change("POST /boxes/:id/drop", drop_box)
 
   // With no box to use up, only the key can tell a retry from a second drop.
-  router.with(packing_runs.long_request, group => {
+  router.with(homes.long_request, group => {
     group.change("POST /households/:id/drops", drop_extras, key: :required)
   })
 }

@@ -13,7 +13,7 @@ import ./inputs { Paging }
 import ./menu { DishCount, Menu }
 
 pub fn add_routes(edit router: http.Router<Text>) {
-  router.query("GET /freezers", list_freezers)
+  router.with(homes.long_request, group => group.query("GET /freezers", list_freezers))
   router.query("GET /households/:id/freezer", show_freezer)
 }
 

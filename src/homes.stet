@@ -2,6 +2,7 @@
 import sql { Row }
 import time { Date }
 import server/db { Tx }
+import server/http
 import ./absences { AbsenceRow }
 import ./access
 import ./calendar { Day }
@@ -9,6 +10,9 @@ import ./estimate { EarlierPlan, ExcludedDish, History, Visit }
 import ./households { Household, Profile }
 import ./schedule { Absence, Schedule }
 import ./visits { VisitRow }
+
+// For a route that may replay the histories of many households.
+pub const long_request = http.Options { cpu: 30s, time_limit: 2m }
 
 pub data Home { id: Int, profile: Profile, history: History }
 

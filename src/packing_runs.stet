@@ -16,11 +16,8 @@ import ./menu { Menu, MenuDish }
 import ./next_box { NextBox }
 import ./packing { Packed }
 
-// For a route that may replay every household's history.
-pub const long_request = http.Options { cpu: 30s, time_limit: 2m }
-
 pub fn add_routes(edit router: http.Router<Text>) {
-  router.with(long_request, group => group.change("POST /packing-runs", start_run))
+  router.with(homes.long_request, group => group.change("POST /packing-runs", start_run))
 }
 
 type Cause = stock | space
