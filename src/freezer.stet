@@ -85,7 +85,11 @@ pub fn Freezer.aging_reserve(self, day: Day, excluded: [Int]) -> Map<Int, Size> 
 }
 
 // A check can find more than the freezer was thought to fit.
-pub fn Freezer.room(self, capacity: Size) -> Size { max(capacity - @total(), 0) }
+pub fn Freezer.room(self, capacity: Size) -> Size {
+  claim if @total() >= capacity { result == 0 } else { @total() + result == capacity }
+
+  max(capacity - @total(), 0)
+}
 
 // Moves the aging reserve to the daily meals.
 pub fn Freezer.rotate(edit self, day: Day) {

@@ -5,7 +5,7 @@ import ./calendar { Day }
 import ./freezer { Freezer }
 import ./homes { Home }
 import ./meals { Meals }
-import ./menu { Menu }
+import ./menu { Menu, is_safe }
 
 // A box that hasn't been delivered yet.
 pub data MealBox { id: Int, household_id: Int, due_on: Day, is_sealed: Bool, meals: List<Meals> }
@@ -17,9 +17,17 @@ pub data Verdict { deliver: List<Meals> = [], hold_back: List<Meals> = [] }
 
 // Holds back what's excluded, and what doesn't fit. The daily meals get the room first.
 pub fn sort_out(lines: [Meals], menu: Menu, excludes: [Text], room: Size) -> Verdict {
+  claim every line in result.deliver {
+    any dish in menu.dishes { dish.id == line.dish_id and is_safe(dish, excludes) }
+  }
+
+  claim result.deliver.sum(line => line.count) <= room
+
   var verdict = Verdict {}, room_left = room
   for line in lines.filter(line => line.purpose is :daily)
       + lines.filter(line => line.purpose is :reserve) {
+    invariant verdict.deliver.sum(kept => kept.count) + room_left == room
+
     count = if menu.dish(line.dish_id).is_free_of(excludes) {
       min(line.count, room_left)
     } else {

@@ -8,7 +8,15 @@ import ./meals { Meals, Purpose }
 // `available` is how many may go in new boxes.
 pub data MenuDish is Row { id: Int, name: Text, ingredients: List<Text>, available: Size }
 
+pub spec fn is_safe(dish: MenuDish, excludes: [Text]) -> Bool {
+  every ingredient in dish.ingredients {
+    every excluded in excludes { ingredient != excluded }
+  }
+}
+
 pub fn MenuDish.is_free_of(self, excludes: [Text]) -> Bool {
+  claim result == is_safe(self, excludes)
+
   not @ingredients.any(ingredient => excludes.has(ingredient))
 }
 
