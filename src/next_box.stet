@@ -16,23 +16,25 @@ pub fn for_home(home: Home, sealed: [MealBox], menu: Menu, today: Day) -> NextBo
 }
 
 fn next_delivery(home: Home, today: Day) -> Day? {
-  if is_overdue(home, today) { return today }
-  home.history.schedule.next_delivery(if has_drop_since(home, today) { today + 1 } else { today })
+  schedule = home.history.schedule
+  if has_drop_since(home, today) { return schedule.next_delivery(today + 1) }
+  if is_overdue(home, today) { today } else { schedule.next_delivery(today) }
 }
 
 fn has_drop_since(home: Home, day: Day) -> Bool {
   home.history.visits.any(visit => visit.kind is :drop and visit.day >= day)
 }
 
-// This week's box never came, as after a storm, and the daily meals won't last until the next.
+// The daily meals won't last until the next delivery day, and either this week's box never came, as
+// after a storm, or they've already run out, as after a power cut or a short box.
 fn is_overdue(home: Home, today: Day) -> Bool {
   history = home.history
   week_start = history.schedule.delivery_day.on_or_before(today)
-  if week_start < history.enrolled_on or has_drop_since(home, week_start) { return false }
+  if week_start < history.enrolled_on or not history.schedule.is_home(today) { return false }
 
+  left = history.estimate(today).freezer.daily.edible(history.excluded_on(today))
   to_be_eaten = history.schedule.days_to_cover(today) * history.meals_per_week / 7
-  history.schedule.is_home(today)
-    and history.estimate(today).freezer.daily.edible(history.excluded_on(today)) < to_be_eaten
+  left < to_be_eaten and (left == 0 or not has_drop_since(home, week_start))
 }
 
 fn need_on(day: Day, home: Home, sealed: [MealBox], menu: Menu) -> Need {

@@ -45,6 +45,12 @@ test "a missed box is due at once, and refills the reserve that was eaten" {
   expect planned(home_given([daily(stew, 14)]), 9).due_on == 14
 }
 
+test "a freezer that runs bare in midweek gets another box" {
+  home = home_given([daily(stew, 3), reserve(stew, 3)])
+  expect planned(home, 2).due_on == 7
+  expect planned(home, 3).figures() == [3, 7, 4, 0]
+}
+
 test "an excluded dish in the freezer takes room, and feeds nobody" {
   var home = home_given([daily(satay, 4)])
   home.history.excluded_dishes = [ExcludedDish { dish_id: satay, since: 0 }]
