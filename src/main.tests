@@ -4,7 +4,9 @@ import error
 import json
 import keys { FakeKeys }
 import tasks
+import server/access_test { Customer }
 import server/db { Schema }
+import server/request_search
 import server/scenarios { Reply, TestClient, anonymous, as_user, kill, start, wait }
 import server/test_db
 import ./meals { Meals }
@@ -530,4 +532,56 @@ test "over fifteen weeks a small freezer stays stocked, and its reserve is repla
 
     expect kitchen_count(stew) == 200 - 15 * 7 - 3 and open_calls() == 0
   })
+}
+
+// ## Every route
+
+// Sends each route a request that works, and leaves records for the generated requests to use.
+fn set_up_service(name: Str) -> Customer {
+  (coordinator, cook, driver) =
+    (hire(name, "coordinator"), hire("{name} cook", "kitchen"), hire("{name} driver", "driver"))
+  dish = add_dish("{name} stew", ["{name} beef"], 20)
+  (ada, ben) = (enroll("{name} Ada", reserve: 2), enroll("{name} Ben"))
+  _ = coordinator.put(
+    "/dishes/{dish}/ingredients",
+    json.object().put("ingredients", ["{name} beef"]).finish(),
+  )
+  _ = note_away(ben, "2027-03-03", "2027-03-04")
+  check_freezer(ada, [daily(dish, 2)])
+  _ = driver.post("/households/{ada}/discards", report([daily(dish, 1)]))
+  _ = driver.with_header("idempotency-key", name)
+    .post("/households/{ben}/drops", report([daily(dish, 1)]))
+  run_packing()
+  _ = drop_box(driver, seal_box_of(ada), [daily(dish, 1)])
+
+  Customer {
+    people: [coordinator, cook, driver],
+    refused: [
+      (
+        driver,
+        "POST PUT PATCH DELETE /* except /boxes/:id/drop /households/:id/drops /households/:id/discards /households/:id/checks",
+      ),
+      (
+        cook,
+        "POST PUT PATCH DELETE /* except /ingredients /dishes/* /packing-runs /boxes/:id /boxes/:id/seal",
+      ),
+      (driver, "GET /accounts"),
+      (driver, "GET /calls"),
+      (driver, "GET /households/:id/absences"),
+      (cook, "GET /accounts"),
+      (cook, "GET /calls"),
+      (cook, "GET /households/:id/absences"),
+    ],
+  }
+}
+
+// Everyone works for the one service and shares its records, so only the roles are kept apart.
+test "each route refuses the roles that it isn't for" {
+  set_time_limit(5m)
+  access_test.run(with_server, set_up_service, [:shared("/*")])
+}
+
+test "no sequence of requests breaks a rule or gets a 500" (seed: request_search.Seed) {
+  set_time_limit(5m)
+  request_search.run(with_server, seed, set_up_service)
 }
