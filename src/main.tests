@@ -102,6 +102,7 @@ fn enroll(
     .put("phone", "555-0100")
     .put("delivery_day", on)
     .put("freezer_capacity", capacity)
+    .put("meals_per_week", 7)
     .put("reserve_target", reserve)
     .put("excludes", excludes)
   admin().post("/households", body.finish()).int_at("id")
@@ -546,6 +547,7 @@ fn set_up_service(name: Str) -> Customer {
     "/dishes/{dish}/ingredients",
     json.object().put("ingredients", ["{name} beef"]).finish(),
   )
+  amend(ben, `{"meals_per_week":5}`)
   _ = note_away(ben, "2027-03-03", "2027-03-04")
   check_freezer(ada, [daily(dish, 2)])
   _ = driver.post("/households/{ada}/discards", report([daily(dish, 1)]))
@@ -583,5 +585,5 @@ test "each route refuses the roles that it isn't for" {
 
 test "no sequence of requests breaks a rule or gets a 500" (seed: request_search.Seed) {
   set_time_limit(5m)
-  request_search.run(with_server, seed, set_up_service)
+  request_search.run(with_server, seed, set_up_service, requests: 250)
 }
