@@ -4,14 +4,42 @@
 SPEC.md gives no numbers, so these are guesses for the owner to confirm.
 - **Is a box a week right?** Each household has one delivery day a week.
 - **When is an emergency meal aging, and what becomes of it?** After 90 days in the home. It isn't thrown out: the driver moves it to the daily meals, and a fresh one takes its place.
-- **What is "eating much less"?** Half of the planned meals or fewer, out of at least five.
+- **What is "eating much less"?** Out of at least five planned meals, half or fewer were eaten, or more than a week's worth weren't.
 - **When is a dish piling up?** When a check finds three or more that have been there a week.
+- **May a reserve be packed while someone is short of daily meals?** Only from dishes that can't help them, even by a trade. And a sealed box keeps its reserve if a shortage comes later, unless the kitchen unpacks it.
 
 ## Rules that must always hold
 1. My box never has an ingredient that I've excluded.
 2. My box never has more meals than my freezer is estimated to fit.
 3. When stock is short, nobody gets a reserve meal that could have been my daily meal.
 4. The boxes never hold more of a dish than the kitchen has counted.
-5. I'm not left short of daily meals while there's room in my freezer and a dish that I can eat.
+5. My box isn't short of daily meals while there's room in my freezer and a spare meal that I can eat.
 6. A delivery counts once, however often the driver sends it.
 7. If I seem to be eating much less, a coordinator is asked to call me.
+
+## Other rules
+Ingredients and dishes
+- Dishes and exclusions may only name listed ingredients. Case is ignored, but otherwise names match exactly, so a dish with "peanut oil" has to list "peanut" too.
+- A corrected recipe applies to meals that are already in boxes and freezers. A dish is never deleted, so retire it with a count of 0.
+
+The estimate
+- Meals are eaten at the plan's rate on days at home, after that day's visits. A new plan doesn't change earlier days.
+- The oldest daily meal goes first, then dishes that are piling up, and then the reserve. From the day that a dish is excluded, it takes room and isn't eaten.
+- A check replaces the estimate, even if it finds more than the capacity. A reserve meal that nobody recorded is taken to be aging.
+- If a check finds that a client eats more slowly than planned, that pace is assumed for 28 days. It's never under half of the plan, or over all of it.
+- A check is asked for after 28 days, or after 7 if the client seems to be eating much less.
+- A report may be dated from enrollment to today. Removing a drop doesn't put its meals back in the kitchen's count.
+
+Boxes
+- A box tops up the daily meals to cover the days at home until the next delivery day, and the reserve to its target.
+- A client who's away on their delivery day gets a box on their first day back. After their first delivery day, a box is due at once if this week's never came and the daily meals won't last, or if those have run out.
+- A shortage is spread so that each household has about the same fraction of what it needs. The odd meal goes to the box that's due soonest.
+- A box favors the dishes that the freezer has fewest of, and a liked one comes about twice as often. One that's disliked or piling up is only sent if someone would otherwise go short.
+- A dish counts as piling up until the next check. Its meals still count as food in the home until they're discarded.
+- A household whose sealed box falls short gets a second box for the same day.
+- A box can't be sealed if its slip holds anything back, or its client isn't expecting it. Any box can be dropped, even its held-back meals, since a drop records what happened.
+- A lower count, or a drop with no box, plans the unsealed boxes again if they no longer fit the count. It's refused if the sealed ones wouldn't.
+
+Calls
+- A check is judged against an earlier check, and a discard of meals that were thought eaten against about the last two weeks. Days away and days with no daily meals don't count.
+- A household has one open call at most. Only a coordinator closes it, and only another report raises another.
