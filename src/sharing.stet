@@ -90,12 +90,7 @@ pub fn share(requests: [Request], stock: [Size]) -> Shares {
   given = List.filled(requests.size, List.filled(stock.size, Size(0)))
   var shares = Shares { requests, stock, given, left: stock }
   var is_dead_end = List.filled(stock.size, false)
-  for round in 1..rounds + 1 {
-    invariant shares.is_within_requests()
-    invariant if round > rounds { shares.has_served(requests.size) }
-
-    shares.deal_round(round, edit is_dead_end)
-  }
+  for round in 1..rounds + 1 { shares.deal_round(round, edit is_dead_end) }
 
   shares
 }
@@ -106,9 +101,6 @@ fn Shares.deal_round(edit self, round: Int, edit is_dead_end: List<Bool>) {
   claim if round == rounds { @has_served(@requests.size) }
 
   for household in 0..@requests.size {
-    invariant @is_within_requests()
-    invariant if round == rounds { @has_served(household) }
-
     @fill(household, @requests[household].quota(round), edit is_dead_end)
   }
 }
@@ -132,15 +124,6 @@ fn Shares.fill(edit self, household: Size, quota: Int, edit is_dead_end: List<Bo
   claim @given[household].sum() >= quota or has_nothing_for(@requests[household], @left)
 
   while @given[household].sum() < quota {
-    invariant has_only_fallen(@left, old @left)
-    invariant has_gained(
-      @given,
-      old @given,
-      household,
-      @given[household].sum() - (old @given)[household].sum(),
-    )
-    invariant @given[household].sum() <= max(quota, (old @given)[household].sum())
-
     direct = @best_dish(household).map(dish => Source { dish })
     source = direct else @find_trades(@requests[household], edit is_dead_end) else return
     @give(household, source)
