@@ -585,5 +585,13 @@ test "each route refuses the roles that it isn't for" {
 
 test "no sequence of requests breaks a rule or gets a 500" (seed: request_search.Seed) {
   set_time_limit(5m)
-  request_search.run(with_server, seed, set_up_service, requests: 250)
+
+  // Raising a call takes days, so the search never has one to close, and would go on trying.
+  request_search.run(
+    with_server,
+    seed,
+    set_up_service,
+    except: ["POST /calls/:id/close"],
+    requests: 250,
+  )
 }
