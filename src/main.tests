@@ -583,7 +583,10 @@ test "each route refuses the roles that it isn't for" {
   access_test.run(with_server, set_up_service, [:shared("/*")])
 }
 
-test "no sequence of requests breaks a rule or gets a 500" (seed: request_search.Seed) {
+// Each seed takes about 20 seconds.
+type SearchSeed = request_search.Seed where it < 16
+
+test "no sequence of requests breaks a rule or gets a 500" (seed: SearchSeed) {
   set_time_limit(5m)
 
   // Raising a call takes days, so the search never has one to close, and would go on trying.
