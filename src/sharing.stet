@@ -233,3 +233,50 @@ fn Search.source(self, dish: Size) -> Source {
 
   source
 }
+
+// ## What a shortage reaches
+
+fn Shares.is_short(self, household: Size) -> Bool {
+  @given[household].sum() < @requests[household].count
+}
+
+// The household would take another meal: it's short, or could give up one of the marked dishes.
+fn Shares.would_take_more(self, household: Size, is_marked: [Bool]) -> Bool {
+  if @is_short(household) { return true }
+  for dish, marked in is_marked {
+    if marked and @requests[household].held[dish] + @given[household][dish] > 0 { return true }
+  }
+
+  false
+}
+
+// Marks each dish of which one more meal would feed someone who's short, directly or by trades.
+// Here a household may also trade what its request says that it holds.
+pub fn Shares.scarce_dishes(self) -> List<Bool> {
+  claim result.size == @stock.size
+  claim every household in 0..@requests.size {
+    every dish in 0..@stock.size {
+      if @given[household].sum() < @requests[household].count
+          and @requests[household].allows(dish) {
+        result[dish]
+      }
+    }
+  }
+
+  claim if every at in 0..@requests.size { @given[at].sum() == @requests[at].count } {
+    every is_scarce in result { not is_scarce }
+  }
+
+  var is_scarce = List.filled(@stock.size, false)
+  loop {
+    before = copy is_scarce
+    for household, request in @requests {
+      if not @would_take_more(household, before) { continue }
+      for dish in 0..@stock.size {
+        if request.allows(dish) { is_scarce[dish] = true }
+      }
+    }
+
+    if is_scarce == before { return is_scarce }
+  }
+}

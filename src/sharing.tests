@@ -42,7 +42,7 @@ data Sample { count: Few, held: Few, can_eat: [Bool; 4] }
 
 // The most meals that any sharing could hand out. Whichever dishes are picked, it's no more than
 // their stock plus the requests of all who can eat another, and the least such bound is exact.
-fn most_possible(samples: [Sample], stock: [Few; 4]) -> Int {
+fn most_possible(samples: [Sample], stock: [Int]) -> Int {
   bounds = List.filled_by(16, picked => {
     (inside, outside) = (
       [0, 1, 2, 3].filter(dish => ((picked >> dish) & 1) == 1),
@@ -55,15 +55,32 @@ fn most_possible(samples: [Sample], stock: [Few; 4]) -> Int {
   bounds.sorted()[0]
 }
 
-test "no other sharing hands out more meals" (samples: [Sample; 5], stock: [Few; 4]) {
-  requests = samples.map(sample => {
-    asks(
-      sample.count,
-      sample.can_eat.map(can => if can { Taste.neutral } else { Taste.excluded }),
-      [sample.held],
-    )
-  })
+fn Sample.request(self, take held: List<Size>) -> Request {
+  asks(@count, @can_eat.map(can => if can { Taste.neutral } else { Taste.excluded }), held)
+}
 
+test "no other sharing hands out more meals" (samples: [Sample; 5], stock: [Few; 4]) {
+  requests = samples.map(sample => sample.request([sample.held]))
   shares = share(requests, stock.map(count => Size(count)))
-  expect shares.given.sum(row => row.sum()) == most_possible(samples, stock)
+  expect shares.given.sum(row => row.sum())
+    == most_possible(samples, stock.map(count => Int(count)))
+}
+
+test "a dish is scarce just if more of it would feed someone" (
+  samples: [Sample; 5],
+  stock: [Few; 4],
+) {
+  shares = share(samples.map(sample => sample.request([])), stock.map(count => Size(count)))
+  for dish, is_scarce in shares.scarce_dishes() {
+    more = List.filled_by(4, at => Int(stock[at]) + if at == dish { 1 } else { 0 })
+    expect is_scarce == (most_possible(samples, more) > shares.given.sum(row => row.sum()))
+  }
+}
+
+test "a shortage reaches a dish through a meal that someone already holds" {
+  requests = [
+    asks(0, [:neutral, :neutral, :excluded], held: [1]),
+    asks(1, [:neutral, :excluded, :excluded]),
+  ]
+  expect share(requests, [0, 5, 5]).scarce_dishes() == [true, true, false]
 }

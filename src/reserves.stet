@@ -1,0 +1,63 @@
+// A run packs no reserve that could have been a daily meal, but a household can come to need more
+// before the box is sealed. This decides whether the reserve can still be spared.
+import ./meals { Meals }
+import ./menu { MenuDish, is_safe }
+import ./sharing { Request, Shares, Taste }
+
+// `planned` is the daily meals in a household's unsealed box, and `lacks` is how many more it
+// needs.
+pub data Demand { excludes: List<Text> = [], planned: List<Meals> = [], lacks: Size }
+
+// Each dish's `available` is how many of it are in no box at all.
+pub fn can_spare(box: [Meals], demands: [Demand], unpacked: [MenuDish]) -> Bool {
+  // Whoever could eat one of the box's dishes can have all their daily meals without it.
+  claim every at in 0..demands.size {
+    every dish in unpacked {
+      if result
+          and box.any(line => line.dish_id == dish.id)
+          and is_safe(dish, demands[at].excludes) {
+        top_up(demands, unpacked).given[at].sum() == demands[at].lacks
+      }
+    }
+  }
+
+  // It's only refused if somebody is short.
+  claim result or any at in 0..demands.size {
+    top_up(demands, unpacked).given[at].sum() < demands[at].lacks
+  }
+
+  // Its daily dishes count too, since its client could give one up and eat a reserve meal instead.
+  is_scarce = top_up(demands, unpacked).scarce_dishes()
+  for at, dish in unpacked {
+    if is_scarce[at] and box.any(line => line.dish_id == dish.id) { return false }
+  }
+
+  true
+}
+
+// Shares the unpacked meals among those who lack some. Nothing is saved, so tastes don't matter.
+fn top_up(demands: [Demand], unpacked: [MenuDish]) -> Shares {
+  claim result.given.size == demands.size
+  claim every dish in 0..unpacked.size {
+    sharing.handed_out(result.given, dish) <= unpacked[dish].available
+  }
+
+  claim every at in 0..demands.size {
+    every dish in 0..unpacked.size {
+      result.given[at][dish] == 0 or is_safe(unpacked[dish], demands[at].excludes)
+    }
+  }
+
+  sharing.share(
+    demands.map(demand => demand.request(unpacked)),
+    unpacked.map(dish => dish.available),
+  )
+}
+
+fn Demand.request(self, dishes: [MenuDish]) -> Request {
+  Request {
+    tastes: dishes.map(dish => if dish.is_free_of(@excludes) { Taste.neutral } else { :excluded }),
+    held: dishes.map(dish => Size(meals.total_of(@planned, dish.id))),
+    count: @lacks,
+  }
+}

@@ -1,0 +1,60 @@
+import ./packing { Need, Want }
+import ./samples { daily, fish, menu_with, reserve, stew }
+
+const stew_box: List<Meals> = [daily(stew, 7), reserve(stew, 3)]
+
+test "a reserve can be spared once the unpacked meals cover everyone who could eat it" {
+  expect can_spare(stew_box, [Demand { lacks: 7 }], menu_with(3, 4, 0).dishes)
+  expect not can_spare(stew_box, [Demand { lacks: 7 }], menu_with(3, 3, 0).dishes)
+  expect can_spare(stew_box, [Demand { excludes: ["beef"], lacks: 7 }], menu_with(0, 0, 0).dishes)
+}
+
+test "a reserve can't be spared if it would free a daily meal by a trade" {
+  only_stew = Demand { excludes: ["rice"], lacks: 1 }
+  none_left = menu_with(0, 0, 0).dishes
+  expect not can_spare([daily(stew, 7), reserve(fish, 3)], [only_stew], none_left)
+
+  fish_box: List<Meals> = [daily(fish, 7), reserve(fish, 3)]
+  expect can_spare(fish_box, [only_stew], none_left)
+  expect not can_spare(
+    fish_box,
+    [only_stew, Demand { planned: [daily(stew, 7)], lacks: 0 }],
+    none_left,
+  )
+}
+
+type Few = Int where 0 <= it <= 9
+data Sample { room: Few, daily: Few, reserve: Few, is_excluded: [Bool; 3] }
+
+fn Sample.need(self) -> Need {
+  names: List<Text> = ["beef", "cod", "peanut"]
+  Need {
+    excludes: [0, 1, 2].filter(at => @is_excluded[at]).map(at => copy names[at]),
+    room: @room,
+    daily: Want { target: @daily },
+    reserve: Want { target: @reserve },
+  }
+}
+
+// Otherwise the kitchen would be told to run the packing again, for ever.
+test "every reserve that a run has just packed can be spared" (
+  samples: [Sample; 4],
+  stock: [Few; 3],
+) {
+  var dishes = menu_with(stock[0], stock[1], stock[2]).dishes
+  needs = samples.map(sample => sample.need())
+  boxes = packing.pack(needs, dishes).map(box => box.lines(dishes))
+  for edit dish in dishes {
+    dish.available -= boxes.sum(box => meals.total_of(box, dish.id))
+  }
+
+  demands = List.filled_by(needs.size, at => {
+    planned = boxes[at].filter(line => line.purpose is :daily)
+    lacks = min(samples[at].daily, samples[at].room) - meals.total(planned)
+    Demand { excludes: needs[at].excludes, planned, lacks }
+  })
+
+  for box in boxes {
+    if box.any(line => line.purpose is :reserve) { expect can_spare(box, demands, dishes) }
+  }
+}
