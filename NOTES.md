@@ -6,7 +6,7 @@ SPEC.md gives no numbers, so these are guesses for the owner to confirm.
 - **When is an emergency meal aging, and what becomes of it?** After 90 days in the home. It isn't thrown out: the driver moves it to the daily meals, and a fresh one takes its place.
 - **What is "eating much less"?** Out of at least five planned meals, half or fewer were eaten, or more than a week's worth weren't.
 - **When is a dish piling up?** When a check finds three or more that have been there a week.
-- **May a reserve be packed while someone is short of daily meals?** Only from dishes that can't help them, even by a trade. And a sealed box keeps its reserve if a shortage comes later, unless the kitchen unpacks it.
+- **May a reserve be packed while someone is short of daily meals?** Only from dishes that can't help them, even by a trade. That's asked when the box is planned, and again when it's sealed. A sealed box keeps its reserve if a shortage comes later, unless the kitchen unpacks it.
 
 ## Rules that must always hold
 1. My box never has an ingredient that I've excluded.
@@ -37,7 +37,8 @@ Boxes
 - A box favors the dishes that the freezer has fewest of, and a liked one comes about twice as often. One that's disliked or piling up is only picked when no other that the client can eat is left in stock.
 - A dish counts as piling up until the next check. Its meals still count as food in the home until they're discarded.
 - A household whose sealed box falls short gets a second box for the same day.
-- A box can't be sealed if its slip holds anything back, or its client isn't expecting it. Any box can be dropped, even its held-back meals, since a drop records what happened.
+- A box can't be sealed if its slip holds anything back, or its client isn't expecting it. One with a reserve also can't be if any of its dishes could feed someone whose daily meals aren't covered by their own boxes and the unpacked stock. Running the packing again clears each of those.
+- Any box can be dropped, even its held-back meals, since a drop records what happened.
 - A lower count, or a drop with no box, plans the unsealed boxes again if they no longer fit the count. It's refused if the sealed ones wouldn't.
 
 Calls

@@ -16,11 +16,12 @@ import ./inputs { Paging }
 import ./inspection { MealBox }
 import ./meals { Meals }
 import ./menu { DishCount, Menu, NamedMeals }
+import ./reserve_checks
 
 pub fn add_routes(edit router: http.Router<Text>) {
   router.with(homes.long_request, group => group.query("GET /boxes", list_boxes))
   router.query("GET /boxes/:id", show_box)
-  router.change("POST /boxes/:id/seal", seal)
+  router.with(homes.long_request, group => group.change("POST /boxes/:id/seal", seal))
   router.change("DELETE /boxes/:id", unpack)
 }
 
@@ -138,6 +139,7 @@ fn seal(kitchen: Kitchen, edit tx: Tx, id: Int) -> Slip {
   }
 
   tx.must_change("update {access.editable_boxes(kitchen)} set is_sealed = true where id = {id}")
+  reserve_checks.require_spare(edit tx, find(edit tx, id))
   Slip { ..slip, is_sealed: true }
 }
 

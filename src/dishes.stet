@@ -137,6 +137,11 @@ pub fn fit_boxes_to_counts(edit tx: Tx) {
   if not overdrawn.is_empty() { _ = packing_runs.run(edit tx) }
 }
 
+// The dishes, with only the meals that are in no box as available.
+pub fn load_unpacked(edit tx: Tx) -> List<MenuDish> {
+  tx.all<MenuDish>("select *, count - packed as available from {dish_rows()} dish order by id")
+}
+
 pub fn load_menu(edit tx: Tx) -> Menu {
   Menu {
     dishes: tx.all<MenuDish>(

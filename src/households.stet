@@ -61,6 +61,10 @@ pub fn rows() -> sql.Rows<Household> {
 
 pub fn find(edit tx: Tx, id: Int) -> Household { error.found(tx.find<Household>(rows(), id)) }
 
+pub fn active(edit tx: Tx) -> List<Household> {
+  tx.all<Household>("select * from {rows()} household where is_active order by id")
+}
+
 fn list_households(_: Worker, edit tx: Tx, paging: Paging) -> Page<HouseholdView> {
   page = tx.page<Household>(rows(), "id", paging.page())
   Page { items: page.items.map(household => household.view()), next: page.next }

@@ -404,6 +404,74 @@ test "a lower count shrinks the unsealed boxes, and can't go below the sealed on
   })
 }
 
+fn try_to_seal(box: Int) -> Reply { admin().post("/boxes/{box}/seal", "") }
+
+test "a reserve isn't sealed once it's needed for someone's daily meals" {
+  on = each("monday", "friday")
+  with_server(() => {
+    (_, ada) = (add_dish("Stew", ["beef"], 10), enroll("Ada", reserve: 3))
+    run_packing()
+    ben = enroll("Ben", on: on)
+    expect try_to_seal(box_of(ada).int_at("id")).text_at("code") == "out_of_date"
+    expect box_of(ada).json_at("is_sealed") == "false"
+
+    run_packing()
+    seal_box_of(ada)
+    expect dishes_at(box_of(ada), "meals") == "5 Stew"
+    expect dishes_at(box_of(ben), "meals") == "5 Stew"
+  })
+}
+
+// Each of these leaves Ben, who needed nothing, in need of 7 Stew.
+type Hunger = empty_freezer | trip_canceled | resumed
+
+test "a reserve is sealed after news of a need just if the stock covers that too" {
+  (hunger, count) = (each(Hunger.all), each(16, 17))
+  with_server(() => {
+    (stew, ada, ben) = (add_dish("Stew", ["beef"], count), enroll("Ada", reserve: 3), enroll("Ben"))
+    match hunger {
+      :empty_freezer => _ = check_freezer(ben, [daily(stew, 7)])
+      :trip_canceled => _ = note_away(ben, "2027-03-01", "2027-03-31")
+      :resumed => amend(ben, `{"is_active":false}`)
+    }
+
+    expect run_packing().int_at("meals") == 10
+    match hunger {
+      :empty_freezer => _ = check_freezer(ben, [])
+      :trip_canceled => _ = admin().delete("/absences/1")
+      :resumed => amend(ben, `{"is_active":true}`)
+    }
+
+    expect try_to_seal(box_of(ada).int_at("id")).status() == if count == 17 { 200 } else { 409 }
+  })
+}
+
+test "a reserve is sealed from the last of the stock if nobody else needs it" {
+  with_server(() => {
+    (stew, ada) = (add_dish("Stew", ["beef"], 13), enroll("Ada", reserve: 3))
+    (ben, _) = (enroll("Ben"), enroll("Cy", excludes: ["beef"]))
+    check_freezer(ben, [daily(stew, 4)])
+    expect run_packing().int_at("meals") == 13
+    expect try_to_seal(box_of(ada).int_at("id")).status() == 200
+  })
+}
+
+test "of two reserves that are sealed at once, neither takes a newcomer's daily meals" {
+  with_server(() => {
+    _ = add_dish("Stew", ["beef"], 24)
+    households = [enroll("Ada", reserve: 3), enroll("Ben", reserve: 3)]
+    run_packing()
+    boxes = households.map(household => box_of(household).int_at("id"))
+    cy = enroll("Cy")
+    expect tasks.map_index(2, at => try_to_seal(boxes[at]).status()) == [409, 409]
+
+    run_packing()
+    expect dishes_at(box_of(cy), "meals") == "7 Stew"
+    replanned = households.map(household => box_of(household).int_at("id"))
+    expect tasks.map_index(2, at => try_to_seal(replanned[at]).status()) == [200, 200]
+  })
+}
+
 // Each of these is news that Ada's box of 4 Stew and 3 Satay didn't allow for.
 type News = new_exclusion | corrected_recipe | fuller_freezer | smaller_freezer
 

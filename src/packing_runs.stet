@@ -50,7 +50,7 @@ fn start_run(_: Kitchen, edit tx: Tx) -> Summary { run(edit tx) }
 // Replaces every box that isn't sealed.
 pub fn run(edit tx: Tx) -> Summary {
   menu = dishes.load_menu(edit tx)
-  due = boxes_due(edit tx, menu)
+  due = boxes_due(edit tx, households.active(edit tx), menu)
   in_stock = menu.dishes.filter(dish => dish.available > 0)
   packed = packing.pack(due.map(next => next.need), in_stock)
 
@@ -68,10 +68,8 @@ pub fn run(edit tx: Tx) -> Summary {
 const batch_size = 100
 
 // The soonest is first, which gives it the odd meal in a shortage.
-fn boxes_due(edit tx: Tx, menu: Menu) -> List<NextBox> {
+pub fn boxes_due(edit tx: Tx, active: [Household], menu: Menu) -> List<NextBox> {
   today = calendar.today()
-  active =
-    tx.all<Household>("select * from {households.rows()} household where is_active order by id")
   var due = List<NextBox>()
   for batch in active.chunks(batch_size) {
     waiting = boxes.load(edit tx, batch.map(household => household.id))

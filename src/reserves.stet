@@ -1,12 +1,28 @@
 // A run packs no reserve that could have been a daily meal, but a household can come to need more
 // before the box is sealed. This decides whether the reserve can still be spared.
+import ./inspection { MealBox }
 import ./meals { Meals }
-import ./menu { MenuDish, is_safe }
+import ./menu { Menu, MenuDish, is_safe }
 import ./sharing { Request, Shares, Taste }
 
 // `planned` is the daily meals in a household's unsealed box, and `lacks` is how many more it
 // needs.
 pub data Demand { excludes: List<Text> = [], planned: List<Meals> = [], lacks: Size }
+
+// The demand of a household that needs this many daily meals besides those in its sealed boxes.
+pub fn Demand.new(excludes: [Text], needed: Size, boxes: [MealBox], menu: Menu) -> Demand {
+  planned = daily_meals(boxes.filter(box => not box.is_sealed), excludes, menu)
+  Demand { excludes, planned, lacks: max(needed - meals.total(planned), 0) }
+}
+
+// The daily meals in these boxes that their client can eat.
+fn daily_meals(boxes: [MealBox], excludes: [Text], menu: Menu) -> List<Meals> {
+  boxes.flat_map(box => {
+    box.meals.filter(
+      line => line.purpose is :daily and menu.dish(line.dish_id).is_free_of(excludes)
+    )
+  })
+}
 
 // Each dish's `available` is how many of it are in no box at all.
 pub fn can_spare(box: [Meals], demands: [Demand], unpacked: [MenuDish]) -> Bool {
