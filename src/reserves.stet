@@ -1,5 +1,6 @@
 // A run packs no reserve that could have been a daily meal, but a household can come to need more
 // before the box is sealed. This decides whether the reserve can still be spared.
+import ./households { Profile }
 import ./inspection { MealBox }
 import ./meals { Meals }
 import ./menu { Menu, MenuDish, is_safe }
@@ -13,6 +14,13 @@ pub data Demand { excludes: List<Text> = [], planned: List<Meals> = [], lacks: S
 pub fn Demand.new(excludes: [Text], needed: Size, boxes: [MealBox], menu: Menu) -> Demand {
   planned = daily_meals(boxes.filter(box => not box.is_sealed), excludes, menu)
   Demand { excludes, planned, lacks: max(needed - meals.total(planned), 0) }
+}
+
+// The most that a household's demand could be, whatever its history.
+pub fn greatest_demand(profile: Profile, boxes: [MealBox], menu: Menu) -> Demand {
+  sealed = daily_meals(boxes.filter(box => box.is_sealed), profile.excludes, menu)
+  needed = min(profile.meals_per_week, profile.freezer_capacity) - meals.total(sealed)
+  Demand(profile.excludes, max(needed, 0), boxes, menu)
 }
 
 // The daily meals in these boxes that their client can eat.

@@ -1,5 +1,10 @@
+import ./estimate { ExcludedDish, History, Visit }
+import ./homes { Home }
+import ./meals { Purpose }
+import ./next_box
 import ./packing { Need, Want }
-import ./samples { daily, fish, menu_with, reserve, stew }
+import ./samples { daily, fish, menu_with, reserve, satay, stew }
+import ./schedule { Schedule }
 
 const stew_box: List<Meals> = [daily(stew, 7), reserve(stew, 3)]
 
@@ -57,4 +62,43 @@ test "every reserve that a run has just packed can be spared" (
   for box in boxes {
     if box.any(line => line.purpose is :reserve) { expect can_spare(box, demands, dishes) }
   }
+}
+
+type Dish = Int where 1 <= it <= 3
+data Line { dish: Dish, purpose: Purpose, count: Few }
+type Weekly = Int where 1 <= it <= 21
+
+fn meals_in(lines: [Line]) -> List<Meals> {
+  lines.map(line => Meals { dish_id: line.dish, purpose: line.purpose, count: line.count })
+}
+
+test "no history needs more than the greatest demand" (
+  meals_per_week: Weekly,
+  capacity: Weekly,
+  found: [Line; 2],
+  sealed: [Line; 3],
+  today: Few,
+) {
+  profile = Profile {
+    name: "Ada",
+    delivery_day: :thursday,
+    freezer_capacity: capacity,
+    meals_per_week,
+    excludes: ["peanut"],
+  }
+
+  history = History {
+    enrolled_on: 0,
+    schedule: Schedule { delivery_day: :thursday },
+    meals_per_week,
+    excluded_dishes: [ExcludedDish { dish_id: satay, since: 0 }],
+    visits: [Visit { id: 1, day: 0, kind: :check, meals: meals_in(found) }],
+  }
+
+  boxes = [MealBox { id: 1, household_id: 1, due_on: 7, is_sealed: true, meals: meals_in(sealed) }]
+  no_stock = menu_with(0, 0, 0)
+  next = next_box.for_home(Home { id: 1, profile, history }, boxes, no_stock, today)
+    else panic("a box is due with the sealed one")
+  expect min(next.need.daily.missing(), next.need.room)
+    <= greatest_demand(profile, boxes, no_stock).lacks
 }

@@ -120,9 +120,21 @@ def deliver(box):
     return sum(line["count"] for line in meals)
 
 
+def seal(boxes):
+    return [call("POST", f"/boxes/{box['id']}/seal") for box in boxes]
+
+
+def seal_reserves_in_a_shortage():
+    """Each seal has to replay the histories of those who are short."""
+    boxes = [box for box in every("/boxes") if any(line["purpose"] == "reserve" for line in box["meals"])]
+    assert len(boxes) >= 5
+    for box in timed("sealing 5 reserves in a shortage", lambda: seal(boxes[:5])):
+        call("DELETE", f"/boxes/{box['id']}")
+
+
 def deliver_during_a_run():
     before = sum(dish["count"] for dish in every("/dishes"))
-    sealed = [call("POST", f"/boxes/{box['id']}/seal") for box in call("GET", "/boxes")["items"]]
+    sealed = timed("sealing a page of boxes", lambda: seal(call("GET", "/boxes")["items"]))
     with ThreadPoolExecutor(5) as pool:
         run = pool.submit(call, "POST", "/packing-runs")
         delivered = sum(pool.map(deliver, sealed))
@@ -149,8 +161,10 @@ try:
     timed("setting up", set_up)
     add_history()
     assert len(timed("listing the freezers", lambda: every("/freezers"))) == HOUSEHOLDS
-    for meals_per_household in (2, 4, 5, 20):
+    for meals_per_household in (2, 4, 5, 7):
         pack_with(meals_per_household)
+    seal_reserves_in_a_shortage()
+    pack_with(20)
     timed("delivering during a run", deliver_during_a_run)
     timed("the largest requests", send_largest_requests)
 finally:
