@@ -43,7 +43,7 @@ Record things in the order that they were done, which is best as discard, check,
 
 ## Routes
 
-Every route but `/healthz` takes a bearer token. A coordinator may use them all. A list has `items` and `next`, and takes `limit` and `after`. A write that's repeated within a day with the same `Idempotency-Key` header is only done once.
+Every route but `/healthz` takes a bearer token. A coordinator may use them all. A list has `items` and `next`, and takes `limit` and `after`. A write that's repeated within a day with the same `Idempotency-Key` header is only done once. A drop's key is remembered for good, and a later repeat gets 409.
 
 | Who | Route | Body or query |
 |-|-|-|

@@ -154,6 +154,11 @@ pub fn visits() -> sql.Rows<Visits> { Visits.rows().read_only() }
 pub fn visits_to_record(_: Driver) -> Editable<Visits> { Visits.rows() }
 pub fn visits_to_correct(_: Coordinator) -> Editable<Visits> { Visits.rows() }
 
+pub type DropKeys {}
+DropKeys is tables.Shared { name = "drop_key" }
+
+pub fn drop_keys(_: Driver) -> Editable<DropKeys> { DropKeys.rows() }
+
 // ### Calls
 
 pub type Calls {}

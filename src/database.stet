@@ -136,5 +136,14 @@ pub Migrations is db.Schema {
       "dish",
       "count >= (select coalesce(sum(count), 0) from box_line where dish_id = dish.id)",
     ),
+    db.step(
+      "create_drop_key",
+      """
+        create table drop_key (
+          account_id bigint not null references account,
+          key_hash bytea not null,
+          primary key (account_id, key_hash))
+        """,
+    ),
   ]
 }

@@ -36,9 +36,30 @@ fn drop_box(driver: Driver, edit tx: Tx, id: Int, report: Report) -> Created<Vis
   Created(visit)
 }
 
-fn drop_extras(driver: Driver, edit tx: Tx, id: Int, report: Report) -> Created<VisitRow> {
+data Keyed is http.Header { idempotency_key: Text }
+
+fn drop_extras(
+  driver: Driver,
+  edit tx: Tx,
+  id: Int,
+  keyed: Keyed,
+  report: Report,
+) -> Created<VisitRow> {
+  use_up_key(driver, edit tx, keyed.idempotency_key)
   visit = visits.record(driver, edit tx, id, :drop, report)
   dishes.withdraw(driver, edit tx, report.meals)
   dishes.fit_boxes_to_counts(edit tx)
   Created(visit)
+}
+
+// The library forgets a key after a day, and a driver's phone can be out of reach for longer. A key
+// can be too long for an index, so its hash is kept.
+fn use_up_key(driver: Driver, edit tx: Tx, key: Str) {
+  added = tx.execute_and_count("""
+    insert into {access.drop_keys(driver)} (account_id, key_hash)
+    values ({access.account_id(driver.worker)}, sha256({key.bytes})) on conflict do nothing
+    """)
+  if added == 0 {
+    fail error.conflict("a drop with that key was already recorded", code: "already_done")
+  }
 }

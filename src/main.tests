@@ -545,6 +545,27 @@ test "a drop with no box needs a key, counts once, and takes from unsealed boxes
   })
 }
 
+test "a drop with no box counts once, even if it's sent again days later" {
+  is_removed = each(false, true)
+  with_server(() => {
+    (stew, path) = (add_dish("Stew", ["beef"], 20), "/households/{enroll("Ada")}/drops")
+    (dev, dot) = (hire("dev", "driver"), hire("dot", "driver"))
+    body = report([daily(stew, 4)])
+    visit = dev.with_header("idempotency-key", "a").post(path, body).int_at("id")
+    if is_removed { _ = admin().delete("/visits/{visit}") }
+
+    pass_days(3)
+    expect dev.with_header("idempotency-key", "a").post(path, body).status() == 409
+    expect kitchen_count(stew) == 16
+
+    // Each driver's keys are their own, and may be of any length.
+    long_key = List.filled_by(2_000, n => "{n * n}").join("")
+    expect dot.with_header("idempotency-key", "a").post(path, body).status() == 201
+    expect dot.with_header("idempotency-key", long_key).post(path, body).status() == 201
+    expect kitchen_count(stew) == 8
+  })
+}
+
 test "a box's drop counts once, even if a reply is lost" {
   set_time_limit(120s)
   with_server(() => {
