@@ -3,6 +3,7 @@
 import error
 import json
 import keys { FakeKeys }
+import sql
 import tasks
 import server/access_test { Customer }
 import server/db { Schema }
@@ -285,6 +286,24 @@ test "eating much less raises one call, and after that's closed only a new repor
     pass_days(7)
     check_freezer(ada, [daily(stew, 11)])
     expect open_calls() == 1
+  })
+}
+
+test "open calls come a page at a time, and only coordinators see any page" {
+  with_server(() => {
+    stew = add_dish("Stew", ["beef"], 0)
+    households = [enroll("Ada"), enroll("Ben"), enroll("Cy")]
+    for days in [0, 7] {
+      pass_days(days)
+      for household in households { check_freezer(household, [daily(stew, 7)]) }
+    }
+
+    expect admin().post("/calls/2/close", `{"outcome":"He was away."}`).status() == 204
+    first = admin().get("/calls?limit=1")
+    path = "/calls?limit=1&after={first.text_at("next")}"
+    expect first.text_at("items.0.name") == "Ada"
+      and admin().get(path).text_at("items.0.name") == "Cy"
+    for role in ["driver", "kitchen"] { expect hire(role, role).get(path).status() == 403 }
   })
 }
 
@@ -626,6 +645,35 @@ test "over fifteen weeks a small freezer stays stocked, and its reserve is repla
 
 // ## Every route
 
+// A call takes days to raise, so these servers start with clients who enrolled a month ago.
+const longtime_clients: Sql = """
+  insert into household (enrolled_at, name, address, phone, delivery_day, freezer_capacity,
+    meals_per_week, reserve_target, is_active, likes, dislikes)
+  select '2027-02-01 12:00Z', 'Longtime ' || n, '', '', 'tuesday', 9, 7, 0, false,
+    array[]::bigint[], array[]::bigint[]
+  from generate_series(1, 6) n
+  """
+
+fn with_longtime_clients(scene: fn()) {
+  test_db.run(main, database.Migrations.steps, inserts: [longtime_clients], scene)
+}
+
+// Raises three calls, closes one, and reads both pages of the others.
+fn set_up_calls(name: Str, coordinator: TestClient, dish: Int) {
+  first = if name == access_test.names[0] { 1 } else { 4 }
+  for household in first..first + 3 {
+    for day in ["2027-02-08", "2027-02-15"] {
+      body = json.object().put("day", day).put("meals", List.filled(1, daily(dish, 7))).finish()
+      expect coordinator.post("/households/{household}/checks", body).status() == 201
+    }
+  }
+
+  call = coordinator.get("/calls").int_at("items.0.id")
+  expect coordinator.post("/calls/{call}/close", `{"outcome":"No answer."}`).status() == 204
+  next = coordinator.get("/calls?limit=1").text_at("next")
+  expect coordinator.get("/calls?limit=1&after={next}").int_at("items.size") == 1
+}
+
 // Sends each route a request that works, and leaves records for the generated requests to use.
 fn set_up_service(name: Str) -> Customer {
   (coordinator, cook, driver) =
@@ -644,6 +692,7 @@ fn set_up_service(name: Str) -> Customer {
     .post("/households/{ben}/drops", report([daily(dish, 1)]))
   run_packing()
   _ = drop_box(driver, seal_box_of(ada), [daily(dish, 1)])
+  set_up_calls(name, coordinator, dish)
 
   Customer {
     people: [coordinator, cook, driver],
@@ -669,7 +718,7 @@ fn set_up_service(name: Str) -> Customer {
 // Everyone works for the one service and shares its records, so only the roles are kept apart.
 test "each route refuses the roles that it isn't for" {
   set_time_limit(5m)
-  access_test.run(with_server, set_up_service, [:shared("/*")])
+  access_test.run(with_longtime_clients, set_up_service, [:shared("/*")])
 }
 
 // Each seed takes about 20 seconds.
@@ -677,13 +726,5 @@ type SearchSeed = request_search.Seed where it < 16
 
 test "no sequence of requests breaks a rule or gets a 500" (seed: SearchSeed) {
   set_time_limit(5m)
-
-  // Raising a call takes days, so the search never has one to close, and would go on trying.
-  request_search.run(
-    with_server,
-    seed,
-    set_up_service,
-    except: ["POST /calls/:id/close"],
-    requests: 250,
-  )
+  request_search.run(with_longtime_clients, seed, set_up_service, requests: 250)
 }
