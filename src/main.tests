@@ -10,6 +10,7 @@ import server/db { Schema }
 import server/request_search
 import server/scenarios { Reply, TestClient, anonymous, as_user, kill, start, wait }
 import server/test_db
+import ./audit
 import ./meals { Meals }
 import ./samples { daily, reserve }
 
@@ -678,7 +679,7 @@ fn set_up_calls(name: Str, coordinator: TestClient, dish: Int) {
 fn set_up_service(name: Str) -> Customer {
   (coordinator, cook, driver) =
     (hire(name, "coordinator"), hire("{name} cook", "kitchen"), hire("{name} driver", "driver"))
-  dish = add_dish("{name} stew", ["{name} beef"], 20)
+  dish = add_dish("{name} stew", ["{name} beef"], 35)
   (ada, ben) = (enroll("{name} Ada", reserve: 2), enroll("{name} Ben"))
   _ = coordinator.put(
     "/dishes/{dish}/ingredients",
@@ -693,6 +694,13 @@ fn set_up_service(name: Str) -> Customer {
   run_packing()
   _ = drop_box(driver, seal_box_of(ada), [daily(dish, 1)])
   set_up_calls(name, coordinator, dish)
+
+  // A run gives the unsealed boxes new ids, so a sealed one is left for the routes that take an id.
+  _ = cook.delete("/boxes/{box_of(ben).int_at("id")}")
+  _ = enroll("{name} Cy", capacity: 9, reserve: 2)
+  run_packing()
+  seal_box_of(ben)
+  _ = coordinator.get("/boxes")
 
   Customer {
     people: [coordinator, cook, driver],
@@ -721,10 +729,18 @@ test "each route refuses the roles that it isn't for" {
   access_test.run(with_longtime_clients, set_up_service, [:shared("/*")])
 }
 
-// Each seed takes about 20 seconds.
-type SearchSeed = request_search.Seed where it < 16
+// The search itself only notices what the database refuses, so each of its runs ends with an audit.
+fn with_audit(scene: fn()) {
+  with_longtime_clients(() => {
+    scene()
+    audit.finish(admin())
+  })
+}
+
+// Each seed takes about 7 seconds.
+type SearchSeed = request_search.Seed where it < 48
 
 test "no sequence of requests breaks a rule or gets a 500" (seed: SearchSeed) {
   set_time_limit(5m)
-  request_search.run(with_longtime_clients, seed, set_up_service, requests: 250)
+  request_search.run(with_audit, seed, set_up_service, requests: 250)
 }

@@ -1,0 +1,92 @@
+// Holds a running server to rules 1 to 5 from its replies alone, whatever it has been sent. This
+// uses none of the server's own rules, so that a slip in one can't hide here too.
+import json { Json }
+import server/scenarios { TestClient }
+
+data Dish is Json { id: Int, ingredients: List<Text>, count: Int }
+data Household is Json { id: Int, excludes: List<Text>, freezer_capacity: Int }
+pub data Line is Json { dish_id: Int, purpose: Text, count: Int }
+
+pub data Slip is Json {
+  id: Int,
+  household_id: Int,
+  due_on: Text,
+  is_sealed: Bool,
+  meals: List<Line>,
+  hold_back: List<Line>,
+}
+
+data Shortfall is Json { household_id: Int, daily: Int, cause: Text }
+
+pub type Service { dishes: List<Dish>, households: List<Household>, pub readonly slips: List<Slip> }
+
+fn all_of(admin: TestClient, path: Str) -> Text {
+  reply = admin.get("{path}?limit=100")
+  expect reply.int_at("items.size") < 100
+  reply.json_at("items")
+}
+
+pub fn look_at(admin: TestClient) -> Service {
+  Service {
+    dishes: json.decode<List<Dish>>(all_of(admin, "/dishes")),
+    households: json.decode<List<Household>>(all_of(admin, "/households")),
+    slips: json.decode<List<Slip>>(all_of(admin, "/boxes")),
+  }
+}
+
+fn Service.can_eat(self, household_id: Int, dish_id: Int) -> Bool {
+  household = @households.filter(household => household.id == household_id)[0]
+  dish = @dishes.filter(dish => dish.id == dish_id)[0]
+  not dish.ingredients.any(ingredient => household.excludes.has(ingredient))
+}
+
+fn Service.packed(self, dish_id: Int) -> Int {
+  @slips
+    .flat_map(slip => slip.meals + slip.hold_back)
+    .sum(line => if line.dish_id == dish_id { line.count } else { 0 })
+}
+
+pub fn Slip.reserve_dishes(self) -> List<Int> {
+  @meals.filter(line => line.purpose == "reserve").map(line => line.dish_id)
+}
+
+// Rules 1, 2 and 4, which hold at every moment.
+pub fn Service.expect_safe(self) {
+  for household in @households {
+    lines = @slips.filter(slip => slip.household_id == household.id).flat_map(slip => slip.meals)
+    expect lines.all(line => @can_eat(household.id, line.dish_id))
+    expect lines.sum(line => line.count) <= household.freezer_capacity
+  }
+
+  for dish in @dishes { expect @packed(dish.id) <= dish.count }
+}
+
+// Runs the packing, after which rules 3 and 5 hold too. Returns the dishes that would feed someone
+// who's left short for want of stock.
+pub fn run_packing(admin: TestClient) -> ignorable List<Int> {
+  short = json.decode<List<Shortfall>>(admin.post("/packing-runs", "").json_at("short"))
+  hungry = short.filter(shortfall => shortfall.daily > 0 and shortfall.cause == "stock")
+  service = look_at(admin)
+  service.expect_safe()
+
+  wanted = service.dishes.filter(dish => {
+    hungry.any(shortfall => service.can_eat(shortfall.household_id, dish.id))
+  })
+
+  for dish in wanted { expect service.packed(dish.id) == dish.count }
+  for slip in service.slips.filter(slip => not slip.is_sealed) {
+    expect slip.hold_back.is_empty()
+    expect not wanted.any(dish => slip.reserve_dishes().has(dish.id))
+  }
+
+  wanted.map(dish => dish.id)
+}
+
+// Checks the boxes as they are, and that a run then plans boxes that can all be sealed.
+pub fn finish(admin: TestClient) {
+  look_at(admin).expect_safe()
+  run_packing(admin)
+  for slip in look_at(admin).slips {
+    expect admin.post("/boxes/{slip.id}/seal", "").status() == 200
+  }
+}
