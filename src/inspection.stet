@@ -4,7 +4,7 @@
 import ./calendar { Day }
 import ./freezer { Freezer }
 import ./homes { Home }
-import ./meals { Meals }
+import ./meals { Meals, Purpose }
 import ./menu { Menu, is_safe }
 
 // A box that hasn't been delivered yet.
@@ -15,6 +15,28 @@ pub fn MealBox.arrives_on(self, today: Day) -> Day { max(@due_on, today) }
 
 pub data Verdict { deliver: List<Meals> = [], hold_back: List<Meals> = [] }
 
+spec fn count_of(lines: [Meals], dish_id: Int, purpose: Purpose) -> Int {
+  lines.sum(line => if line.dish_id == dish_id and line.purpose == purpose {
+    line.count
+  } else {
+    0
+  })
+}
+
+pub spec fn count_for(lines: [Meals], purpose: Purpose) -> Int {
+  lines.sum(line => if line.purpose == purpose { line.count } else { 0 })
+}
+
+spec fn can_eat(dish_id: Int, menu: Menu, excludes: [Text]) -> Bool {
+  menu.dishes.first_where(dish => dish.id == dish_id) is some(dish) and is_safe(dish, excludes)
+}
+
+pub spec fn safe_count(lines: [Meals], purpose: Purpose, menu: Menu, excludes: [Text]) -> Int {
+  lines.sum(line => {
+    if line.purpose == purpose and can_eat(line.dish_id, menu, excludes) { line.count } else { 0 }
+  })
+}
+
 // Holds back what's excluded, and what doesn't fit. The daily meals get the room first.
 pub fn sort_out(lines: [Meals], menu: Menu, excludes: [Text], room: Size) -> Verdict {
   claim every line in result.deliver {
@@ -23,11 +45,55 @@ pub fn sort_out(lines: [Meals], menu: Menu, excludes: [Text], room: Size) -> Ver
 
   claim result.deliver.sum(line => line.count) <= room
 
-  var verdict = Verdict {}, room_left = room
-  for line in lines.filter(line => line.purpose is :daily)
-      + lines.filter(line => line.purpose is :reserve) {
-    invariant verdict.deliver.sum(kept => kept.count) + room_left == room
+  // Every meal is on one list or the other.
+  claim every dish_id: Int {
+    every purpose: Purpose {
+      count_of(result.deliver, dish_id, purpose) + count_of(result.hold_back, dish_id, purpose)
+        == count_of(lines, dish_id, purpose)
+    }
+  }
 
+  // A safe daily meal is only held back if daily meals take all the room, and a safe reserve meal
+  // only if no room is left.
+  claim count_for(result.deliver, :daily) == min(safe_count(lines, :daily, menu, excludes), room)
+  claim count_for(result.deliver, :reserve)
+    == min(safe_count(lines, :reserve, menu, excludes), room - count_for(result.deliver, :daily))
+
+  var verdict = Verdict {}
+  room_left = verdict.add(lines, :daily, menu, excludes, room)
+  _ = verdict.add(lines, :reserve, menu, excludes, room_left)
+  verdict
+}
+
+// Adds the lines that are for this purpose, and returns the room that's left.
+fn Verdict.add(
+  edit self,
+  lines: [Meals],
+  purpose: Purpose,
+  menu: Menu,
+  excludes: [Text],
+  room: Size,
+) -> Size {
+  var room_left = room
+  for at, line in lines {
+    invariant room_left == max(room - safe_count(lines[..at], purpose, menu, excludes), 0)
+    invariant @deliver.sum(kept => kept.count) + room_left
+      == (old @deliver).sum(kept => kept.count) + room
+    invariant every other: Purpose {
+      count_for(@deliver, other)
+        == count_for(old @deliver, other) + if other == purpose { room - room_left } else { 0 }
+    }
+
+    invariant every dish_id: Int {
+      every other: Purpose {
+        count_of(@deliver, dish_id, other) + count_of(@hold_back, dish_id, other)
+          == count_of(old @deliver, dish_id, other)
+            + count_of(old @hold_back, dish_id, other)
+            + if other == purpose { count_of(lines[..at], dish_id, other) } else { 0 }
+      }
+    }
+
+    if line.purpose != purpose { continue }
     count = if menu.dish(line.dish_id).is_free_of(excludes) {
       min(line.count, room_left)
     } else {
@@ -35,13 +101,11 @@ pub fn sort_out(lines: [Meals], menu: Menu, excludes: [Text], room: Size) -> Ver
     }
 
     room_left -= count
-    if count > 0 { verdict.deliver.push(Meals { ..line, count }) }
-    if count < line.count {
-      verdict.hold_back.push(Meals { ..line, count: line.count - count })
-    }
+    if count > 0 { @deliver.push(Meals { ..line, count }) }
+    if count < line.count { @hold_back.push(Meals { ..line, count: line.count - count }) }
   }
 
-  verdict
+  room_left
 }
 
 pub fn MealBox.inspect(self, home: Home, freezer: Freezer, menu: Menu) -> Verdict {
