@@ -10,10 +10,26 @@ pub data Lot { dish_id: Int, count: Size, since: Day }
 
 pub fn Lot.is_aging(self, day: Day) -> Bool { day - @since >= reserve_life }
 
-// The oldest lot is first, and none is empty.
+// The oldest lot is first.
 pub type Shelf { pub readonly lots: List<Lot> = [] }
+  claim every lot in @lots { lot.count > 0 }
 
-pub fn Shelf.total(self) -> Size { @count(_ => true) }
+pub spec fn Shelf.size(self) -> Int { @lots.sum(lot => lot.count) }
+
+spec fn count_of(lots: [Lot], dish_id: Int) -> Int {
+  lots.sum(lot => if lot.dish_id == dish_id { lot.count } else { 0 })
+}
+
+// The meals that aren't of an excluded dish.
+pub spec fn Shelf.food(self, excluded: [Int]) -> Int {
+  @lots.sum(lot => if excluded.has(lot.dish_id) { 0 } else { lot.count })
+}
+
+pub fn Shelf.total(self) -> Size {
+  claim result == @size()
+
+  @count(_ => true)
+}
 
 pub fn Shelf.edible(self, excluded: [Int]) -> Size { @count(lot => not excluded.has(lot.dish_id)) }
 
@@ -23,6 +39,8 @@ pub fn Shelf.count(self, matches: fn(Lot) -> Bool) -> Size {
 
 // Adds up the lots that match, for each dish.
 pub fn Shelf.by_dish(self, matches: fn(Lot) -> Bool) -> Map<Int, Size> {
+  claim result.values().sum() == @lots.sum(lot => if matches(lot) { lot.count } else { 0 })
+
   var counts = Map<Int, Size>()
   for lot in @lots {
     if matches(lot) { counts.get_or_insert(lot.dish_id, 0) += lot.count }
@@ -37,8 +55,27 @@ fn Shelf.add(edit self, lot: Lot) {
 
 // Takes meals from the lots that match, oldest first. Returns how many it couldn't find.
 fn Shelf.remove(edit self, count: Size, matches: fn(Lot) -> Bool) -> Size {
+  claim result == max(count - (old @lots).sum(lot => if matches(lot) { lot.count } else { 0 }), 0)
+  claim @size() == (old self).size() - (count - result)
+  claim if result == count { @lots == old @lots }
+  claim every dish_id: Int {
+    if every lot in old @lots { lot.dish_id != dish_id or not matches(lot) } {
+      count_of(@lots, dish_id) == count_of(old @lots, dish_id)
+    }
+  }
+
   var missing = count
-  for edit lot in @lots {
+  for at, edit lot in @lots {
+    invariant missing
+      == max(count - (old @lots)[..at].sum(each => if matches(each) { each.count } else { 0 }), 0)
+    invariant @lots.sum(each => each.count) == (old self).size() - (count - missing)
+    invariant if missing == count { @lots == old @lots }
+    invariant every dish_id: Int {
+      if every each in old @lots { each.dish_id != dish_id or not matches(each) } {
+        count_of(@lots, dish_id) == count_of(old @lots, dish_id)
+      }
+    }
+
     if not matches(lot) { continue }
     taken = min(missing, lot.count)
     lot.count -= taken
@@ -52,18 +89,28 @@ fn Shelf.remove(edit self, count: Size, matches: fn(Lot) -> Bool) -> Size {
 // Returns a shelf with just the counted meals, which are taken to be this one's newest. Any that
 // this one can't account for are dated `unknown_since`.
 fn Shelf.recounted(self, counted: [Meals], unknown_since: Day) -> Shelf {
+  claim result.size() == counted.sum(line => line.count)
+
   var undated = Map<Int, Size>()
   for line in counted { undated.get_or_insert(line.dish_id, 0) += line.count }
 
   var shelf = Shelf {}
   for lot in reverse @lots {
+    invariant shelf.size() + undated.values().sum() == counted.sum(line => line.count)
+
     edit left = undated.get(lot.dish_id) else continue
     count = min(left, lot.count)
     left -= count
     shelf.add(Lot { ..lot, count })
   }
 
-  for dish_id, count in undated { shelf.add(Lot { dish_id, count, since: unknown_since }) }
+  for dish_id, count in undated {
+    invariant shelf.size() + _rest.entry_list().sum(entry => entry.value)
+      == counted.sum(line => line.count)
+
+    shelf.add(Lot { dish_id, count, since: unknown_since })
+  }
+
   shelf.lots.sort_by(lot => (lot.since, lot.dish_id))
   shelf
 }
@@ -71,6 +118,12 @@ fn Shelf.recounted(self, counted: [Meals], unknown_since: Day) -> Shelf {
 pub type Freezer { pub readonly daily: Shelf, pub readonly reserve: Shelf }
 
 pub fn Freezer.new() -> Freezer { Freezer { daily: Shelf {}, reserve: Shelf {} } }
+
+pub spec fn Freezer.size(self) -> Int { @daily.size() + @reserve.size() }
+
+pub spec fn Freezer.food(self, excluded: [Int]) -> Int {
+  @daily.food(excluded) + @reserve.food(excluded)
+}
 
 pub fn Freezer.total(self) -> Size { @daily.total() + @reserve.total() }
 
@@ -86,14 +139,21 @@ pub fn Freezer.aging_reserve(self, day: Day, excluded: [Int]) -> Map<Int, Size> 
 
 // A check can find more than the freezer was thought to fit.
 pub fn Freezer.room(self, capacity: Size) -> Size {
-  claim if @total() >= capacity { result == 0 } else { @total() + result == capacity }
+  claim if @size() >= capacity { result == 0 } else { @size() + result == capacity }
 
   max(capacity - @total(), 0)
 }
 
 // Moves the aging reserve to the daily meals.
 pub fn Freezer.rotate(edit self, day: Day) {
-  for lot in @reserve.lots {
+  claim @size() == (old self).size()
+  claim every lot in @reserve.lots { day - lot.since < reserve_life }
+
+  for at, lot in @reserve.lots {
+    invariant @daily.size()
+        + @reserve.lots[..at].filter(each => not each.is_aging(day)).sum(each => each.count)
+      == (old self).daily.size() + @reserve.lots[..at].sum(each => each.count)
+
     if lot.is_aging(day) { @daily.add(Lot { ..lot, since: day }) }
   }
 
@@ -102,6 +162,8 @@ pub fn Freezer.rotate(edit self, day: Day) {
 
 // The driver rotates the reserve with each drop.
 pub fn Freezer.receive(edit self, day: Day, dropped: [Meals]) {
+  claim @size() == (old self).size() + dropped.sum(line => line.count)
+
   @rotate(day)
   for line in dropped {
     edit shelf = if line.purpose is :daily { @daily } else { @reserve }
@@ -112,13 +174,23 @@ pub fn Freezer.receive(edit self, day: Day, dropped: [Meals]) {
 // Which dishes were eaten is a guess. So if the discarded dish was thought to be gone, another was
 // eaten in its place. That can't be an excluded dish, or one that only came today.
 pub fn Freezer.discard(edit self, day: Day, discarded: [Meals], excluded: [Int]) {
+  claim 0 <= (old self).size() - @size() <= discarded.sum(line => line.count)
+
   var misjudged = List<(Purpose, Size)>()
-  for line in discarded {
+  for at, line in discarded {
+    invariant @size() <= (old self).size()
+    invariant (old self).size() - @size() + misjudged.sum(each => each.1)
+      == discarded[..at].sum(each => each.count)
+
     edit shelf = if line.purpose is :daily { @daily } else { @reserve }
     misjudged.push((line.purpose, shelf.remove(line.count, lot => lot.dish_id == line.dish_id)))
   }
 
-  for (purpose, count) in misjudged {
+  for at, (purpose, count) in misjudged {
+    invariant @size() <= (old self).size()
+    invariant (old self).size() - @size() + misjudged[at..].sum(each => each.1)
+      <= discarded.sum(each => each.count)
+
     edit shelf = if purpose is :daily { @daily } else { @reserve }
     _ = shelf.remove(count, lot => lot.since < day and not excluded.has(lot.dish_id))
   }
@@ -126,6 +198,16 @@ pub fn Freezer.discard(edit self, day: Day, discarded: [Meals], excluded: [Int])
 
 // Eats the oldest daily meal, leaving the shunned dishes for last, or else one from the reserve.
 pub fn Freezer.eat_one(edit self, shunned: [Int], excluded: [Int]) {
+  // One meal goes if there's any food, and it isn't of an excluded dish.
+  claim @size() == (old self).size() - min((old self).food(excluded), 1)
+  claim every dish_id in excluded {
+    count_of(@daily.lots, dish_id) == count_of(old @daily.lots, dish_id)
+      and count_of(@reserve.lots, dish_id) == count_of(old @reserve.lots, dish_id)
+  }
+
+  // The reserve is left alone while there's a daily meal to eat.
+  claim if (old self).daily.food(excluded) > 0 { @reserve == old @reserve }
+
   if @daily.remove(1, lot => not excluded.has(lot.dish_id) and not shunned.has(lot.dish_id)) == 0 {
     return
   }
@@ -138,6 +220,8 @@ pub fn Freezer.eat_one(edit self, shunned: [Int], excluded: [Int]) {
 // may have been there since the previous check. Such a reserve meal could be any age, so it's
 // aging.
 pub fn Freezer.recounted(self, day: Day, counted: [Meals], previous_check: Day) -> Freezer {
+  claim result.size() == counted.sum(line => line.count)
+
   Freezer {
     daily: @daily.recounted(counted.filter(line => line.purpose is :daily), previous_check),
     reserve: @reserve.recounted(
