@@ -73,11 +73,36 @@ pub type Estimate {
   pace_carry: Size = 0,
 }
 
+// The meals that are in the freezer or have been eaten.
+spec fn Estimate.accounted_for(self) -> Int { @freezer.size() + @totals.eaten }
+
+spec fn net_delivered(visits: [Visit]) -> Int {
+  visits.sum(visit => match visit.kind {
+    :drop => visit.meals.sum(line => line.count)
+    :discard => -visit.meals.sum(line => line.count)
+    :check => 0
+  })
+}
+
 pub fn History.estimate(self, day: Day) -> Estimate {
+  // Each meal that was dropped and not discarded is either in the freezer or taken to be eaten.
+  claim result.accounted_for() == net_delivered(@visits)
+
+  // Just after a check, the estimate is what the driver counted.
+  claim if @visits.last() is some(last) and last.kind is :check and day <= last.day {
+    result.freezer.size() == last.meals.sum(line => line.count)
+  }
+
   // A freezer is taken to be empty at enrollment, as if it had been checked.
   start = Mark { day: @enrolled_on, totals: Totals {}, is_check: true }
   var estimate = Estimate { day: @enrolled_on, marks: [start] }
-  for visit in @visits {
+  for at, visit in @visits {
+    invariant estimate.accounted_for() == net_delivered(@visits[..at])
+    invariant if at > 0 and @visits[at - 1].kind is :check {
+      estimate.freezer.size() == @visits[at - 1].meals.sum(line => line.count)
+        and estimate.day >= @visits[at - 1].day
+    }
+
     estimate.advance(self, visit.day)
     match visit.kind {
       :drop => estimate.note_drop(visit.meals)
@@ -98,6 +123,14 @@ pub fn Estimate.needs_check(self, history: History) -> Bool {
 
 // Eats the meals of each day before `day`.
 fn Estimate.advance(edit self, history: History, day: Day) {
+  claim @day == max(old @day, day)
+  claim @accounted_for() == (old self).accounted_for() and @freezer.size() <= (old @freezer).size()
+
+  // Nothing is eaten on days away.
+  claim if every passed in old @day..day { not history.schedule.is_home(passed) } {
+    @freezer == old @freezer
+  }
+
   while @day < day {
     if history.schedule.is_home(@day) {
       @plan_carry += history.meals_per_week_on(@day)
@@ -111,6 +144,12 @@ fn Estimate.advance(edit self, history: History, day: Day) {
 }
 
 fn Estimate.pass_mealtime(edit self, excluded: [Int]) {
+  claim @accounted_for() == (old self).accounted_for()
+  claim 0 <= (old @freezer).size() - @freezer.size() <= 1
+
+  // A bare freezer is never taken for a poor appetite.
+  claim if (old @freezer).daily.food(excluded) == 0 { @totals.expected == old @totals.expected }
+
   @left_on_plan = min(@left_on_plan, @freezer.daily.edible(excluded))
   if @left_on_plan > 0 {
     @left_on_plan -= 1

@@ -21,6 +21,13 @@ pub data Reading { since: Day, until: Day, eaten: Size, expected: Size } where e
 // That's the latest check that's far enough back, or for a discard, a visit of two weeks ago if
 // it's later.
 pub fn latest_reading(marks: [Mark]) -> Reading? {
+  // There's always a reading once five meals have been expected since a check.
+  claim if marks.last() is some(end) {
+    every mark in marks {
+      if mark.is_check and end.totals.expected - mark.totals.expected >= 5 { result is not none }
+    }
+  }
+
   end = try marks.last()
   start = try marks.last_where(mark => {
     is_baseline = mark.is_check or (not end.is_check and end.day - mark.day >= discard_window)
