@@ -7,7 +7,7 @@ import server/db { Page, Tx }
 import server/http
 import server/row_ids { Id }
 import server/verbs { Verbs }
-import ./access { Households, Kitchen, Worker }
+import ./access { Dishes, Households, Kitchen, Worker }
 import ./calendar { Day }
 import ./dishes
 import ./homes { Home }
@@ -15,7 +15,7 @@ import ./households { Household }
 import ./inputs { Paging }
 import ./inspection { MealBox }
 import ./meals { Meals }
-import ./menu { DishCount, Menu, NamedMeals }
+import ./menu { DishCount, Menu, NamedMeals, is_safe }
 import ./reserve_checks
 
 pub fn add_routes(edit router: http.Router<Text>) {
@@ -79,6 +79,21 @@ data Slip is Json {
 }
 
 fn slip_for(box: MealBox, all_boxes: [MealBox], home: Home, menu: Menu, today: Day) -> Slip {
+  // The driver is told to leave nothing that's excluded.
+  claim every line in result.meals {
+    any dish in menu.dishes {
+      Id<Dishes>(dish.id) == line.dish_id and is_safe(dish, home.profile.excludes)
+    }
+  }
+
+  // It all fits beside the estimate and the household's earlier boxes.
+  claim result.meals.sum(line => line.count) <= inspection.room_after(
+    home.history.estimate(max(box.due_on, today)).freezer,
+    all_boxes.filter(other => other.household_id == home.id and other.id < box.id),
+    home,
+    menu,
+  )
+
   day = box.arrives_on(today)
   estimate = home.history.estimate(day)
   excluded = home.history.excluded_on(day)

@@ -125,6 +125,13 @@ pub spec fn Freezer.food(self, excluded: [Int]) -> Int {
   @daily.food(excluded) + @reserve.food(excluded)
 }
 
+// The food that's there for daily meals, once the reserve has been rotated on that day.
+pub spec fn Freezer.daily_food(self, day: Day, excluded: [Int]) -> Int {
+  @daily.food(excluded) + @reserve.lots.sum(lot => {
+    if day - lot.since >= reserve_life and not excluded.has(lot.dish_id) { lot.count } else { 0 }
+  })
+}
+
 pub fn Freezer.total(self) -> Size { @daily.total() + @reserve.total() }
 
 pub fn Freezer.by_dish(self, matches: fn(Lot) -> Bool) -> Map<Int, Size> {
@@ -148,8 +155,22 @@ pub fn Freezer.room(self, capacity: Size) -> Size {
 pub fn Freezer.rotate(edit self, day: Day) {
   claim @size() == (old self).size()
   claim every lot in @reserve.lots { day - lot.since < reserve_life }
+  claim every excluded: List<Int> {
+    @daily.food(excluded) == (old self).daily_food(day, excluded)
+  }
 
   for at, lot in @reserve.lots {
+    invariant every excluded: List<Int> {
+      @daily.food(excluded)
+        == (old self).daily.food(excluded) + @reserve.lots[..at].sum(each => {
+          if day - each.since >= reserve_life and not excluded.has(each.dish_id) {
+            each.count
+          } else {
+            0
+          }
+        })
+    }
+
     invariant @daily.size()
         + @reserve.lots[..at].filter(each => not each.is_aging(day)).sum(each => each.count)
       == (old self).daily.size() + @reserve.lots[..at].sum(each => each.count)
@@ -163,9 +184,20 @@ pub fn Freezer.rotate(edit self, day: Day) {
 // The driver rotates the reserve with each drop.
 pub fn Freezer.receive(edit self, day: Day, dropped: [Meals]) {
   claim @size() == (old self).size() + dropped.sum(line => line.count)
+  claim every excluded: List<Int> {
+    0
+      <= @daily_food(day, excluded) - (old self).daily_food(day, excluded)
+      <= meals.count_for(dropped, :daily)
+  }
 
   @rotate(day)
-  for line in dropped {
+  for at, line in dropped {
+    invariant every excluded: List<Int> {
+      0
+        <= @daily_food(day, excluded) - (old self).daily_food(day, excluded)
+        <= meals.count_for(dropped[..at], :daily)
+    }
+
     edit shelf = if line.purpose is :daily { @daily } else { @reserve }
     shelf.add(Lot { dish_id: line.dish_id, count: line.count, since: day })
   }

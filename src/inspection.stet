@@ -4,7 +4,7 @@
 import ./calendar { Day }
 import ./freezer { Freezer }
 import ./homes { Home }
-import ./meals { Meals, Purpose }
+import ./meals { Meals, Purpose, count_for }
 import ./menu { Menu, is_safe }
 
 // A box that hasn't been delivered yet.
@@ -21,10 +21,6 @@ spec fn count_of(lines: [Meals], dish_id: Int, purpose: Purpose) -> Int {
   } else {
     0
   })
-}
-
-pub spec fn count_for(lines: [Meals], purpose: Purpose) -> Int {
-  lines.sum(line => if line.purpose == purpose { line.count } else { 0 })
 }
 
 spec fn can_eat(dish_id: Int, menu: Menu, excludes: [Text]) -> Bool {
@@ -44,6 +40,8 @@ pub fn sort_out(lines: [Meals], menu: Menu, excludes: [Text], room: Size) -> Ver
   }
 
   claim result.deliver.sum(line => line.count) <= room
+  claim result.deliver.sum(line => line.count)
+    == count_for(result.deliver, :daily) + count_for(result.deliver, :reserve)
 
   // Every meal is on one list or the other.
   claim every dish_id: Int {
@@ -112,6 +110,17 @@ pub fn MealBox.inspect(self, home: Home, freezer: Freezer, menu: Menu) -> Verdic
   sort_out(@meals, menu, home.profile.excludes, freezer.room(home.profile.freezer_capacity))
 }
 
+// The meals for one purpose, in all of these boxes, that the client can eat.
+pub spec fn safe_in(boxes: [MealBox], purpose: Purpose, home: Home, menu: Menu) -> Int {
+  boxes.sum(box => safe_count(box.meals, purpose, menu, home.profile.excludes))
+}
+
+// The room that's left if all that the client can eat of these boxes goes in the freezer.
+pub spec fn room_after(freezer: Freezer, boxes: [MealBox], home: Home, menu: Menu) -> Int {
+  coming = safe_in(boxes, :daily, home, menu) + safe_in(boxes, :reserve, home, menu)
+  max(home.profile.freezer_capacity - freezer.size() - coming, 0)
+}
+
 // Returns the freezer as it will be once these boxes have been put in it, in order.
 pub fn after_boxes(
   take freezer: Freezer,
@@ -120,7 +129,23 @@ pub fn after_boxes(
   menu: Menu,
   day: Day,
 ) -> Freezer {
-  for box in boxes {
+  claim max(home.profile.freezer_capacity - result.size(), 0)
+    == room_after(old freezer, boxes, home, menu)
+  claim every excluded: List<Int> {
+    0
+      <= result.daily_food(day, excluded) - (old freezer).daily_food(day, excluded)
+      <= safe_in(boxes, :daily, home, menu)
+  }
+
+  for at, box in boxes {
+    invariant max(home.profile.freezer_capacity - freezer.size(), 0)
+      == room_after(old freezer, boxes[..at], home, menu)
+    invariant every excluded: List<Int> {
+      0
+        <= freezer.daily_food(day, excluded) - (old freezer).daily_food(day, excluded)
+        <= safe_in(boxes[..at], :daily, home, menu)
+    }
+
     freezer.receive(day, box.inspect(home, freezer, menu).deliver)
   }
 

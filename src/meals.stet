@@ -16,3 +16,7 @@ pub fn total(lines: [Meals]) -> Int { lines.sum(line => line.count) }
 pub fn total_of(lines: [Meals], dish_id: Int) -> Int {
   lines.sum(line => if line.dish_id == dish_id { line.count } else { 0 })
 }
+
+pub spec fn count_for(lines: [Meals], purpose: Purpose) -> Int {
+  lines.sum(line => if line.purpose == purpose { line.count } else { 0 })
+}

@@ -1,7 +1,7 @@
 // Works out when a household's next box is due, and what it has to make up.
 import ./calendar { Day }
 import ./homes { Home }
-import ./inspection { MealBox }
+import ./inspection { MealBox, room_after, safe_in }
 import ./menu { Menu }
 import ./packing { Need, Want }
 
@@ -10,6 +10,34 @@ pub data NextBox { household_id: Int, due_on: Day, need: Need }
 // Returns none if no box is due within a week. If the household has sealed boxes, this one goes
 // with them, and only needs what they lack.
 pub fn for_home(home: Home, sealed: [MealBox], menu: Menu, today: Day) -> NextBox? {
+  claim if result is some(next) {
+    next.household_id == home.id
+      and next.due_on >= today
+      and next.need.excludes == home.profile.excludes
+  }
+
+  // The room is what the estimate and the sealed boxes leave.
+  claim if result is some(next) {
+    next.need.room == room_after(home.history.estimate(next.due_on).freezer, sealed, home, menu)
+  }
+
+  // The daily meals that it's taken to have are the freezer's food, and at most the sealed boxes'.
+  claim if result is some(next) {
+    0
+      <= next.need.daily.held.values().sum()
+        - home.history.estimate(next.due_on).freezer
+          .daily_food(next.due_on, home.history.excluded_on(next.due_on))
+      <= safe_in(sealed, :daily, home, menu)
+  }
+
+  // It should have its plan's meals for each day to be covered, rounded up.
+  claim if result is some(next) {
+    0
+      <= 7 * next.need.daily.target
+        - home.history.schedule.days_to_cover(next.due_on) * home.profile.meals_per_week
+      < 7
+  }
+
   due_on = try (sealed.first()?.arrives_on(today) else next_delivery(home, today))
   if not home.expects_box_on(due_on) { return none }
   NextBox { household_id: home.id, due_on, need: need_on(due_on, home, sealed, menu) }
