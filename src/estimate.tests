@@ -100,3 +100,10 @@ test "the estimate is exact for a client who keeps to the plan" (
     }
   }
 }
+
+test "a check takes a meal to be newly rotated if it could be, even if that one was thought eaten" {
+  var history = enrolled().then(0, :drop, [reserve(stew, 1)]).then(1, :drop, [daily(stew, 3)])
+  history.schedule.absences = [Absence { first: 1, last: none }]
+  history = history.then(90, :drop, [daily(fish, 1)]).then(90, :check, [daily(stew, 3)])
+  expect history.estimate(90).freezer.daily.lots.map(lot => lot.since) == [1, 90]
+}

@@ -1,6 +1,8 @@
-import ./estimate { ExcludedDish, History, Visit }
+import ./calendar { Weekday }
+import ./estimate { Estimate, EarlierPlan, ExcludedDish, History, Visit, VisitKind }
 import ./households { Profile }
-import ./meals { Meals }
+import ./meals { Meals, Purpose }
+import ./plain { Meal, PlainHome }
 import ./samples { daily, fish, menu_with, reserve, satay, stew }
 import ./schedule { Absence, Schedule }
 
@@ -76,4 +78,170 @@ test "no box is due for a client who's paused, or away until further notice" {
   paused.profile.is_active = false
   away.history.schedule.absences = [Absence { first: 2, last: none }]
   expect for_home(each(paused, away), [], menu_with(0, 0, 0), each(6, 7, 8)) is none
+}
+
+// ## Against a real home
+
+type Weekly = Int where 1 <= it <= 21
+type Few = Int where 0 <= it <= 9
+type Dish = Int where 1 <= it <= 3
+type Capacity = Int where 0 <= it <= 40
+
+// A real home, and all that the service has been told about it.
+data World { real: PlainHome, home: Home }
+
+fn World.new(meals_per_week: Weekly, capacity: Capacity, delivery_day: Weekday) -> World {
+  profile = Profile {
+    name: "Ada",
+    delivery_day,
+    freezer_capacity: capacity,
+    meals_per_week,
+    excludes: [],
+  }
+
+  history = History { enrolled_on: 0, schedule: Schedule { delivery_day }, meals_per_week }
+  World { real: PlainHome { meals_per_week }, home: Home { id: 1, profile, history } }
+}
+
+fn World.report(edit self, kind: VisitKind, take lines: List<Meals>) {
+  id = @home.history.visits.size
+  @home.history.visits.push(Visit { id, day: @real.day, kind, meals: lines })
+}
+
+fn World.drop(edit self, lines: [Meals]) {
+  @real.receive(lines)
+  @report(:drop, lines)
+}
+
+fn World.estimate(self) -> Estimate { @home.history.estimate(@real.day) }
+
+fn World.check(edit self) {
+  @report(:check, @real.count())
+
+  // A reserve meal that was eaten might instead have aged, and joined the daily meals. Nothing that
+  // a driver reports could tell, so then the service's guess at their ages is as good as any.
+  if @real.has_eaten_reserve and @real.day >= 90 {
+    lots = @estimate().freezer.daily.lots
+    guessed = lots.flat_map(lot => List.filled(lot.count, Meal {
+      dish_id: lot.dish_id,
+      purpose: :daily,
+      since: lot.since,
+    }))
+
+    expect guessed.map(meal => meal.dish_id).sorted()
+      == @real.meals.filter(meal => meal.purpose is :daily).map(meal => meal.dish_id).sorted()
+    @real.meals = guessed + @real.meals.filter(meal => meal.purpose is :reserve)
+  }
+
+  @real.tidy()
+}
+
+fn World.is_worrying(self) -> Bool { @estimate().finding?.is_much_less else false }
+
+type Event =
+  | days_pass(Few)
+  | drop(Dish, Purpose, Few)
+  | discard(Dish, Few)
+  | check
+  | trip(Few, Few)
+  | season_away
+  | new_plan(Weekly)
+  | exclude(Dish)
+
+const main_ingredients: List<Text> = ["beef", "cod", "peanut"]
+
+fn World.leave(edit self, first: Day, last: Day) {
+  for day in first..=last { @real.away.push(day) }
+  @home.history.schedule.absences.push(Absence { first, last })
+}
+
+fn World.happen(edit self, event: Event) {
+  today = @real.day
+  match event {
+    :days_pass(days) => for _ in 0..days { @real.pass_day() }
+    :drop(dish_id, purpose, count) => @drop([Meals { dish_id, purpose, count }])
+    :discard(dish_id, most) => {
+      lines = @real.discard(dish_id, most)
+      @report(:discard, lines)
+    }
+    :check => @check()
+    :trip(start, length) => @leave(today + start, today + start + length)
+    :season_away => {
+      @leave(today, today + 84)
+      for _ in 0..85 { @real.pass_day() }
+    }
+    :new_plan(meals_per_week) => {
+      replaced = EarlierPlan { until: today, meals_per_week: @home.history.meals_per_week }
+      @home.history.earlier_plans.push(replaced)
+      @home.history.meals_per_week = meals_per_week
+      @home.profile.meals_per_week = meals_per_week
+      @real.meals_per_week = meals_per_week
+    }
+    :exclude(dish_id) => {
+      @real.excluded.push(dish_id)
+      @home.profile.excludes.push_unique(main_ingredients[dish_id - 1])
+      @home.history.excluded_dishes.push(ExcludedDish { dish_id, since: today })
+    }
+  }
+}
+
+// What the next box's need should be, found by living until it comes with the sealed boxes.
+fn World.expect_need(self, next: NextBox, sealed: [MealBox]) {
+  var real = copy @real
+  while real.day < next.due_on { real.pass_day() }
+  expect not real.away.has(real.day)
+
+  capacity = @home.profile.freezer_capacity
+  real.rotate()
+  for box in sealed {
+    for line in box.meals.sorted_by(line => line.purpose is :reserve) {
+      fits = min(line.count, max(capacity - real.meals.size, 0))
+      if not real.excluded.has(line.dish_id) { real.receive([Meals { ..line, count: fits }]) }
+    }
+  }
+
+  var days_at_home = 1, day = real.day + 1
+  while (day + 3) % 7 != Int(@home.profile.delivery_day) {  // Day 0 is a Thursday.
+    if not real.away.has(day) { days_at_home += 1 }
+    day += 1
+  }
+
+  expect next.need.room == max(capacity - real.meals.size, 0)
+  expect next.need.daily.missing()
+    == max((days_at_home * real.meals_per_week).ceil_div(7) - real.food(:daily), 0)
+  expect next.need.reserve.missing() == max(@home.profile.reserve_target - real.food(:reserve), 0)
+}
+
+test "for a client who keeps to the plan, the estimate and the next box's need are exact" (
+  meals_per_week: Weekly,
+  capacity: Capacity,
+  delivery_day: Weekday,
+  events: [Event; 24],
+  sealed_lines: List<(Dish, Purpose, Few)>,
+) {
+  var world = World(meals_per_week, capacity, delivery_day)
+  lines = sealed_lines.first_items(4)
+    .map(((dish_id, purpose, count)) => Meals { dish_id, purpose, count })
+  for event in events {
+    world.happen(event)
+    freezer = world.estimate().freezer
+    for dish_id in 1..=3 {
+      counted = world.real.meals.filter(meal => meal.dish_id == dish_id)
+      expect freezer.daily.count(lot => lot.dish_id == dish_id)
+        == counted.count(meal => meal.purpose is :daily)
+      expect freezer.reserve.count(lot => lot.dish_id == dish_id)
+        == counted.count(meal => meal.purpose is :reserve)
+    }
+
+    expect not world.is_worrying()
+
+    due_on = world.real.day + 2
+    sealed = lines.chunks(2)
+      .map(pair => MealBox { id: 1, household_id: 1, due_on, is_sealed: true, meals: pair })
+    if for_home(world.home, sealed, menu_with(0, 0, 0), world.real.day) is some(next) {
+      world.expect_need(next, sealed)
+    } else {
+      expect world.real.away.any(day => day >= world.real.day)
+    }
+  }
 }

@@ -1,0 +1,90 @@
+// A real home, a meal at a time, written from NOTES.md. Tests compare the estimate with it, so it
+// mustn't share any of the estimate's code.
+import ./meals { Meals, Purpose }
+
+pub data Meal { dish_id: Int, purpose: Purpose, since: Int }
+
+pub data PlainHome {
+  day: Int = 0,
+  meals_per_week: Int = 7,
+  appetite: Int = 100,  // The percentage of their planned meals that the client eats.
+  excluded: List<Int> = [],
+  away: List<Int> = [],
+  meals: List<Meal> = [],  // In the order that they'll be eaten, other things being equal.
+  shunned: List<Int> = [],
+  eaten: Int = 0,
+  missed: Int = 0,  // The times that the client wanted a meal, and had no daily one.
+  has_eaten_reserve: Bool = false,  // Since the last check.
+  sevenths: Int = 0,
+  hundredths: Int = 0,
+}
+
+pub fn PlainHome.food(self, purpose: Purpose) -> Int {
+  @meals.count(meal => meal.purpose == purpose and not @excluded.has(meal.dish_id))
+}
+
+pub fn PlainHome.pass_day(edit self) {
+  if not @away.has(@day) { @sevenths += @meals_per_week }
+  while @sevenths >= 7 {
+    @sevenths -= 7
+    @hundredths += @appetite
+    if @hundredths >= 100 {
+      @hundredths -= 100
+      @eat()
+    }
+  }
+
+  @day += 1
+}
+
+fn PlainHome.eat(edit self) {
+  if @food(:daily) == 0 { @missed += 1 }
+  at = @meals.find_min_by(meal => {
+    is_daily = meal.purpose is :daily
+    (@excluded.has(meal.dish_id), not is_daily, is_daily and @shunned.has(meal.dish_id))
+  }) else return
+
+  if @excluded.has(@meals[at].dish_id) { return }
+  if @meals.remove(at).purpose is :reserve { @has_eaten_reserve = true }
+  @eaten += 1
+}
+
+// Moves the aging reserve to the daily meals.
+pub fn PlainHome.rotate(edit self) {
+  today = @day
+  aging = @meals.filter(meal => meal.purpose is :reserve and today - meal.since >= 90)
+  @meals.retain(meal => not aging.has(meal))
+  for meal in aging { @meals.push(Meal { ..meal, purpose: :daily, since: today }) }
+}
+
+pub fn PlainHome.receive(edit self, lines: [Meals]) {
+  @rotate()
+  for line in lines {
+    for _ in 0..line.count {
+      @meals.push(Meal { dish_id: line.dish_id, purpose: line.purpose, since: @day })
+    }
+  }
+}
+
+// Throws out up to this many of a dish, oldest first, and returns the driver's report.
+pub fn PlainHome.discard(edit self, dish_id: Int, most: Int) -> List<Meals> {
+  var lines = List<Meals>()
+  while lines.size < most and @meals.find_where(meal => meal.dish_id == dish_id) is some(at) {
+    lines.push(Meals { dish_id, purpose: @meals.remove(at).purpose, count: 1 })
+  }
+
+  lines
+}
+
+pub fn PlainHome.count(self) -> List<Meals> {
+  @meals.map(meal => Meals { dish_id: meal.dish_id, purpose: meal.purpose, count: 1 })
+}
+
+// After a check, the oldest meals are in front, and the client leaves for last what has piled up.
+pub fn PlainHome.tidy(edit self) {
+  @meals.sort_by(meal => (meal.since, meal.dish_id))
+  stale = @meals.filter(meal => meal.purpose is :daily and @day - meal.since >= 7)
+  @shunned =
+    stale.map(meal => meal.dish_id).filter(id => stale.count(meal => meal.dish_id == id) >= 3)
+  @has_eaten_reserve = false
+}
