@@ -42,5 +42,5 @@ Boxes
 - A lower count, or a drop with no box, plans the unsealed boxes again if they no longer fit the count. It's refused if the sealed ones wouldn't.
 
 Calls
-- A check is judged against an earlier check, and a discard of meals that were thought eaten against about the last two weeks. Days away and days with no daily meals don't count.
+- A check is judged against an earlier check, and a discard of meals that were thought eaten against about the last two weeks. Days away and days with no daily meals don't count. Once a slow eater would have run out by keeping to the plan, a day only counts if the next check finds a daily meal that was there on it.
 - A household has one open call at most. Only a coordinator closes it, and only another report raises another.

@@ -64,6 +64,10 @@ pub type Estimate {
 
   // The daily meals that would be left if the client had kept to their plan since the last check.
   left_on_plan: Size = 0,
+
+  // A slow eater is sent less, and so may or may not have had food once `left_on_plan` ran out.
+  // This has the day of each such mealtime since the last check.
+  doubtful_mealtimes: List<Day> = [],
   totals: Totals = Totals {},
   marks: List<Mark>,
   pace: Percent = 100,
@@ -150,10 +154,13 @@ fn Estimate.pass_mealtime(edit self, excluded: [Int]) {
   // A bare freezer is never taken for a poor appetite.
   claim if (old @freezer).daily.food(excluded) == 0 { @totals.expected == old @totals.expected }
 
-  @left_on_plan = min(@left_on_plan, @freezer.daily.edible(excluded))
+  edible = @freezer.daily.edible(excluded)
+  @left_on_plan = min(@left_on_plan, edible)
   if @left_on_plan > 0 {
     @left_on_plan -= 1
     @totals.expected += 1
+  } else if edible > 0 {
+    @doubtful_mealtimes.push(@day)
   }
 
   @pace_carry += @pace
@@ -193,12 +200,22 @@ fn Estimate.note_check(edit self, history: History, visit: Visit) {
   @untouched = @freezer
   @left_on_plan = @freezer.daily.total()
   @checked_on = @day
+  @settle_doubts(history.excluded_on(@day))
 
   @piling_up = @freezer.daily.by_dish(lot => @day - lot.since >= pile_age)
   @piling_up.retain((_, count) => count >= pile_size)
 
   @mark(is_check: true)
   @pace = @take_reading(history, visit)?.pace() else 100
+}
+
+// A daily meal that a check finds was there to be eaten at every mealtime since it came.
+fn Estimate.settle_doubts(edit self, excluded: [Int]) {
+  if @freezer.daily.lots.first_where(lot => not excluded.has(lot.dish_id)) is some(oldest) {
+    @totals.expected += @doubtful_mealtimes.count(day => day >= oldest.since)
+  }
+
+  @doubtful_mealtimes.clear()
 }
 
 fn Estimate.mark(edit self, is_check: Bool) {

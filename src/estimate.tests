@@ -107,3 +107,13 @@ test "a check takes a meal to be newly rotated if it could be, even if that one 
   history = history.then(90, :drop, [daily(fish, 1)]).then(90, :check, [daily(stew, 3)])
   expect history.estimate(90).freezer.daily.lots.map(lot => lot.since) == [1, 90]
 }
+
+test "sending less to a slow eater doesn't hide it when they eat much less" {
+  var history = enrolled().then(0, :drop, [daily(stew, 7)]).then(7, :check, [daily(stew, 3)])
+  expect not history.worries(7)
+  for day in [7, 14, 21, 28] { history = history.then(day, :drop, [daily(stew, 4)]) }
+
+  // Of 28 planned meals, she ate 13 and had food left over, or ate all 19 that she was sent.
+  expect history.then(35, :check, [daily(stew, 6)]).worries(35)
+  expect not history.then(35, :check, []).worries(35)
+}

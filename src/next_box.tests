@@ -245,3 +245,92 @@ test "for a client who keeps to the plan, the estimate and the next box's need a
     }
   }
 }
+
+// ## Served for months
+
+// A day of the service, with ample stock. The driver brings any box that's due, and counts the
+// freezer first if the slip asks for it, or if they want to.
+fn World.serve_day(edit self, wants_to_check: Bool) {
+  if @box_due() is not none {
+    if wants_to_check or @estimate().needs_check(@home.history) { @check() }
+    dishes = menu_with(99, 99, 99).dishes
+    lines = @box_due().map(next => packing.pack([next.need], dishes)[0].lines(dishes)) else []
+    if not lines.is_empty() { @drop(lines) }
+  }
+
+  @real.pass_day()
+}
+
+fn World.box_due(self) -> NextBox? {
+  next = try for_home(@home, [], menu_with(0, 0, 0), @real.day)
+  if next.due_on == @real.day { next } else { none }
+}
+
+type Soon = Int where 0 <= it < 110
+
+test "a client who keeps to the plan never runs out, overflows or is called" (
+  meals_per_week: Weekly,
+  spare_room: Few,
+  trips: [(Soon, Few); 3],
+  check_days: [Soon; 4],
+) {
+  capacity = meals_per_week + 3 + spare_room
+  var world = World(meals_per_week, capacity, :thursday)
+  for (first, length) in trips { world.leave(first, first + length) }
+  for day in 0..110 {
+    world.serve_day(check_days.any(check_day => check_day / 7 == day / 7))
+    expect world.real.missed == 0 and world.real.meals.size <= capacity and not world.is_worrying()
+  }
+}
+
+type Appetite = Int where 0 <= it <= 100
+type PoorAppetite = Int where 0 <= it <= 45
+type MostDays = Int where 5 <= it <= 21
+
+test "a client whose appetite falls below half is noticed by the second check" (
+  meals_per_week: MostDays,
+  spare_room: Few,
+  before: Appetite,
+  after: PoorAppetite,
+  falls_on: Soon,
+  check_days: [Soon; 2],
+) {
+  var world = World(meals_per_week, meals_per_week + 3 + spare_room, :thursday)
+  world.real.appetite = before
+  var checks = 0
+  loop {
+    day = world.real.day
+    if day == falls_on { world.real.appetite = after }
+    world.serve_day(day < falls_on and check_days.any(check_day => check_day / 7 == day / 7))
+    if day >= falls_on and world.estimate().checked_on == day {
+      if world.is_worrying() { return }
+      checks += 1
+    }
+
+    expect checks < 2 and day <= falls_on + 56
+  }
+}
+
+test "whatever the appetite, a check says what was eaten, and expects no meal that wasn't there" (
+  meals_per_week: Weekly,
+  appetites: [Appetite; 4],
+  trip: (Soon, Few),
+  check_days: [Soon; 4],
+) {
+  var world = World(meals_per_week, meals_per_week + 9, :thursday)
+  world.leave(trip.0, trip.0 + trip.1)
+  var mornings = List<PlainHome>()
+  for day in 0..110 {
+    world.real.appetite = appetites[day / 28]
+    mornings.push(world.real)
+    world.serve_day(check_days.any(check_day => check_day / 7 == day / 7))
+    reading = world.estimate().finding?.reading else continue
+    (first, last) = (mornings[reading.since], mornings[reading.until])
+    expect reading.eaten == last.eaten - first.eaten
+
+    // A reserve meal that was eaten unnoticed is expected as a daily one once it's thought to be
+    // aging.
+    unnoticed = if reading.until > 90 { last.reserves_eaten - first.reserves_eaten } else { 0 }
+    expect reading.expected <= last.offered - first.offered + unnoticed
+  }
+}

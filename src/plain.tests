@@ -13,6 +13,8 @@ pub data PlainHome {
   meals: List<Meal> = [],  // In the order that they'll be eaten, other things being equal.
   shunned: List<Int> = [],
   eaten: Int = 0,
+  reserves_eaten: Int = 0,
+  offered: Int = 0,  // The planned mealtimes at which there was a daily meal to eat.
   missed: Int = 0,  // The times that the client wanted a meal, and had no daily one.
   has_eaten_reserve: Bool = false,  // Since the last check.
   sevenths: Int = 0,
@@ -27,6 +29,7 @@ pub fn PlainHome.pass_day(edit self) {
   if not @away.has(@day) { @sevenths += @meals_per_week }
   while @sevenths >= 7 {
     @sevenths -= 7
+    if @food(:daily) > 0 { @offered += 1 }
     @hundredths += @appetite
     if @hundredths >= 100 {
       @hundredths -= 100
@@ -45,7 +48,11 @@ fn PlainHome.eat(edit self) {
   }) else return
 
   if @excluded.has(@meals[at].dish_id) { return }
-  if @meals.remove(at).purpose is :reserve { @has_eaten_reserve = true }
+  if @meals.remove(at).purpose is :reserve {
+    @has_eaten_reserve = true
+    @reserves_eaten += 1
+  }
+
   @eaten += 1
 }
 
