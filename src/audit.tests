@@ -2,18 +2,18 @@
 // uses none of the server's own rules, so that a slip in one can't hide here too.
 import json { Json }
 import server/scenarios { TestClient }
+import ./meals { Meals }
 
 data Dish is Json { id: Int, ingredients: List<Text>, count: Int }
 data Household is Json { id: Int, excludes: List<Text>, freezer_capacity: Int }
-pub data Line is Json { dish_id: Int, purpose: Text, count: Int }
 
 pub data Slip is Json {
   id: Int,
   household_id: Int,
   due_on: Text,
   is_sealed: Bool,
-  meals: List<Line>,
-  hold_back: List<Line>,
+  meals: List<Meals>,
+  hold_back: List<Meals>,
 }
 
 data Shortfall is Json { household_id: Int, daily: Int, cause: Text }
@@ -40,14 +40,18 @@ fn Service.can_eat(self, household_id: Int, dish_id: Int) -> Bool {
   not dish.ingredients.any(ingredient => household.excludes.has(ingredient))
 }
 
-fn Service.packed(self, dish_id: Int) -> Int {
-  @slips
+pub fn Service.count_of(self, dish_id: Int) -> Int {
+  @dishes.filter(dish => dish.id == dish_id)[0].count
+}
+
+pub fn packed_in(slips: [Slip], dish_id: Int) -> Int {
+  slips
     .flat_map(slip => slip.meals + slip.hold_back)
     .sum(line => if line.dish_id == dish_id { line.count } else { 0 })
 }
 
 pub fn Slip.reserve_dishes(self) -> List<Int> {
-  @meals.filter(line => line.purpose == "reserve").map(line => line.dish_id)
+  @meals.filter(line => line.purpose is :reserve).map(line => line.dish_id)
 }
 
 // Rules 1, 2 and 4, which hold at every moment.
@@ -58,12 +62,11 @@ pub fn Service.expect_safe(self) {
     expect lines.sum(line => line.count) <= household.freezer_capacity
   }
 
-  for dish in @dishes { expect @packed(dish.id) <= dish.count }
+  for dish in @dishes { expect packed_in(@slips, dish.id) <= dish.count }
 }
 
-// Runs the packing, after which rules 3 and 5 hold too. Returns the dishes that would feed someone
-// who's left short for want of stock.
-pub fn run_packing(admin: TestClient) -> ignorable List<Int> {
+// Runs the packing, after which rules 3 and 5 hold too.
+pub fn run_packing(admin: TestClient) {
   short = json.decode<List<Shortfall>>(admin.post("/packing-runs", "").json_at("short"))
   hungry = short.filter(shortfall => shortfall.daily > 0 and shortfall.cause == "stock")
   service = look_at(admin)
@@ -73,13 +76,11 @@ pub fn run_packing(admin: TestClient) -> ignorable List<Int> {
     hungry.any(shortfall => service.can_eat(shortfall.household_id, dish.id))
   })
 
-  for dish in wanted { expect service.packed(dish.id) == dish.count }
+  for dish in wanted { expect packed_in(service.slips, dish.id) == dish.count }
   for slip in service.slips.filter(slip => not slip.is_sealed) {
     expect slip.hold_back.is_empty()
     expect not wanted.any(dish => slip.reserve_dishes().has(dish.id))
   }
-
-  wanted.map(dish => dish.id)
 }
 
 // Checks the boxes as they are, and that a run then plans boxes that can all be sealed.

@@ -12,6 +12,7 @@ import server/scenarios { Reply, TestClient, anonymous, as_user, kill, start, wa
 import server/test_db
 import ./audit
 import ./meals { Meals }
+import ./plain_service
 import ./samples { daily, reserve }
 
 with scenarios
@@ -641,6 +642,19 @@ test "over fifteen weeks a small freezer stays stocked, and its reserve is repla
     }
 
     expect kitchen_count(stew) == 200 - 15 * 7 - 3 and open_calls() == 0
+  })
+}
+
+// ## Against real homes
+
+test "the server's freezers and boxes agree with three real homes" (
+  counts: [plain_service.Many; 3],
+  steps: [plain_service.Step; 20],
+) {
+  set_time_limit(120s)
+  with_server(() => {
+    var service = plain_service.open(admin(), counts)
+    for step in steps { service.take_step(step) }
   })
 }
 

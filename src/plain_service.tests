@@ -1,0 +1,277 @@
+// Three real homes and a kitchen, which report all that they do to a running server. After each
+// step, its freezers and boxes are compared with the homes. Every client keeps to their plan.
+import json
+import time { Date }
+import server/scenarios { Reply, TestClient, kill, start, wait }
+import ./audit { Slip }
+import ./meals { Meals }
+import ./plain { PlainHome }
+
+type Id = Int where 1 <= it <= 3
+type Few = Int where 1 <= it <= 4
+pub type Many = Int where 1 <= it <= 21
+
+pub type Step =
+  | run
+  | seal(Id)
+  | seal_and_run(Id)
+  | deliver(Id)
+  | unpack(Id)
+  | recount(Id, Many)
+  | days_pass(Few)
+  | check(Id)
+  | discard(Id, Id, Many)
+  | exclude(Id, Id)
+  | add_to_recipe(Id, Id)
+  | resize(Id, Many)
+  | new_plan(Id, Many)
+  | trip(Id, Few, Few)
+  | pause_or_resume(Id)
+
+// Day 0 is the Monday on which a scene begins. An ingredient's name is its number.
+fn date(day: Int) -> Text { "{Date.from_day_number(20_878 + day)}" }
+fn names(ingredients: [Int]) -> List<Text> { ingredients.map(number => "{number}") }
+
+const reserve_target = 2
+
+data Client {
+  id: Int,
+  delivery_day: Int,
+  is_active: Bool,
+  capacity: Int = 12,
+  excludes: List<Int> = [],
+  last_drop: Int = -1,
+  home: PlainHome = PlainHome {},
+}
+
+data Dish { recipe: List<Int>, count: Int }
+
+pub type Service {
+  admin: TestClient,
+  clients: Map<Int, Client> = Map(),
+  dishes: Map<Int, Dish> = Map(),
+  is_freshly_packed: Bool = false,
+}
+
+pub fn open(take admin: TestClient, counts: [Many; 3]) -> Service {
+  var service = Service { admin }
+  _ = service.send("POST", "/ingredients", json.object().put("names", names([1, 2, 3])))
+  for id in 1..=3 {
+    (count, delivery_day, is_active) = (counts[id - 1], if id == 2 { 3 } else { 0 }, id != 3)
+    dish = json.object().put("name", "{id}").put("ingredients", names([id])).put("count", count)
+    _ = service.send("POST", "/dishes", dish)
+    service.dishes[id] = Dish { recipe: [id], count }
+
+    profile = json.object()
+      .put("name", "{id}")
+      .put("delivery_day", if delivery_day == 0 { "monday" } else { "thursday" })
+      .put("freezer_capacity", 12)
+      .put("reserve_target", reserve_target)
+      .put("is_active", is_active)
+      .put("excludes", names([]))
+    _ = service.send("POST", "/households", profile)
+    service.clients[id] = Client { id, delivery_day, is_active }
+  }
+
+  service.take_step(:run)
+  service
+}
+
+fn Service.send(self, method: Str, path: Str, take body: json.Writer) -> Reply {
+  reply = @admin.call(method, path, body.finish())
+  expect reply.status() < 300
+  reply
+}
+
+fn Service.amend(self, id: Int, take patch: json.Writer) {
+  _ = @send("PATCH", "/households/{id}", patch)
+}
+
+fn Service.report(self, path: Str, lines: List<Meals>) {
+  _ = @send("POST", path, json.object().put("meals", lines))
+}
+
+pub fn Service.take_step(edit self, step: Step) {
+  slips = audit.look_at(@admin).slips
+  was_freshly_packed = replace(edit @is_freshly_packed, false)
+  match step {
+    :run => _ = @run()
+    :seal(id) | :seal_and_run(id) => {
+      slip = slips.first_where(slip => slip.household_id == id and not slip.is_sealed) else return
+      status = @admin.post("/boxes/{slip.id}/seal", "").status()
+      expect status == 200 or (status == 409 and not was_freshly_packed)
+      if status == 200 and step is :seal_and_run(_) {
+        wanted = @run()
+        expect not slip.reserve_dishes().any(dish_id => wanted.has(dish_id))
+      }
+    }
+    :deliver(id) => if slips.first_where(slip => slip.household_id == id) is some(slip) {
+      @deliver(slip)
+    }
+    :unpack(id) => if slips.first_where(slip => slip.household_id == id) is some(slip) {
+      expect @admin.delete("/boxes/{slip.id}").status() == 204
+    }
+    :recount(id, count) => {
+      is_allowed = count >= audit.packed_in(slips.filter(slip => slip.is_sealed), id)
+      status = @admin.put("/dishes/{id}/count", json.object().put("count", count).finish()).status()
+      expect status == if is_allowed { 200 } else { 409 }
+      if is_allowed { @dishes[id].count = count }
+    }
+    :days_pass(days) => {
+      kill()
+      wait(24h * days)
+      start([])
+      for id in 1..=3 {
+        for _ in 0..days { @clients[id].home.pass_day() }
+      }
+    }
+    :check(id) => {
+      @report("/households/{id}/checks", @clients[id].home.count())
+      @clients[id].home.tidy()
+    }
+    :discard(id, dish_id, most) => {
+      lines = @clients[id].home.discard(dish_id, most)
+      if not lines.is_empty() { @report("/households/{id}/discards", lines) }
+    }
+    :exclude(id, ingredient) => {
+      @clients[id].excludes.push_unique(ingredient)
+      @amend(id, json.object().put("excludes", names(@clients[id].excludes)))
+    }
+    :add_to_recipe(id, ingredient) => {
+      @dishes[id].recipe.push_unique(ingredient)
+      recipe = json.object().put("ingredients", names(@dishes[id].recipe))
+      _ = @send("PUT", "/dishes/{id}/ingredients", recipe)
+    }
+    :resize(id, capacity) => {
+      @clients[id].capacity = capacity
+      @amend(id, json.object().put("freezer_capacity", capacity))
+    }
+    :new_plan(id, meals_per_week) => {
+      @clients[id].home.meals_per_week = meals_per_week
+      @amend(id, json.object().put("meals_per_week", meals_per_week))
+    }
+    :trip(id, start_in, length) => {
+      first = @clients[id].home.day + start_in - 1
+      for day in first..first + length { @clients[id].home.away.push(day) }
+      dates = json.object().put("first_day", date(first)).put("last_day", date(first + length - 1))
+      _ = @send("POST", "/households/{id}/absences", dates)
+    }
+    :pause_or_resume(id) => {
+      @clients[id].is_active = not @clients[id].is_active
+      @amend(id, json.object().put("is_active", @clients[id].is_active))
+    }
+  }
+
+  for id in 1..=3 {
+    excludes = copy @clients[id].excludes
+    @clients[id].home.excluded = @dishes.keys().filter(dish_id => {
+      @dishes[dish_id].recipe.any(ingredient => excludes.has(ingredient))
+    })
+  }
+
+  @compare()
+}
+
+fn Service.deliver(edit self, slip: Slip) {
+  if slip.meals.is_empty() { return }
+  @report("/boxes/{slip.id}/drop", slip.meals)
+  for line in slip.meals { @dishes[line.dish_id].count -= line.count }
+  edit client = @clients[slip.household_id]
+  client.home.receive(slip.meals)
+  client.last_drop = client.home.day
+}
+
+// Rules 1, 2, 4, 6 and 7.
+fn Service.compare(self) {
+  seen = audit.look_at(@admin)
+  seen.expect_safe()
+  expect @admin.get("/calls").int_at("items.size") == 0
+  for id, dish in @dishes { expect seen.count_of(id) == dish.count }
+  for id, client in @clients {
+    expect @admin.get("/households/{id}/freezer").int_at("total") == client.home.meals.size
+
+    slips = seen.slips.filter(slip => slip.household_id == id)
+    home = client.home_on(client.arrival(slips.first() else continue))
+    packed = slips.flat_map(slip => slip.meals + slip.hold_back)
+    safe = packed.filter(line => not home.excluded.has(line.dish_id)).sum(line => line.count)
+    expect slips.sum(slip => slip.meals.sum(line => line.count))
+      == min(safe, max(client.capacity - home.meals.size, 0))
+  }
+}
+
+// Rules 3 and 5. Returns the dishes that would feed someone who's left short.
+fn Service.run(edit self) -> List<Int> {
+  audit.run_packing(@admin)
+  @is_freshly_packed = true
+  all_slips = audit.look_at(@admin).slips
+  var wanted = List<Int>()
+  for id, client in @clients {
+    slips = all_slips.filter(slip => slip.household_id == id)
+    due_on = client.next_box(slips) else {
+      expect slips.all(slip => slip.is_sealed)
+      continue
+    }
+
+    var home = client.home_on(due_on)
+    for slip in slips {
+      expect client.arrival(slip) == due_on
+      home.receive(slip.meals)
+    }
+
+    needed = (client.days_to_cover(due_on) * home.meals_per_week).ceil_div(7)
+    if home.food(:daily) < needed and home.meals.size < client.capacity {
+      wanted.extend(@dishes.keys().filter(dish_id => not home.excluded.has(dish_id)))
+    }
+  }
+
+  for dish_id in wanted {
+    expect audit.packed_in(all_slips, dish_id) == @dishes[dish_id].count
+  }
+
+  for slip in all_slips.filter(slip => not slip.is_sealed) {
+    expect not slip.reserve_dishes().any(dish_id => wanted.has(dish_id))
+  }
+
+  wanted
+}
+
+fn Client.home_on(self, day: Int) -> PlainHome {
+  var home = copy @home
+  while home.day < day { home.pass_day() }
+  home
+}
+
+fn Client.arrival(self, slip: Slip) -> Int {
+  var day = @home.day
+  while date(day) < slip.due_on { day += 1 }
+  day
+}
+
+fn Client.week_start(self, day: Int) -> Int { day - (day - @delivery_day).floor_mod(7) }
+
+fn Client.days_at_home(self, first: Int, end: Int) -> Int {
+  List.filled_by(end - first, at => first + at).count(day => not @home.away.has(day))
+}
+
+fn Client.days_to_cover(self, day: Int) -> Int { @days_at_home(day, @week_start(day) + 7) }
+
+fn Client.next_box(self, slips: [Slip]) -> Int? {
+  if not @is_active { return none }
+  if slips.first_where(slip => slip.is_sealed) is some(sealed) {
+    return if @home.away.has(@arrival(sealed)) { none } else { @arrival(sealed) }
+  }
+
+  (today, left) = (@home.day, @home.food(:daily))
+  can_come_today = @week_start(today) >= 0 and @last_drop < today and not @home.away.has(today)
+  wont_last = left < @days_to_cover(today) * @home.meals_per_week / 7
+  if can_come_today and wont_last and (left == 0 or @last_drop < @week_start(today)) {
+    return today
+  }
+
+  first = max(today, @last_drop + 1)
+  for day in first..first + 7 {
+    if not @home.away.has(day) and @days_at_home(@week_start(day), day) == 0 { return day }
+  }
+
+  none
+}
