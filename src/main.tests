@@ -658,6 +658,24 @@ test "the server's freezers and boxes agree with three real homes" (
   })
 }
 
+type Tight = Int where 4 <= it <= 8
+
+// Long sequences seldom have a reserve, a new need and a seal in that order, with so little stock.
+test "whatever happens between a run and a seal, a sealed reserve isn't anyone's daily meal" (
+  counts: [Tight; 3],
+  news: [plain_service.Step; 2],
+  has_newcomer: Bool,
+  is_first: Bool,
+) {
+  set_time_limit(120s)
+  with_server(() => {
+    var service = plain_service.open(admin(), [counts[0], counts[1], counts[2]])
+    for step in news { service.take_step(step) }
+    if has_newcomer { service.take_step(:pause_or_resume(3)) }
+    service.take_step(:seal_and_run(if is_first { 1 } else { 2 }))
+  })
+}
+
 // ## Every route
 
 // A call takes days to raise, so these servers start with clients who enrolled a month ago.
