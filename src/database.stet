@@ -3,6 +3,17 @@ import server/db
 import server/db_rules
 import server/idempotency_sql
 
+// This is part of migrations that have run, so it can't be edited either.
+const box_suits_household: Literal = """
+  not exists (
+    select 1 from box_line
+    join recipe on recipe.dish_id = box_line.dish_id
+    join exclusion on exclusion.ingredient = recipe.ingredient
+    where box_line.box_id = new.id and exclusion.household_id = new.household_id)
+  and (select coalesce(sum(count), 0) from box_line where box_id = new.id)
+    <= (select freezer_capacity from household where id = new.household_id)
+  """
+
 pub type Migrations {}
 
 // At startup the server runs any of these that it hasn't run before. To change a table, add a step
@@ -145,5 +156,10 @@ pub Migrations is db.Schema {
           primary key (account_id, key_hash))
         """,
     ),
+
+    // An exclusion or a smaller freezer can come at any time, so these two only apply as a box is
+    // planned and as it's sealed. After that, its slip holds meals back.
+    db_rules.on_insert("planned_box_suits", "box", box_suits_household),
+    db_rules.on_update("sealed_box_suits", "box", box_suits_household),
   ]
 }

@@ -390,6 +390,33 @@ test "the database itself refuses to have more packed than counted" {
   })
 }
 
+test "the database itself refuses to plan or seal a box that's excluded or larger than the freezer" {
+  patch = each(`{"excludes":["beef"]}`, `{"freezer_capacity":6}`)
+  with_server(() => {
+    (_, ada, ben) = (add_dish("Stew", ["beef"], 50), enroll("Ada"), enroll("Ben"))
+    run_packing()
+    amend(ada, patch)
+    with db.Pool = db.new_pool(), db.Db = test_db.of_scene() {
+      expect db.execute(
+        db.unchecked("update box set is_sealed = true where household_id = {ada}")
+      ) fails error.Error { .. }
+      expect db.execute(db.unchecked("update box set is_sealed = true where household_id = {ben}"))
+        == 1
+
+      _ = db.execute(db.unchecked("delete from box"))
+      expect db.execute(db.unchecked(plan_seven_stew(ada))) fails error.Error { .. }
+      expect db.execute(db.unchecked(plan_seven_stew(ben))) == 1
+    }
+  })
+}
+
+fn plan_seven_stew(household: Int) -> Sql {
+  """
+    with added as (insert into box (household_id, due_on) values ({household}, '2027-03-01') returning id)
+    insert into box_line select id, 1, 'daily', 7 from added
+    """
+}
+
 // ## Sealing
 
 fn seal_box_of(household: Int) -> ignorable Int {
