@@ -7,6 +7,8 @@ SPEC.md gives no numbers, so these are guesses for the owner to confirm.
 - **What is "eating much less"?** Out of at least five planned meals, half or fewer were eaten, or more than a week's worth weren't.
 - **When is a dish piling up?** When a check finds three or more that have been there a week.
 - **May a reserve be packed while someone is short of daily meals?** Only from dishes that can't help them, even by a trade. That's asked when the box is planned, and again when it's sealed. A sealed box keeps its reserve if a shortage comes later, unless the kitchen unpacks it.
+- **Should a freezer that runs bare get a box at once, if one is already sealed for a later day?** It doesn't. It waits for that day, unless the driver drops the sealed box early or the kitchen unpacks it.
+- **Was a lifted exclusion a mistake, or has it ended?** It's taken never to have applied, so its meals are thought eaten since, until a check says otherwise.
 
 ## Rules that must always hold
 1. My box never has an ingredient that I've excluded.
@@ -32,7 +34,7 @@ The estimate
 
 Boxes
 - A box tops up the daily meals to cover the days at home until the next delivery day, and the reserve to its target.
-- A client who's away on their delivery day gets a box on their first day back. After their first delivery day, a box is due at once if this week's never came and the daily meals won't last, or if those have run out.
+- A client who's away on their delivery day gets a box on their first day back. After their first delivery day, and unless they have a sealed box, a box is due at once if this week's never came and the daily meals won't last, or if those have run out.
 - A shortage is spread so that each household has about the same fraction of what it needs. The odd meal goes to the box that's due soonest.
 - A box favors the dishes that the freezer has fewest of, and a liked one comes about twice as often. One that's disliked or piling up is only picked when no other that the client can eat is left in stock.
 - A dish counts as piling up until the next check. Its meals still count as food in the home until they're discarded.

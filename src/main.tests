@@ -263,6 +263,17 @@ test "a freezer shows the dishes that are piling up, and those that have been ex
   })
 }
 
+test "an exclusion that's lifted is taken never to have applied" {
+  with_server(() => {
+    (satay, ada) = (add_dish("Satay", ["peanut"], 0), enroll("Ada", excludes: ["peanut"]))
+    check_freezer(ada, [daily(satay, 9)])
+    pass_days(4)
+    expect freezer_of(ada).int_at("total") == 9
+    amend(ada, `{"excludes":[]}`)
+    expect freezer_of(ada).int_at("total") == 5
+  })
+}
+
 // ## Calls
 
 fn open_calls() -> Int { admin().get("/calls").int_at("items.size") }
@@ -287,6 +298,23 @@ test "eating much less raises one call, and after that's closed only a new repor
 
     pass_days(7)
     check_freezer(ada, [daily(stew, 11)])
+    expect open_calls() == 1
+  })
+}
+
+test "a discard raises a call, and so does removing the mistaken check that hid it" {
+  is_hidden = each(false, true)
+  with_server(() => {
+    (stew, ada) = (add_dish("Stew", ["beef"], 0), enroll("Ada"))
+    check_freezer(ada, [daily(stew, 7)])
+    mistake = if is_hidden { some(check_freezer(ada, [])) } else { none }
+    pass_days(7)
+    _ = admin().post("/households/{ada}/discards", report([daily(stew, 6)]))
+    if mistake is some(visit) {
+      expect open_calls() == 0
+      _ = admin().delete("/visits/{visit}")
+    }
+
     expect open_calls() == 1
   })
 }
