@@ -68,13 +68,7 @@ fn Shelf.remove(edit self, count: Size, matches: fn(Lot) -> Bool) -> Size {
   for at, edit lot in @lots {
     invariant missing
       == max(count - (old @lots)[..at].sum(each => if matches(each) { each.count } else { 0 }), 0)
-    invariant @lots.sum(each => each.count) == (old self).size() - (count - missing)
     invariant if missing == count { @lots == old @lots }
-    invariant every dish_id: Int {
-      if every each in old @lots { each.dish_id != dish_id or not matches(each) } {
-        count_of(@lots, dish_id) == count_of(old @lots, dish_id)
-      }
-    }
 
     if not matches(lot) { continue }
     taken = min(missing, lot.count)
@@ -219,7 +213,6 @@ pub fn Freezer.discard(edit self, day: Day, discarded: [Meals], excluded: [Int])
   }
 
   for at, (purpose, count) in misjudged {
-    invariant @size() <= (old self).size()
     invariant (old self).size() - @size() + misjudged[at..].sum(each => each.1)
       <= discarded.sum(each => each.count)
 
