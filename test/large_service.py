@@ -121,7 +121,9 @@ def deliver(box):
 
 
 def seal(boxes):
-    return [call("POST", f"/boxes/{box['id']}/seal") for box in boxes]
+    """Five packers work at once."""
+    with ThreadPoolExecutor(5) as pool:
+        return list(pool.map(lambda box: call("POST", f"/boxes/{box['id']}/seal"), boxes))
 
 
 def seal_reserves_in_a_shortage():
