@@ -125,6 +125,15 @@ pub fn Estimate.needs_check(self, history: History) -> Bool {
     >= if is_worrying { worrying_check_life } else { check_life }
 }
 
+// The sevenths of a meal that the plan has for the days at home from `first` up to `end`.
+spec fn History.planned(self, first: Day, end: Day) -> Int {
+  decreases max(end - first, 0)
+
+  if end <= first { return 0 }
+  @planned(first, end - 1)
+    + if @schedule.is_home(end - 1) { @meals_per_week_on(end - 1) } else { 0 }
+}
+
 // Eats the meals of each day before `day`.
 fn Estimate.advance(edit self, history: History, day: Day) {
   claim @day == max(old @day, day)
@@ -135,10 +144,23 @@ fn Estimate.advance(edit self, history: History, day: Day) {
     @freezer == old @freezer
   }
 
+  // Meals never go faster than the plan, which would make room that isn't there.
+  claim 7 * ((old @freezer).size() - @freezer.size()) + @plan_carry
+    <= old @plan_carry + history.planned(old @day, @day)
+
   while @day < day {
+    invariant 7 * ((old @freezer).size() - @freezer.size()) + @plan_carry
+      <= old @plan_carry + history.planned(old @day, @day)
+
     if history.schedule.is_home(@day) {
       @plan_carry += history.meals_per_week_on(@day)
-      for _ in 0..@plan_carry / 7 { @pass_mealtime(history.excluded_on(@day)) }
+      spec before = @freezer.size()
+      for passed in 0..@plan_carry / 7 {
+        invariant before - @freezer.size() <= passed
+
+        @pass_mealtime(history.excluded_on(@day))
+      }
+
       @plan_carry %= 7
     }
 
