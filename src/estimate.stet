@@ -149,9 +149,6 @@ fn Estimate.advance(edit self, history: History, day: Day) {
     <= old @plan_carry + history.planned(old @day, @day)
 
   while @day < day {
-    invariant 7 * ((old @freezer).size() - @freezer.size()) + @plan_carry
-      <= old @plan_carry + history.planned(old @day, @day)
-
     if history.schedule.is_home(@day) {
       @plan_carry += history.meals_per_week_on(@day)
       spec before = @freezer.size()
