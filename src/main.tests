@@ -406,6 +406,22 @@ test "a dish that's piling up isn't sent again" {
   })
 }
 
+test "a discard of what the slip says to take away removes those meals, even from the reserve" {
+  with_server(() => {
+    (stew, satay) = (add_dish("Stew", ["beef"], 50), add_dish("Satay", ["peanut"], 0))
+    ada = enroll("Ada", reserve: 3)
+    check_freezer(ada, [daily(stew, 5), reserve(satay, 3)])
+    pass_days(1)
+    amend(ada, `{"excludes":["peanut"]}`)
+    run_packing()
+
+    taken = json.decode<List<Meals>>(box_of(ada).json_at("take_away"))
+    expect admin().post("/households/{ada}/discards", report(taken)).status() == 201
+    expect dishes_at(freezer_of(ada), "excluded") == ""
+    expect dishes_at(freezer_of(ada), "daily") == "4 Stew"
+  })
+}
+
 test "the database itself refuses to have more packed than counted" {
   with_server(() => {
     _ = (add_dish("Stew", ["beef"], 7), enroll("Ada"))
