@@ -115,6 +115,14 @@ pub fn Freezer.new() -> Freezer { Freezer { daily: Shelf {}, reserve: Shelf {} }
 
 pub spec fn Freezer.size(self) -> Int { @daily.size() + @reserve.size() }
 
+spec fn Freezer.holds(self, dish_id: Int) -> Int {
+  count_of(@daily.lots, dish_id) + count_of(@reserve.lots, dish_id)
+}
+
+spec fn listed(lines: [Meals], dish_id: Int) -> Int {
+  lines.sum(line => if line.dish_id == dish_id { line.count } else { 0 })
+}
+
 pub spec fn Freezer.food(self, excluded: [Int]) -> Int {
   @daily.food(excluded) + @reserve.food(excluded)
 }
@@ -201,6 +209,11 @@ pub fn Freezer.receive(edit self, day: Day, dropped: [Meals]) {
 // eaten in its place. That can't be an excluded dish, or one that only came today.
 pub fn Freezer.discard(edit self, day: Day, discarded: [Meals], excluded: [Int]) {
   claim 0 <= (old self).size() - @size() <= discarded.sum(line => line.count)
+
+  // An excluded dish falls by just what was taken away, wherever it was kept.
+  claim every dish_id in excluded {
+    @holds(dish_id) == max((old self).holds(dish_id) - listed(discarded, dish_id), 0)
+  }
 
   var misjudged = List<(Purpose, Size)>()
   for at, line in discarded {

@@ -152,6 +152,7 @@ type Event =
   | season_away
   | new_plan(Weekly)
   | exclude(Dish)
+  | take_away
 
 const main_ingredients: List<Text> = ["beef", "cod", "peanut"]
 
@@ -168,6 +169,11 @@ fn World.happen(edit self, event: Event) {
     :discard(dish_id, most) => {
       lines = @real.discard(dish_id, most)
       @report(:discard, lines)
+    }
+    // A slip doesn't say which of the excluded meals are the reserve.
+    :take_away => for dish_id in copy @real.excluded {
+      lines = @real.discard(dish_id, 500)
+      @report(:discard, lines.map(line => daily(dish_id, line.count)))
     }
     :check => @check()
     :trip(start, length) => @leave(today + start, today + start + length)
