@@ -64,6 +64,12 @@ fn Shelf.remove(edit self, count: Size, matches: fn(Lot) -> Bool) -> Size {
     }
   }
 
+  claim every dish_id: Int {
+    if every lot in old @lots { lot.dish_id == dish_id or not matches(lot) } {
+      count_of(@lots, dish_id) == count_of(old @lots, dish_id) - (count - result)
+    }
+  }
+
   var missing = count
   for at, edit lot in @lots {
     invariant missing
@@ -78,6 +84,16 @@ fn Shelf.remove(edit self, count: Size, matches: fn(Lot) -> Bool) -> Size {
 
   @lots.retain(lot => lot.count > 0)
   missing
+}
+
+fn Shelf.remove_dish(edit self, dish_id: Int, count: Size) -> Size {
+  claim result == max(count - count_of(old @lots, dish_id), 0)
+  claim every each: Int {
+    count_of(@lots, each)
+      == count_of(old @lots, each) - if each == dish_id { count - result } else { 0 }
+  }
+
+  @remove(count, lot => lot.dish_id == dish_id)
 }
 
 // Returns a shelf with just the counted meals, which are taken to be this one's newest. Any that
@@ -220,9 +236,11 @@ pub fn Freezer.discard(edit self, day: Day, discarded: [Meals], excluded: [Int])
     invariant @size() <= (old self).size()
     invariant (old self).size() - @size() + misjudged.sum(each => each.1)
       == discarded[..at].sum(each => each.count)
+    invariant every dish_id in excluded {
+      @holds(dish_id) == max((old self).holds(dish_id) - listed(discarded[..at], dish_id), 0)
+    }
 
-    edit shelf = if line.purpose is :daily { @daily } else { @reserve }
-    misjudged.push((line.purpose, shelf.remove(line.count, lot => lot.dish_id == line.dish_id)))
+    misjudged.push((line.purpose, @take_out(line, excluded)))
   }
 
   for at, (purpose, count) in misjudged {
@@ -232,6 +250,22 @@ pub fn Freezer.discard(edit self, day: Day, discarded: [Meals], excluded: [Int])
     edit shelf = if purpose is :daily { @daily } else { @reserve }
     _ = shelf.remove(count, lot => lot.since < day and not excluded.has(lot.dish_id))
   }
+}
+
+// Returns how many it couldn't find. A slip doesn't say where an excluded dish is kept, so that's
+// looked for on both shelves.
+fn Freezer.take_out(edit self, line: Meals, excluded: [Int]) -> Size {
+  claim every dish_id in excluded {
+    @holds(dish_id)
+      == max((old self).holds(dish_id) - if dish_id == line.dish_id { line.count } else { 0 }, 0)
+  }
+
+  edit shelf = if line.purpose is :daily { @daily } else { @reserve }
+  missing = shelf.remove_dish(line.dish_id, line.count)
+  if not excluded.has(line.dish_id) { return missing }
+
+  edit other = if line.purpose is :daily { @reserve } else { @daily }
+  other.remove_dish(line.dish_id, missing)
 }
 
 // Eats the oldest daily meal, leaving the shunned dishes for last, or else one from the reserve.
