@@ -64,6 +64,14 @@ test "clearing out a freezer before counting it doesn't hide a poor appetite" {
   expect history.then(7, :check, []).worries(7)
 }
 
+test "last week's meals, thrown out just after this week's are left, are still uneaten ones" {
+  history = enrolled()
+    .then(0, :drop, [daily(stew, 7)])
+    .then(7, :drop, [daily(stew, 7)])
+    .then(7, :discard, [daily(stew, 7)])
+  expect history.left(7) == 7 and history.worries(7)
+}
+
 test "running out, a spoiled freezer and a trip aren't a poor appetite" {
   var history = enrolled().then(0, :drop, [daily(stew, 7), reserve(fish, 3)])
   expect not history.then(30, :check, [reserve(fish, 3)]).worries(30)
