@@ -91,6 +91,7 @@ type Weekly = Int where 1 <= it <= 21
 type Few = Int where 0 <= it <= 9
 type Dish = Int where 1 <= it <= 3
 type Capacity = Int where 0 <= it <= 40
+type Appetite = Int where 0 <= it <= 100
 
 // A real home, and all that the service has been told about it.
 data World { real: PlainHome, home: Home }
@@ -257,6 +258,32 @@ test "for a client who keeps to the plan, the estimate and the next box's need a
   }
 }
 
+test "whatever the appetite, old meals may be thrown out before or after the new ones are left" (
+  appetite: Appetite,
+  events: [Event; 12],
+  box: [(Purpose, Few); 3],
+  thrown_out: [Few; 3],
+) {
+  var world = World(7, 20, :thursday)
+  world.real.appetite = appetite
+  lines = List.filled_by(3, at => Meals { dish_id: at + 1, purpose: box[at].0, count: box[at].1 })
+  world.drop(lines)
+  for event in events {
+    world.happen(event)
+    world.real.pass_day()
+
+    var before = copy world, after = copy world
+    stale = List.filled_by(3, at => before.real.discard(at + 1, thrown_out[at])).join([])
+    fresh = lines.filter(line => not world.real.excluded.has(line.dish_id))
+    before.report(:discard, stale)
+    before.report(:drop, fresh)
+    after.report(:drop, fresh)
+    after.report(:discard, stale)
+    expect after.estimate().freezer == before.estimate().freezer
+    expect after.estimate().finding?.reading == before.estimate().finding?.reading
+  }
+}
+
 // ## Served for months
 
 // A day of the service, with ample stock. The driver brings any box that's due, and counts the
@@ -294,7 +321,6 @@ test "a client who keeps to the plan never runs out, overflows or is called" (
   }
 }
 
-type Appetite = Int where 0 <= it <= 100
 type PoorAppetite = Int where 0 <= it <= 45
 type MostDays = Int where 5 <= it <= 21
 
