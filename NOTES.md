@@ -28,6 +28,7 @@ The estimate
 - Meals are eaten at the plan's rate on days at home, after that day's visits. A new plan doesn't change earlier days.
 - The oldest daily meal goes first, then dishes that are piling up, and then the reserve. From the day that a dish is excluded, it takes room and isn't eaten.
 - A check replaces the estimate, even if it finds more than the capacity. The meals that it finds are taken to be the newest that could be there. A reserve meal that nobody recorded is taken to be aging.
+- A discard that follows a drop on the same day is taken to be of older meals, if they could all have been there. To throw out what has just come, record a check first. An excluded dish is discarded whatever its age, and from either the daily meals or the reserve.
 - If a check finds that a client eats more slowly than planned, that pace is assumed for 28 days. It's never under half of the plan, or over all of it.
 - A check is asked for after 28 days, or after 7 if the client seems to be eating much less.
 - A report may be dated from enrollment to today. Removing a drop doesn't put its meals back in the kitchen's count.

@@ -62,6 +62,9 @@ pub type Estimate {
   // finds.
   untouched: Freezer = Freezer(),
 
+  // Dropped today, and kept aside while the driver may still be clearing out older meals.
+  unshelved: List<Meals> = [],
+
   // The daily meals that would be left if the client had kept to their plan since the last check.
   left_on_plan: Size = 0,
 
@@ -101,20 +104,24 @@ pub fn History.estimate(self, day: Day) -> Estimate {
   start = Mark { day: @enrolled_on, totals: Totals {}, is_check: true }
   var estimate = Estimate { day: @enrolled_on, marks: [start] }
   for at, visit in @visits {
-    invariant estimate.accounted_for() == net_delivered(@visits[..at])
+    invariant estimate.accounted_for() + estimate.unshelved.sum(line => line.count)
+      == net_delivered(@visits[..at])
     invariant if at > 0 and @visits[at - 1].kind is :check {
       estimate.freezer.size() == @visits[at - 1].meals.sum(line => line.count)
         and estimate.day >= @visits[at - 1].day
+        and estimate.unshelved.is_empty()
     }
 
+    if not estimate.comes_before_shelving(self, visit) { estimate.shelve() }
     estimate.advance(self, visit.day)
     match visit.kind {
-      :drop => estimate.note_drop(visit.meals)
+      :drop => estimate.unshelved.extend(visit.meals)
       :discard => estimate.note_discard(self, visit)
       :check => estimate.note_check(self, visit)
     }
   }
 
+  estimate.shelve()
   estimate.advance(self, day)
   estimate
 }
@@ -191,7 +198,22 @@ fn Estimate.pass_mealtime(edit self, excluded: [Int]) {
   @totals.eaten += before - @freezer.total()
 }
 
-fn Estimate.note_drop(edit self, dropped: [Meals]) {
+// A driver who leaves new meals and then throws some out is taken to have thrown out old ones, if
+// they could all have been there.
+fn Estimate.comes_before_shelving(self, history: History, visit: Visit) -> Bool {
+  if visit.day > @day or visit.kind is :check { return false }
+  if visit.kind is :drop { return true }
+
+  // An excluded dish is taken away however new it is.
+  excluded = history.excluded_on(@day)
+  if @unshelved.any(line => excluded.has(line.dish_id)) { return false }
+  @untouched.has_all(visit.meals.filter(line => not excluded.has(line.dish_id)))
+}
+
+fn Estimate.shelve(edit self) {
+  if @unshelved.is_empty() { return }
+
+  dropped = replace(edit @unshelved, [])
   daily_before = @freezer.daily.total()
   @freezer.receive(@day, dropped)
   @untouched.receive(@day, dropped)

@@ -72,6 +72,15 @@ test "last week's meals, thrown out just after this week's are left, are still u
   expect history.left(7) == 7 and history.worries(7)
 }
 
+test "today's meals are the ones thrown out if no older could be there, or if they're excluded" {
+  first = enrolled().then(7, :drop, [daily(stew, 7)])
+  second = enrolled().then(0, :drop, [daily(stew, 7)]).then(7, :drop, [daily(stew, 7)])
+  counted = second.then(7, :check, [daily(stew, 7)])
+  excluded = History { ..second, excluded_dishes: [ExcludedDish { dish_id: stew, since: 7 }] }
+  history = each(first, counted, excluded).then(7, :discard, [daily(stew, 7)])
+  expect history.left(7) == 0 and not history.worries(7)
+}
+
 test "running out, a spoiled freezer and a trip aren't a poor appetite" {
   var history = enrolled().then(0, :drop, [daily(stew, 7), reserve(fish, 3)])
   expect not history.then(30, :check, [reserve(fish, 3)]).worries(30)

@@ -158,6 +158,15 @@ pub fn Freezer.by_dish(self, matches: fn(Lot) -> Bool) -> Map<Int, Size> {
   counts
 }
 
+pub fn Freezer.has_all(self, lines: [Meals]) -> Bool {
+  var rest = copy self
+  for line in lines {
+    if rest.take_out(line, excluded: []) > 0 { return false }
+  }
+
+  true
+}
+
 pub fn Freezer.aging_reserve(self, day: Day, excluded: [Int]) -> Map<Int, Size> {
   @reserve.by_dish(lot => lot.is_aging(day) and not excluded.has(lot.dish_id))
 }

@@ -168,6 +168,7 @@ fn World.happen(edit self, event: Event) {
     :days_pass(days) => for _ in 0..days { @real.pass_day() }
     :drop(dish_id, purpose, count) => @drop([Meals { dish_id, purpose, count }])
     :discard(dish_id, most) => {
+      if @real.needs_check_to_discard(dish_id) { @check() }
       lines = @real.discard(dish_id, most)
       @report(:discard, lines)
     }

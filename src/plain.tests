@@ -83,6 +83,12 @@ pub fn PlainHome.discard(edit self, dish_id: Int, most: Int) -> List<Meals> {
   lines
 }
 
+// A discard of this dish wouldn't say if today's meals went or older ones, unless a check came
+// first.
+pub fn PlainHome.needs_check_to_discard(self, dish_id: Int) -> Bool {
+  not @excluded.has(dish_id) and @meals.any(meal => meal.dish_id == dish_id and meal.since == @day)
+}
+
 pub fn PlainHome.count(self) -> List<Meals> {
   @meals.map(meal => Meals { dish_id: meal.dish_id, purpose: meal.purpose, count: 1 })
 }

@@ -125,11 +125,9 @@ pub fn Service.take_step(edit self, step: Step) {
         for _ in 0..days { @clients[id].home.pass_day() }
       }
     }
-    :check(id) => {
-      @report("/households/{id}/checks", @clients[id].home.count())
-      @clients[id].home.tidy()
-    }
+    :check(id) => @check(id)
     :discard(id, dish_id, most) => {
+      if @clients[id].home.needs_check_to_discard(dish_id) { @check(id) }
       lines = @clients[id].home.discard(dish_id, most)
       if not lines.is_empty() { @report("/households/{id}/discards", lines) }
     }
@@ -170,6 +168,11 @@ pub fn Service.take_step(edit self, step: Step) {
   }
 
   @compare()
+}
+
+fn Service.check(edit self, id: Int) {
+  @report("/households/{id}/checks", @clients[id].home.count())
+  @clients[id].home.tidy()
 }
 
 fn Service.deliver(edit self, slip: Slip) {
