@@ -263,14 +263,17 @@ test "a freezer shows the dishes that are piling up, and those that have been ex
   })
 }
 
-test "an exclusion that's lifted is taken never to have applied" {
+test "lifting or replacing an exclusion doesn't change what was eaten while it applied" {
+  (patch, left_next_day) = each((`{"excludes":[]}`, 8), (`{"excludes":["nuts"]}`, 9))
   with_server(() => {
-    (satay, ada) = (add_dish("Satay", ["peanut"], 0), enroll("Ada", excludes: ["peanut"]))
+    (satay, ada) = (add_dish("Satay", ["nuts", "peanut"], 0), enroll("Ada", excludes: ["peanut"]))
     check_freezer(ada, [daily(satay, 9)])
     pass_days(4)
     expect freezer_of(ada).int_at("total") == 9
-    amend(ada, `{"excludes":[]}`)
-    expect freezer_of(ada).int_at("total") == 5
+    amend(ada, patch)
+    expect freezer_of(ada).int_at("total") == 9
+    pass_days(1)
+    expect freezer_of(ada).int_at("total") == left_next_day
   })
 }
 
