@@ -732,6 +732,24 @@ test "the server's freezers and boxes agree with three real homes" (
   })
 }
 
+data DietNews { excluded: plain_service.Id?, dish: plain_service.Id, ingredient: plain_service.Id }
+
+// Long sequences seldom end an exclusion that has kept meals in a freezer.
+test "however exclusions and recipes come and go, a freezer agrees with its real home" (
+  news: [DietNews; 4],
+) {
+  set_time_limit(120s)
+  with_server(() => {
+    var service = plain_service.open(admin(), [21, 1, 1])
+    service.take_step(:deliver(1))
+    for latest in news {
+      service.take_step(:replace_exclusions(1, latest.excluded))
+      service.take_step(:replace_recipe(latest.dish, latest.ingredient))
+      service.take_step(:days_pass(3))
+    }
+  })
+}
+
 type Tight = Int where 4 <= it <= 8
 
 // Long sequences seldom have a reserve, a new need and a seal in that order, with so little stock.

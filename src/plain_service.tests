@@ -7,7 +7,7 @@ import ./audit { Slip }
 import ./meals { Meals }
 import ./plain { PlainHome }
 
-type Id = Int where 1 <= it <= 3
+pub type Id = Int where 1 <= it <= 3
 type Few = Int where 1 <= it <= 4
 pub type Many = Int where 1 <= it <= 21
 
@@ -23,6 +23,8 @@ pub type Step =
   | discard(Id, Id, Many)
   | exclude(Id, Id)
   | add_to_recipe(Id, Id)
+  | replace_exclusions(Id, Id?)
+  | replace_recipe(Id, Id)
   | resize(Id, Many)
   | new_plan(Id, Many)
   | trip(Id, Few, Few)
@@ -131,15 +133,11 @@ pub fn Service.take_step(edit self, step: Step) {
       lines = @clients[id].home.discard(dish_id, most)
       if not lines.is_empty() { @report("/households/{id}/discards", lines) }
     }
-    :exclude(id, ingredient) => {
-      @clients[id].excludes.push_unique(ingredient)
-      @amend(id, json.object().put("excludes", names(@clients[id].excludes)))
-    }
-    :add_to_recipe(id, ingredient) => {
-      @dishes[id].recipe.push_unique(ingredient)
-      recipe = json.object().put("ingredients", names(@dishes[id].recipe))
-      _ = @send("PUT", "/dishes/{id}/ingredients", recipe)
-    }
+    :exclude(id, ingredient) => @set_exclusions(id, @clients[id].excludes + [ingredient])
+    :add_to_recipe(id, ingredient) => @set_recipe(id, @dishes[id].recipe + [ingredient])
+    :replace_exclusions(id, none) => @set_exclusions(id, [])
+    :replace_exclusions(id, some(ingredient)) => @set_exclusions(id, [ingredient])
+    :replace_recipe(id, ingredient) => @set_recipe(id, [ingredient])
     :resize(id, capacity) => {
       @clients[id].capacity = capacity
       @amend(id, json.object().put("freezer_capacity", capacity))
@@ -168,6 +166,16 @@ pub fn Service.take_step(edit self, step: Step) {
   }
 
   @compare()
+}
+
+fn Service.set_exclusions(edit self, id: Int, take excludes: List<Int>) {
+  @amend(id, json.object().put("excludes", names(excludes)))
+  @clients[id].excludes = excludes
+}
+
+fn Service.set_recipe(edit self, id: Int, take recipe: List<Int>) {
+  _ = @send("PUT", "/dishes/{id}/ingredients", json.object().put("ingredients", names(recipe)))
+  @dishes[id].recipe = recipe
 }
 
 fn Service.check(edit self, id: Int) {
