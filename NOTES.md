@@ -8,7 +8,6 @@ SPEC.md gives no numbers, so these are guesses for the owner to confirm.
 - **When is a dish piling up?** When a check finds three or more that have been there a week.
 - **May a reserve be packed while someone is short of daily meals?** Only from dishes that can't help them, even by a trade. That's asked when the box is planned, and again when it's sealed. A sealed box keeps its reserve if a shortage comes later, unless the kitchen unpacks it.
 - **Should a freezer that runs bare get a box at once, if one is already sealed for a later day?** It doesn't. It waits for that day, unless the driver drops the sealed box early or the kitchen unpacks it.
-- **Was a lifted exclusion a mistake, or has it ended?** It's taken never to have applied, so its meals are thought eaten since, until a check says otherwise.
 
 ## Rules that must always hold
 1. My box never has an ingredient that I've excluded.
@@ -26,7 +25,7 @@ Ingredients and dishes
 
 The estimate
 - Meals are eaten at the plan's rate on days at home, after that day's visits. A new plan doesn't change earlier days.
-- The oldest daily meal goes first, then dishes that are piling up, and then the reserve. From the day that a dish is excluded, it takes room and isn't eaten.
+- The oldest daily meal goes first, then dishes that are piling up, and then the reserve. From the day that a dish is excluded until the day that it's allowed again, it takes room and isn't eaten.
 - A check replaces the estimate, even if it finds more than the capacity. The meals that it finds are taken to be the newest that could be there. A reserve meal that nobody recorded is taken to be aging.
 - A discard that follows a drop on the same day is taken to be of older meals, if they could all have been there. To throw out what has just come, record a check first. An excluded dish is discarded whatever its age, and from either the daily meals or the reserve.
 - If a check finds that a client eats more slowly than planned, that pace is assumed for 28 days. It's never under half of the plan, or over all of it.

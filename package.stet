@@ -8,5 +8,6 @@ limits src/main.stet
   // One file says which rows a statement can reach. Plain SQL can reach any (stet doc POSTGRES).
   only src/access may use server/tables
   only src/calls may use src/access.calls_to_raise
+  only src/excluded_dishes may use src/access.clashes_to_end
   only src/packing_runs may use src/access.unsealed_boxes, src/access.lines_to_pack
   nobody may use db.unchecked

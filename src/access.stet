@@ -133,6 +133,14 @@ Exclusions is tables.Shared { name = "exclusion" }
 pub fn exclusions() -> sql.Rows<Exclusions> { Exclusions.rows().read_only() }
 pub fn editable_exclusions(_: Coordinator) -> Editable<Exclusions> { Exclusions.rows() }
 
+pub type EndedClashes {}
+EndedClashes is tables.Shared { name = "ended_clash" }
+
+pub fn ended_clashes() -> sql.Rows<EndedClashes> { EndedClashes.rows().read_only() }
+
+// A coordinator or the kitchen can end one. package.stet lets only excluded_dishes.stet use this.
+pub fn clashes_to_end() -> Editable<EndedClashes> { EndedClashes.rows() }
+
 pub type EarlierPlans {}
 EarlierPlans is tables.Shared { name = "earlier_plan" }
 

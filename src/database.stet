@@ -161,5 +161,17 @@ pub Migrations is db.Schema {
     // planned and as it's sealed. After that, its slip holds meals back.
     db_rules.on_insert("planned_box_suits", "box", box_suits_household),
     db_rules.on_update("sealed_box_suits", "box", box_suits_household),
+    db.step(
+      "create_ended_clash",
+      """
+        create table ended_clash (
+          household_id bigint not null references household,
+          dish_id bigint not null references dish,
+          ingredient text not null references ingredient,
+          since timestamptz not null,
+          until timestamptz not null default now());
+        create index ended_clash_by_household on ended_clash (household_id)
+        """,
+    ),
   ]
 }

@@ -7,6 +7,7 @@ import server/http { Created }
 import server/row_ids { Id }
 import server/verbs { Verbs }
 import ./access { Dishes, Driver, Kitchen, Worker }
+import ./excluded_dishes
 import ./homes
 import ./ingredients { Names }
 import ./inputs { Name, Paging }
@@ -92,6 +93,7 @@ data RecipeRow is Row { dish_id: Int, ingredient: Text }
 
 fn save_recipe(kitchen: Kitchen, edit tx: Tx, dish_id: Int, recipe: Recipe) {
   names = ingredients.look_up(edit tx, recipe)
+  excluded_dishes.end_for_dish(edit tx, dish_id, kept: names)
   recipes = access.editable_recipes(kitchen)
   tx.execute("delete from {recipes} where dish_id = {dish_id} and ingredient <> all({names})")
   rows = names.map(ingredient => RecipeRow { dish_id, ingredient })

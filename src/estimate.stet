@@ -27,8 +27,13 @@ pub data Visit { id: Int, day: Day, kind: VisitKind, meals: List<Meals> }
 // A meal plan that was replaced on the day `until`.
 pub data EarlierPlan { until: Day, meals_per_week: Size }
 
-// A dish that has been known to have an excluded ingredient since that day.
-pub data ExcludedDish { dish_id: Int, since: Day }
+// A dish that was known to have an excluded ingredient from `since`, and is allowed again on
+// `until`.
+pub data ExcludedDish { dish_id: Int, since: Day, until: Day? = none }
+
+fn ExcludedDish.applies_on(self, day: Day) -> Bool {
+  @since <= day and not (@until is some(end) and end <= day)
+}
 
 pub data History {
   enrolled_on: Day,
@@ -44,7 +49,7 @@ fn History.meals_per_week_on(self, day: Day) -> Size {
 }
 
 pub fn History.excluded_on(self, day: Day) -> List<Int> {
-  @excluded_dishes.filter(dish => dish.since <= day).map(dish => dish.dish_id)
+  @excluded_dishes.filter(dish => dish.applies_on(day)).map(dish => dish.dish_id)
 }
 
 // A reading, and the visit at which it was taken.

@@ -7,6 +7,7 @@ import ./absences { AbsenceRow }
 import ./access
 import ./calendar { Day }
 import ./estimate { EarlierPlan, ExcludedDish, History, Visit }
+import ./excluded_dishes
 import ./households { Household, Profile }
 import ./schedule { Absence, Schedule }
 import ./visits { VisitRow }
@@ -64,17 +65,14 @@ fn add_earlier_plans(edit tx: Tx, edit homes: Map<Int, Home>) {
   }
 }
 
-data ExcludedRow is Row { household_id: Int, dish_id: Int, since: Moment }
-
 fn add_excluded_dishes(edit tx: Tx, edit homes: Map<Int, Home>) {
-  rows = tx.all<ExcludedRow>("""
-    select household_id, dish_id, min(greatest(exclusion.noted_at, recipe.noted_at)) as since
-    from {access.exclusions()} exclusion join {access.recipes()} recipe using (ingredient)
-    where household_id = any({homes.keys()})
-    group by household_id, dish_id
-    """)
-  for row in rows {
-    dish = ExcludedDish { dish_id: row.dish_id, since: calendar.day_at(row.since) }
+  for row in excluded_dishes.periods(edit tx, homes.keys()) {
+    dish = ExcludedDish {
+      dish_id: row.dish_id,
+      since: calendar.day_at(row.since),
+      until: row.until.map(moment => calendar.day_at(moment)),
+    }
+
     homes[row.household_id].history.excluded_dishes.push(dish)
   }
 }

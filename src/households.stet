@@ -11,6 +11,7 @@ import server/verbs { Verbs }
 import ./access { Coordinator, Households, Worker }
 import ./calendar { Weekday }
 import ./dishes
+import ./excluded_dishes
 import ./ingredients
 import ./inputs { Name, Note, Paging }
 
@@ -137,6 +138,7 @@ fn save_exclusions(
   excludes: ingredients.Names,
 ) {
   names = ingredients.look_up(edit tx, excludes)
+  excluded_dishes.end_for_household(edit tx, household_id, kept: names)
   exclusions = access.editable_exclusions(coordinator)
   tx.execute(
     "delete from {exclusions} where household_id = {household_id} and ingredient <> all({names})"
