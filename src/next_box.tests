@@ -53,6 +53,19 @@ test "a freezer that runs bare in midweek gets another box" {
   expect planned(home, 3).figures() == [3, 7, 4, 0]
 }
 
+test "a client who has three meals a day gets a box when only one is left" {
+  var home = home_given([daily(stew, 7)])
+  home.profile.meals_per_week = 21
+  home.history.meals_per_week = 21
+  expect planned(home, 2).due_on == 2
+}
+
+test "a new delivery day in a client's first week doesn't keep a box from a bare freezer" {
+  var home = home_given([daily(stew, 2)])
+  home.history.schedule.delivery_day = :wednesday
+  expect planned(home, 2).due_on == 2
+}
+
 test "an excluded dish in the freezer takes room, and feeds nobody" {
   var home = home_given([daily(satay, 4)])
   home.history.excluded_dishes = [ExcludedDish { dish_id: satay, since: 0 }]
