@@ -335,6 +335,22 @@ test "a client who keeps to the plan never runs out, overflows or is called" (
   }
 }
 
+test "from the day after a short box, a client who keeps to the plan misses no meal" (
+  meals_per_week: Weekly,
+  delivery_day: Weekday,
+  dropped_on: Few,
+  dropped: Weekly,
+) {
+  var world = World(meals_per_week, 30, delivery_day)
+  world.happen(:days_pass(dropped_on))
+  world.drop([daily(stew, dropped)])
+  world.real.pass_day()
+
+  missed = world.real.missed
+  for _ in 0..14 { world.serve_day(wants_to_check: false) }
+  expect world.real.missed == missed
+}
+
 type PoorAppetite = Int where 0 <= it <= 45
 type MostDays = Int where 5 <= it <= 21
 
