@@ -34,7 +34,7 @@ The estimate
 
 Boxes
 - A box tops up the daily meals to cover the days at home until the next delivery day, and the reserve to its target.
-- A client who's away on their delivery day gets a box on their first day back. After their first delivery day, and unless they have a sealed box, a box is due at once if this week's never came and the daily meals won't last, or if those have run out.
+- A client who's away on their delivery day gets a box on their first day back. After their first drop or delivery day, and unless they have a sealed box, a box is due at once if the daily meals won't last the week, and either this week's box never came or they won't last the day. After a drop, that's tomorrow at the soonest.
 - A shortage is spread so that each household has about the same fraction of what it needs. The odd meal goes to the box that's due soonest.
 - A box favors the dishes that the freezer has fewest of, and a liked one comes about twice as often. One that's disliked or piling up is only picked when no other that the client can eat is left in stock.
 - A dish counts as piling up until the next check. Its meals still count as food in the home until they're discarded.

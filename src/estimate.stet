@@ -137,6 +137,11 @@ pub fn Estimate.needs_check(self, history: History) -> Bool {
     >= if is_worrying { worrying_check_life } else { check_life }
 }
 
+// The meals that the present plan has for the next so many days at home.
+pub fn Estimate.planned_in(self, history: History, days: Size) -> Int {
+  (@plan_carry + days * history.meals_per_week) / 7
+}
+
 // The sevenths of a meal that the plan has for the days at home from `first` up to `end`.
 spec fn History.planned(self, first: Day, end: Day) -> Int {
   decreases max(end - first, 0)

@@ -54,15 +54,18 @@ fn has_drop_since(home: Home, day: Day) -> Bool {
 }
 
 // The daily meals won't last until the next delivery day, and either this week's box never came, as
-// after a storm, or they've already run out, as after a power cut or a short box.
+// after a storm, or they run out by today, as after a power cut or a short box.
 fn is_overdue(home: Home, today: Day) -> Bool {
   history = home.history
   week_start = history.schedule.delivery_day.on_or_before(today)
-  if week_start < history.enrolled_on or not history.schedule.is_home(today) { return false }
+  has_begun = history.enrolled_on <= week_start or has_drop_since(home, history.enrolled_on)
+  if not has_begun or not history.schedule.is_home(today) { return false }
 
-  left = history.estimate(today).freezer.daily.edible(history.excluded_on(today))
-  to_be_eaten = history.schedule.days_to_cover(today) * history.meals_per_week / 7
-  left < to_be_eaten and (left == 0 or not has_drop_since(home, week_start))
+  estimate = history.estimate(today)
+  left = estimate.freezer.daily.edible(history.excluded_on(today))
+  runs_out_today = left == 0 or left < estimate.planned_in(history, days: 1)
+  left < estimate.planned_in(history, history.schedule.days_to_cover(today))
+    and (runs_out_today or not has_drop_since(home, week_start))
 }
 
 fn need_on(day: Day, home: Home, sealed: [MealBox], menu: Menu) -> Need {

@@ -273,11 +273,11 @@ fn Client.next_box(self, slips: [Slip]) -> Int? {
   }
 
   (today, left) = (@home.day, @home.food(:daily))
-  can_come_today = @week_start(today) >= 0 and @last_drop < today and not @home.away.has(today)
-  wont_last = left < @days_to_cover(today) * @home.meals_per_week / 7
-  if can_come_today and wont_last and (left == 0 or @last_drop < @week_start(today)) {
-    return today
-  }
+  has_begun = @week_start(today) >= 0 or @last_drop >= 0
+  can_come_today = has_begun and @last_drop < today and not @home.away.has(today)
+  wont_last = @home_on(@week_start(today) + 7).missed > @home.missed
+  is_bare = left == 0 or @home_on(today + 1).missed > @home.missed
+  if can_come_today and wont_last and (is_bare or @last_drop < @week_start(today)) { return today }
 
   first = max(today, @last_drop + 1)
   for day in first..first + 7 {
