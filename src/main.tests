@@ -517,6 +517,20 @@ test "a reserve isn't sealed once it's needed for someone's daily meals" {
   })
 }
 
+test "a client who's away on their sealed box's day still comes before anyone's reserve" {
+  with_server(() => {
+    (stew, ada) = (add_dish("Stew", ["beef"], 2), enroll("Ada"))
+    run_packing()
+    seal_box_of(ada)
+    _ = note_away(ada, "2027-03-01", "2027-03-01")
+    ben = enroll("Ben", reserve: 3)
+    _ = admin().put("/dishes/{stew}/count", `{"count":13}`)
+    run_packing()
+    expect dishes_at(box_of(ben), "meals") == "7 Stew"
+    expect dishes_at(admin().get("/boxes?household_id={ada}"), "items.1.meals") == "4 Stew"
+  })
+}
+
 // Each of these leaves Ben, who needed nothing, in need of 7 Stew.
 type Hunger = empty_freezer | trip_canceled | resumed
 
@@ -619,6 +633,26 @@ test "a drop moves what the driver left, and the rest goes back to the kitchen" 
 
     run_packing()
     expect box_of(ada).text_at("due_on") == "2027-03-08"
+  })
+}
+
+test "a sealed box is brought forward if there's nothing left to eat, even if some is held back" {
+  with_server(() => {
+    (stew, ada) = (add_dish("Stew", ["beef"], 10), enroll("Ada"))
+    run_packing()
+    _ = drop_box(admin(), seal_box_of(ada), [daily(stew, 7)])
+    _ = add_dish("Fish", ["cod"], 50)
+    run_packing()
+    seal_box_of(ada)
+
+    pass_days(1)
+    amend(ada, `{"excludes":["beef"]}`)
+    run_packing()
+    due = admin().get("/boxes?due_by=2027-03-02")
+    expect due.int_at("items.size") == 2
+    expect dishes_at(due, "items.0.meals") == "4 Fish"
+      and dishes_at(due, "items.1.meals") == "2 Fish"
+    expect dishes_at(due, "items.0.hold_back") == "3 Stew"
   })
 }
 

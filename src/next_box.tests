@@ -86,9 +86,10 @@ test "a second box makes up for what a sealed one lacks or has to hold back" {
   expect planned(home, 6, [sealed]).figures() == [7, 6, 3, 3]
 }
 
-test "a household with a sealed box waits for its day, even if its freezer runs bare" {
+test "a household with a sealed box waits for its day, unless its freezer runs bare" {
   sealed = MealBox { id: 1, household_id: 1, due_on: 7, is_sealed: true, meals: [daily(fish, 7)] }
-  expect planned(home_given([daily(stew, 3)]), 3, [sealed]).due_on == 7
+  expect planned(home_given([daily(stew, 3)]), 2, [sealed]).due_on == 7
+  expect planned(home_given([daily(stew, 3)]), 3, [sealed]).due_on == 3
 }
 
 test "no box is due for a client who's paused, or away until further notice" {
