@@ -43,6 +43,13 @@ pub fn for_home(home: Home, sealed: [MealBox], menu: Menu, today: Day) -> NextBo
   NextBox { household_id: home.id, due_on, need: need_on(due_on, home, sealed, menu) }
 }
 
+// Sealing a box never has a household wait longer for food, or drop out of a run.
+pub proof fn sealing_delays_nobody(home: Home, sealed: [MealBox], menu: Menu, today: Day) {
+  claim if for_home(home, [], menu, today) is some(usual) {
+    for_home(home, sealed, menu, today) is some(next) and next.due_on <= usual.due_on
+  }
+}
+
 fn next_delivery(home: Home, today: Day) -> Day? {
   schedule = home.history.schedule
   if has_drop_since(home, today) { return schedule.next_delivery(today + 1) }

@@ -225,7 +225,10 @@ fn Service.run(edit self) -> List<Int> {
 
     var home = client.home_on(due_on)
     for slip in slips {
-      expect client.arrival(slip) == due_on
+      // A sealed box keeps its date while it waits for its client to come home.
+      arrival = client.arrival(slip)
+      is_waiting = slip.is_sealed and arrival < due_on and client.days_at_home(arrival, due_on) == 0
+      expect arrival == due_on or is_waiting
       home.receive(slip.meals)
     }
 
@@ -268,10 +271,16 @@ fn Client.days_to_cover(self, day: Int) -> Int { @days_at_home(day, @week_start(
 
 fn Client.next_box(self, slips: [Slip]) -> Int? {
   if not @is_active { return none }
-  if slips.first_where(slip => slip.is_sealed) is some(sealed) {
-    return if @home.away.has(@arrival(sealed)) { none } else { @arrival(sealed) }
+  usual = @usual_day()
+  sealed = slips.first_where(slip => slip.is_sealed) else return usual
+  for day in @arrival(sealed)..=(usual else (@home.day + 7)) {
+    if not @home.away.has(day) { return day }
   }
 
+  usual
+}
+
+fn Client.usual_day(self) -> Int? {
   (today, left) = (@home.day, @home.food(:daily))
   has_begun = @week_start(today) >= 0 or @last_drop >= 0
   can_come_today = has_begun and @last_drop < today and not @home.away.has(today)
