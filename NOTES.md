@@ -7,7 +7,6 @@ SPEC.md gives no numbers, so these are guesses for the owner to confirm.
 - **What is "eating much less"?** Out of at least five planned meals, half or fewer were eaten, or more than a week's worth weren't.
 - **When is a dish piling up?** When a check finds three or more that have been there a week.
 - **May a reserve be packed while someone is short of daily meals?** Only from dishes that can't help them, even by a trade. That's asked when the box is planned, and again when it's sealed. A sealed box keeps its reserve if a shortage comes later, unless the kitchen unpacks it.
-- **Should a freezer that runs bare get a box at once, if one is already sealed for a later day?** It doesn't. It waits for that day, unless the driver drops the sealed box early or the kitchen unpacks it.
 
 ## Rules that must always hold
 1. My box never has an ingredient that I've excluded.
@@ -34,11 +33,11 @@ The estimate
 
 Boxes
 - A box tops up the daily meals to cover the days at home until the next delivery day, and the reserve to its target.
-- A client who's away on their delivery day gets a box on their first day back. After their first drop or delivery day, and unless they have a sealed box, a box is due at once if the daily meals won't last the week, and either this week's box never came or they won't last the day. After a drop, that's tomorrow at the soonest.
+- A client who's away on their delivery day gets a box on their first day back. After their first drop or delivery day, a box is due at once if the daily meals won't last the week, and either this week's box never came or they won't last the day. After a drop, that's tomorrow at the soonest.
 - A shortage is spread so that each household has about the same fraction of what it needs. The odd meal goes to the box that's due soonest.
 - A box favors the dishes that the freezer has fewest of, and a liked one comes about twice as often. One that's disliked or piling up is only picked when no other that the client can eat is left in stock.
 - A dish counts as piling up until the next check. Its meals still count as food in the home until they're discarded.
-- A household whose sealed box falls short gets a second box for the same day.
+- A run brings a sealed box forward if its household is due a box sooner, and never puts one off. If it falls short, the household gets a second box for the same day, or for their first day back.
 - A box can't be sealed if its slip holds anything back, or its client isn't expecting it. One with a reserve also can't be if any of its dishes could feed someone whose daily meals aren't covered by their own boxes and the unpacked stock. Running the packing again clears each of those.
 - Any box can be dropped, even its held-back meals, since a drop records what happened.
 - A lower count, or a drop with no box, plans the unsealed boxes again if they no longer fit the count. It's refused if the sealed ones wouldn't.

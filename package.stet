@@ -9,5 +9,5 @@ limits src/main.stet
   only src/access may use server/tables
   only src/calls may use src/access.calls_to_raise
   only src/excluded_dishes may use src/access.clashes_to_end
-  only src/packing_runs may use src/access.unsealed_boxes, src/access.lines_to_pack
+  only src/packing_runs may use src/access.sealed_boxes, src/access.unsealed_boxes, src/access.lines_to_pack
   nobody may use db.unchecked

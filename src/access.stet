@@ -191,6 +191,7 @@ pub fn box_lines() -> sql.Rows<BoxLines> { BoxLines.rows().read_only() }
 pub fn boxes_to_drop(_: Driver) -> Editable<Boxes> { Boxes.rows() }
 pub fn editable_boxes(_: Kitchen) -> Editable<Boxes> { Boxes.rows() }
 
-// Only a packing run puts meals in boxes. package.stet lets no other module use these two.
+// Only a packing run fills boxes and dates them. package.stet lets no other module use these three.
+pub fn sealed_boxes() -> Editable<Boxes> { Boxes.rows().where("is_sealed") }
 pub fn unsealed_boxes() -> Editable<Boxes> { Boxes.rows().where("not is_sealed") }
 pub fn lines_to_pack() -> Editable<BoxLines> { BoxLines.rows() }

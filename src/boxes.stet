@@ -142,7 +142,7 @@ fn find_slip(edit tx: Tx, id: Int) -> Slip { slips(edit tx, [find_row(edit tx, i
 
 // ## Sealing
 
-// The kitchen seals a box once it has put the meals in. Later runs then leave it alone.
+// The kitchen seals a box once it has put the meals in. Later runs then leave those alone.
 fn seal(kitchen: Kitchen, edit tx: Tx, id: Int) -> Slip {
   slip = find_slip(edit tx, id)
   if slip.is_sealed { return slip }

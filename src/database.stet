@@ -173,5 +173,22 @@ pub Migrations is db.Schema {
         create index ended_clash_by_household on ended_clash (household_id)
         """,
     ),
+
+    // A sealed box can be brought forward even if it has meals to hold back.
+    db_rules.on_update(
+      "newly_sealed_box_suits",
+      "box",
+      """
+        (old.is_sealed and old.household_id = new.household_id) or (
+          not exists (
+            select 1 from box_line
+            join recipe on recipe.dish_id = box_line.dish_id
+            join exclusion on exclusion.ingredient = recipe.ingredient
+            where box_line.box_id = new.id and exclusion.household_id = new.household_id)
+          and (select coalesce(sum(count), 0) from box_line where box_id = new.id)
+            <= (select freezer_capacity from household where id = new.household_id))
+        """,
+    ),
+    db_rules.drop("sealed_box_suits"),
   ]
 }

@@ -7,8 +7,8 @@ import ./packing { Need, Want }
 
 pub data NextBox { household_id: Int, due_on: Day, need: Need }
 
-// Returns none if no box is due within a week. If the household has sealed boxes, this one goes
-// with them, and only needs what they lack.
+// Returns none if no box is due within a week. If the household has sealed boxes, they go
+// with this one, which only needs what they lack.
 pub fn for_home(home: Home, sealed: [MealBox], menu: Menu, today: Day) -> NextBox? {
   claim if result is some(next) {
     next.household_id == home.id
@@ -38,16 +38,29 @@ pub fn for_home(home: Home, sealed: [MealBox], menu: Menu, today: Day) -> NextBo
       < 7
   }
 
-  due_on = try (sealed.first()?.arrives_on(today) else next_delivery(home, today))
+  due_on = try due_day(home, sealed, today)
   if not home.expects_box_on(due_on) { return none }
   NextBox { household_id: home.id, due_on, need: need_on(due_on, home, sealed, menu) }
 }
 
 // Sealing a box never has a household wait longer for food, or drop out of a run.
 pub proof fn sealing_delays_nobody(home: Home, sealed: [MealBox], menu: Menu, today: Day) {
-  claim if for_home(home, [], menu, today) is some(usual) {
-    for_home(home, sealed, menu, today) is some(next) and next.due_on <= usual.due_on
+  claim if for_home(home, [], menu, today) returns some(usual) {
+    if for_home(home, sealed, menu, today) returns box {
+      box is some(next) and next.due_on <= usual.due_on
+    }
   }
+}
+
+// A sealed box waits for its client to be home, and comes early if a box is due before then.
+fn due_day(home: Home, sealed: [MealBox], today: Day) -> Day? {
+  usual = next_delivery(home, today)
+  arrival = sealed.first()?.arrives_on(today) else return usual
+  for day in arrival..=(usual else (today + 7)) {
+    if home.history.schedule.is_home(day) { return day }
+  }
+
+  usual
 }
 
 fn next_delivery(home: Home, today: Day) -> Day? {

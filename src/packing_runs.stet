@@ -47,7 +47,7 @@ fn Plan.shortfall(self) -> Shortfall? {
 
 fn start_run(_: Kitchen, edit tx: Tx) -> Summary { run(edit tx) }
 
-// Replaces every box that isn't sealed.
+// Replaces every box that isn't sealed, and brings forward the sealed ones that are needed sooner.
 pub fn run(edit tx: Tx) -> Summary {
   menu = dishes.load_menu(edit tx)
   due = boxes_due(edit tx, households.active(edit tx), menu)
@@ -57,6 +57,7 @@ pub fn run(edit tx: Tx) -> Summary {
   plans = List.filled_by(due.size, at => Plan { next: due[at], packed: packed[at] })
   filled = plans.filter(plan => plan.size() > 0)
   save(edit tx, filled, in_stock)
+  bring_forward(edit tx, due)
   Summary {
     boxes: filled.size,
     meals: filled.sum(plan => plan.size()),
@@ -99,4 +100,14 @@ fn save(edit tx: Tx, plans: [Plan], packed_from: [MenuDish]) {
   })
 
   _ = tx.insert_all(access.lines_to_pack(), lines)
+}
+
+fn bring_forward(edit tx: Tx, due: [NextBox]) {
+  sealed = access.sealed_boxes()
+  dates = Map.of(due, next => (next.household_id, calendar.date_of(next.due_on)))
+  for box in tx.all<BoxRow>("select * from {sealed} order by id") {
+    if dates.get(box.household_id) is some(date) and date < box.due_on {
+      tx.must_change("update {sealed} set due_on = {date} where id = {box.id}")
+    }
+  }
 }
