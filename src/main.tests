@@ -656,6 +656,19 @@ test "a sealed box is brought forward if there's nothing left to eat, even if so
   })
 }
 
+test "a reserve that couldn't be sealed can't be dropped either, but the daily meals can" {
+  with_server(() => {
+    (stew, ada) = (add_dish("Stew", ["beef"], 10), enroll("Ada", reserve: 3))
+    run_packing()
+    (box, _) = (box_of(ada).int_at("id"), enroll("Ben"))
+    expect try_to_seal(box).status() == 409
+    expect drop_box(admin(), box, [daily(stew, 7), reserve(stew, 3)]).status() == 409
+    expect drop_box(admin(), box, [daily(stew, 10)]).status() == 409
+    expect drop_box(admin(), box, [daily(stew, 7)]).status() == 201
+    expect kitchen_count(stew) == 3
+  })
+}
+
 test "a drop with no box needs a key, counts once, and takes from unsealed boxes if it must" {
   with_server(() => {
     (dev, stew, ada) =
