@@ -102,6 +102,14 @@ pub fn Service.take_step(edit self, step: Step) {
       slip = slips.first_where(slip => slip.household_id == id and not slip.is_sealed) else return
       status = @admin.post("/boxes/{slip.id}/seal", "").status()
       expect status == 200 or (status == 409 and not was_freshly_packed)
+
+      // If nothing else is wrong with the box, its reserve is needed, and mustn't get out at all.
+      client = @clients[id]
+      is_expected = client.is_active and not client.home.away.has(client.arrival(slip))
+      if status == 409 and is_expected and slip.hold_back.is_empty() {
+        expect @try_to_drop(slip) == 409
+      }
+
       if status == 200 and step is :seal_and_run(_) {
         wanted = @run()
         expect not slip.reserve_dishes().any(dish_id => wanted.has(dish_id))
@@ -181,6 +189,10 @@ fn Service.set_recipe(edit self, id: Int, take recipe: List<Int>) {
 fn Service.check(edit self, id: Int) {
   @report("/households/{id}/checks", @clients[id].home.count())
   @clients[id].home.tidy()
+}
+
+fn Service.try_to_drop(self, slip: Slip) -> Int {
+  @admin.post("/boxes/{slip.id}/drop", json.object().put("meals", slip.meals).finish()).status()
 }
 
 fn Service.deliver(edit self, slip: Slip) {
