@@ -39,7 +39,7 @@ Boxes
 - A dish counts as piling up until the next check. Its meals still count as food in the home until they're discarded.
 - A run brings a sealed box forward if its household is due a box sooner, and never puts one off. If it falls short, the household gets a second box for the same day, or for their first day back.
 - A box can't be sealed if its slip holds anything back, or its client isn't expecting it. One with a reserve also can't be if any of its dishes could feed someone whose daily meals aren't covered by their own boxes and the unpacked stock. Running the packing again clears each of those.
-- Any box can be dropped, even its held-back meals, since a drop records what happened.
+- Any box can be dropped, even its held-back meals, since a drop records what happened. The exception is an unsealed box's reserve, which gets the same test as at a seal. If that was left anyway, record it as a drop with no box.
 - A lower count, or a drop with no box, plans the unsealed boxes again if they no longer fit the count. It's refused if the sealed ones wouldn't.
 
 Calls

@@ -154,7 +154,13 @@ fn seal(kitchen: Kitchen, edit tx: Tx, id: Int) -> Slip {
   }
 
   tx.must_change("update {access.editable_boxes(kitchen)} set is_sealed = true where id = {id}")
-  reserve_checks.require_spare(edit tx, find(edit tx, id))
+  if not reserve_checks.is_spare(edit tx, find(edit tx, id)) {
+    fail error.conflict(
+      "this box's reserve is now needed for daily meals, so run the packing again",
+      code: "out_of_date",
+    )
+  }
+
   Slip { ..slip, is_sealed: true }
 }
 

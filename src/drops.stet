@@ -7,14 +7,16 @@ import ./access { Driver }
 import ./boxes
 import ./dishes
 import ./homes
+import ./inspection { MealBox }
 import ./meals
+import ./reserve_checks
 import ./visits { Report, VisitRow }
 
 pub fn add_routes(edit router: http.Router<Text>) {
-  router.change("POST /boxes/:id/drop", drop_box)
-
-  // With no box to use up, only the key can tell a retry from a second drop.
   router.with(homes.long_request, group => {
+    group.change("POST /boxes/:id/drop", drop_box)
+
+    // With no box to use up, only the key can tell a retry from a second drop.
     group.change("POST /households/:id/drops", drop_extras, key: :required)
   })
 }
@@ -30,10 +32,26 @@ fn drop_box(driver: Driver, edit tx: Tx, id: Int, report: Report) -> Created<Vis
     }
   }
 
+  // A reserve that skipped the seal is judged as if it were being sealed now.
+  if not box.is_sealed and leaves_reserve(report, box) {
+    tx.must_change("update {access.boxes_to_drop(driver)} set is_sealed = true where id = {id}")
+    if not reserve_checks.is_spare(edit tx, box) {
+      fail error.conflict(
+        "this box's reserve is now needed for daily meals, so leave only its daily meals",
+        code: "out_of_date",
+      )
+    }
+  }
+
   visit = visits.record(driver, edit tx, box.household_id, :drop, report)
   dishes.withdraw(driver, edit tx, report.meals)
   tx.must_change("delete from {access.boxes_to_drop(driver)} where id = {id}")
   Created(visit)
+}
+
+fn leaves_reserve(report: Report, box: MealBox) -> Bool {
+  report.meals.any(line => line.purpose is :reserve)
+    or meals.total(report.meals) > meals.total(box.meals.filter(line => line.purpose is :daily))
 }
 
 data Keyed is http.Header { idempotency_key: Text }

@@ -669,6 +669,17 @@ test "a reserve that couldn't be sealed can't be dropped either, but the daily m
   })
 }
 
+test "an unsealed reserve that can be spared is dropped, even from a box with meals held back" {
+  with_server(() => {
+    (stew, _) = (add_dish("Stew", ["beef"], 50), add_dish("Satay", ["peanut"], 1))
+    ada = enroll("Ada", reserve: 3)
+    run_packing()
+    amend(ada, `{"excludes":["peanut"]}`)
+    left: List<Meals> = [daily(stew, 6), reserve(stew, 3)]
+    expect drop_box(admin(), box_of(ada).int_at("id"), left).status() == 201
+  })
+}
+
 test "a drop with no box needs a key, counts once, and takes from unsealed boxes if it must" {
   with_server(() => {
     (dev, stew, ada) =

@@ -197,7 +197,14 @@ fn Service.try_to_drop(self, slip: Slip) -> Int {
 
 fn Service.deliver(edit self, slip: Slip) {
   if slip.meals.is_empty() { return }
-  @report("/boxes/{slip.id}/drop", slip.meals)
+  status = @try_to_drop(slip)
+  if status != 201 {
+    // Only a reserve that can't be sealed is refused.
+    expect status == 409 and not slip.reserve_dishes().is_empty()
+    expect @admin.post("/boxes/{slip.id}/seal", "").status() == 409
+    return
+  }
+
   for line in slip.meals { @dishes[line.dish_id].count -= line.count }
   edit client = @clients[slip.household_id]
   client.home.receive(slip.meals)

@@ -1,5 +1,4 @@
-// Keeps a box from being sealed if its reserve has come to be needed for someone's daily meals.
-import error
+// Finds out whether a box's reserve has come to be needed for someone's daily meals.
 import server/db { Tx }
 import ./boxes
 import ./dishes
@@ -9,16 +8,9 @@ import ./packing_runs
 import ./reserves { Demand }
 
 // Call this just after marking the box as sealed, since it judges the boxes as they would be saved.
-pub fn require_spare(edit tx: Tx, box: MealBox) {
-  if box.meals.any(line => line.purpose is :reserve) and not is_spare(edit tx, box) {
-    fail error.conflict(
-      "this box's reserve is now needed for daily meals, so run the packing again",
-      code: "out_of_date",
-    )
-  }
-}
+pub fn is_spare(edit tx: Tx, box: MealBox) -> Bool {
+  if box.meals.all(line => line.purpose is :daily) { return true }
 
-fn is_spare(edit tx: Tx, box: MealBox) -> Bool {
   (menu, unpacked) = (dishes.load_menu(edit tx), dishes.load_unpacked(edit tx))
   active = households.active(edit tx)
   waiting =
