@@ -581,6 +581,20 @@ test "of two reserves that are sealed at once, neither takes a newcomer's daily 
   })
 }
 
+test "a run asks for a sealed reserve to be unpacked once it's needed for daily meals" {
+  with_server(() => {
+    (stew, ada, ben) = (add_dish("Stew", ["beef"], 17), enroll("Ada", reserve: 3), enroll("Ben"))
+    run_packing()
+    box = seal_box_of(ada)
+    _ = admin().put("/dishes/{stew}/count", `{"count":14}`)
+    expect run_packing().json_at("unpack") == "[{box}]"
+
+    _ = admin().delete("/boxes/{box}")
+    expect run_packing().json_at("unpack") == "[]"
+    expect dishes_at(box_of(ben), "meals") == "7 Stew"
+  })
+}
+
 // Each of these is news that Ada's box of 4 Stew and 3 Satay didn't allow for.
 type News = new_exclusion | corrected_recipe | fuller_freezer | smaller_freezer
 
