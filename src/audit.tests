@@ -17,6 +17,7 @@ pub data Slip is Json {
 }
 
 data Shortfall is Json { household_id: Int, daily: Int, cause: Text }
+data Unpacking is Json { unpack: List<Int> = [] }
 
 pub type Service { dishes: List<Dish>, households: List<Household>, pub readonly slips: List<Slip> }
 
@@ -67,7 +68,8 @@ pub fn Service.expect_safe(self) {
 
 // Runs the packing, after which rules 3 and 5 hold too.
 pub fn run_packing(admin: TestClient) {
-  short = json.decode<List<Shortfall>>(admin.post("/packing-runs", "").json_at("short"))
+  reply = admin.post("/packing-runs", "")
+  short = json.decode<List<Shortfall>>(reply.json_at("short"))
   hungry = short.filter(shortfall => shortfall.daily > 0 and shortfall.cause == "stock")
   service = look_at(admin)
   service.expect_safe()
@@ -77,9 +79,17 @@ pub fn run_packing(admin: TestClient) {
   })
 
   for dish in wanted { expect packed_in(service.slips, dish.id) == dish.count }
-  for slip in service.slips.filter(slip => not slip.is_sealed) {
-    expect slip.hold_back.is_empty()
-    expect not wanted.any(dish => slip.reserve_dishes().has(dish.id))
+  expect service.slips.all(slip => slip.is_sealed or slip.hold_back.is_empty())
+
+  // No reserve is wanted, unless it's sealed and the kitchen is asked to unpack it.
+  asked = json.decode<Unpacking>(reply.body).unpack
+  for slip in service.slips {
+    has_reserve = (slip.meals + slip.hold_back).any(line => line.purpose is :reserve)
+    if asked.has(slip.id) {
+      expect slip.is_sealed and has_reserve and not hungry.is_empty()
+    } else {
+      expect not wanted.any(dish => slip.reserve_dishes().has(dish.id))
+    }
   }
 }
 

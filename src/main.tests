@@ -840,6 +840,20 @@ test "whatever happens between a run and a seal, a sealed reserve isn't anyone's
   })
 }
 
+test "whatever happens after a seal, the next run leaves no reserve ahead of a daily meal" (
+  counts: [Tight; 3],
+  news: [plain_service.Step; 2],
+) {
+  set_time_limit(120s)
+  with_server(() => {
+    var service = plain_service.open(admin(), [counts[0], counts[1], counts[2]])
+    service.take_step(:seal(1))
+    service.take_step(:pause_or_resume(3))
+    for step in news { service.take_step(step) }
+    service.take_step(:run)
+  })
+}
+
 // ## Every route
 
 // A call takes days to raise, so these servers start with clients who enrolled a month ago.
