@@ -6,7 +6,7 @@ SPEC.md gives no numbers, so these are guesses for the owner to confirm.
 - **When is an emergency meal aging, and what becomes of it?** After 90 days in the home. It isn't thrown out: the driver moves it to the daily meals, and a fresh one takes its place.
 - **What is "eating much less"?** Out of at least five planned meals, half or fewer were eaten, or more than a week's worth weren't.
 - **When is a dish piling up?** When a check finds three or more that have been there a week.
-- **May a reserve be packed while someone is short of daily meals?** Only from dishes that can't help them, even by a trade. That's asked when the box is planned, and again when it's sealed. A sealed box keeps its reserve if a shortage comes later, unless the kitchen unpacks it.
+- **May a reserve be packed while someone is short of daily meals?** Only from dishes that can't help them, even by a trade. That's asked when the box is planned, and again when it's sealed. If a shortage comes later, the next run asks the kitchen to unpack it. Until they do, it can still be dropped.
 
 ## Rules that must always hold
 1. My box never has an ingredient that I've excluded.

@@ -26,7 +26,7 @@ It needs Postgres 14 or later, and creates its own tables. With that database's 
     api POST /boxes/1/drop '{"meals": [{"dish_id": 1, "count": 7}, {"dish_id": 1, "purpose": "reserve", "count": 3}]}'
     api GET /households/1/freezer
 
-A **packing run** plans the next box of every household, and replaces all unsealed boxes. Run it each morning, and when stock comes in. Its reply lists who is `short`, and whether of `stock` or of `space`. The kitchen **seals** a box once it has filled it, and the driver then **drops** it, saying what they really left. A seal gets 409 `out_of_date` if the box no longer suits its household, or its reserve is now needed for someone's daily meals. Run the packing again then.
+A **packing run** plans the next box of every household, and replaces all unsealed boxes. Run it each morning, and when stock comes in. Its reply lists who is `short`, and whether of `stock` or of `space`. It also lists the sealed boxes to `unpack`, whose reserve is needed for daily meals: open each, `DELETE` it, and run the packing again. The kitchen **seals** a box once it has filled it, and the driver then **drops** it, saying what they really left. A seal gets 409 `out_of_date` if the box no longer suits its household, or its reserve is now needed for someone's daily meals. Run the packing again then.
 
 A box's **slip** is worked out afresh each time, so read it at the door:
 

@@ -17,7 +17,6 @@ pub data Slip is Json {
 }
 
 data Shortfall is Json { household_id: Int, daily: Int, cause: Text }
-data Unpacking is Json { unpack: List<Int> = [] }
 
 pub type Service { dishes: List<Dish>, households: List<Household>, pub readonly slips: List<Slip> }
 
@@ -82,7 +81,7 @@ pub fn run_packing(admin: TestClient) {
   expect service.slips.all(slip => slip.is_sealed or slip.hold_back.is_empty())
 
   // No reserve is wanted, unless it's sealed and the kitchen is asked to unpack it.
-  asked = json.decode<Unpacking>(reply.body).unpack
+  asked = json.decode<List<Int>>(reply.json_at("unpack"))
   for slip in service.slips {
     has_reserve = (slip.meals + slip.hold_back).any(line => line.purpose is :reserve)
     if asked.has(slip.id) {

@@ -13,6 +13,8 @@ pub data MealBox { id: Int, household_id: Int, due_on: Day, is_sealed: Bool, mea
 // A box that's late is expected today.
 pub fn MealBox.arrives_on(self, today: Day) -> Day { max(@due_on, today) }
 
+pub fn MealBox.has_reserve(self) -> Bool { @meals.any(line => line.purpose is :reserve) }
+
 pub data Verdict { deliver: List<Meals> = [], hold_back: List<Meals> = [] }
 
 spec fn count_of(lines: [Meals], dish_id: Int, purpose: Purpose) -> Int {

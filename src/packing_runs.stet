@@ -15,6 +15,7 @@ import ./households { Household }
 import ./menu { Menu, MenuDish }
 import ./next_box { NextBox }
 import ./packing { Packed }
+import ./reserves { Demand }
 
 pub fn add_routes(edit router: http.Router<Text>) {
   router.with(homes.long_request, group => group.change("POST /packing-runs", start_run))
@@ -24,7 +25,10 @@ type Cause = stock | space
 
 // The meals that a household should have had in its box, and didn't get.
 data Shortfall { household_id: Int, due_on: Date, daily: Int, reserve: Int, cause: Cause }
-pub data Summary is Json { boxes: Int, meals: Int, short: List<Shortfall> }
+
+// `unpack` has the sealed boxes whose reserve is needed for daily meals. Only the kitchen can free
+// those.
+pub data Summary is Json { boxes: Int, meals: Int, short: List<Shortfall>, unpack: List<Int> }
 
 data Plan { next: NextBox, packed: Packed }
 
@@ -45,6 +49,14 @@ fn Plan.shortfall(self) -> Shortfall? {
   }
 }
 
+fn Plan.demand(self, packed_from: [MenuDish]) -> Demand {
+  Demand {
+    excludes: @next.need.excludes,
+    planned: @packed.lines(packed_from).filter(line => line.purpose is :daily),
+    lacks: min(@next.need.daily.missing(), @next.need.room) - @packed.daily.sum(),
+  }
+}
+
 fn start_run(_: Kitchen, edit tx: Tx) -> Summary { run(edit tx) }
 
 // Replaces every box that isn't sealed, and brings forward the sealed ones that are needed sooner.
@@ -62,7 +74,16 @@ pub fn run(edit tx: Tx) -> Summary {
     boxes: filled.size,
     meals: filled.sum(plan => plan.size()),
     short: plans.filter_map(plan => plan.shortfall()),
+    unpack: reserves_needed(edit tx, plans.map(plan => plan.demand(in_stock))),
   }
+}
+
+fn reserves_needed(edit tx: Tx, demands: [Demand]) -> List<Int> {
+  if demands.all(demand => demand.lacks == 0) { return [] }
+
+  household_ids = tx.all<Int>("select distinct household_id from {access.sealed_boxes()}")
+  sealed = boxes.load(edit tx, household_ids).filter(box => box.is_sealed)
+  reserves.needed_back(sealed, demands, dishes.load_unpacked(edit tx))
 }
 
 // Only this many histories are in memory at a time.

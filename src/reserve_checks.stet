@@ -9,7 +9,7 @@ import ./reserves { Demand }
 
 // Call this just after marking the box as sealed, since it judges the boxes as they would be saved.
 pub fn is_spare(edit tx: Tx, box: MealBox) -> Bool {
-  if box.meals.all(line => line.purpose is :daily) { return true }
+  if not box.has_reserve() { return true }
 
   (menu, unpacked) = (dishes.load_menu(edit tx), dishes.load_unpacked(edit tx))
   active = households.active(edit tx)

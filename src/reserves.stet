@@ -1,5 +1,5 @@
 // A run packs no reserve that could have been a daily meal, but a household can come to need more
-// before the box is sealed. This decides whether the reserve can still be spared.
+// before the box goes out. This decides whether the reserve can still be spared.
 import ./households { Profile }
 import ./inspection { MealBox }
 import ./meals { Meals }
@@ -50,13 +50,24 @@ pub fn can_spare(box: [Meals], demands: [Demand], unpacked: [MenuDish]) -> Bool 
     top_up(demands, unpacked).given[at].sum() < demands[at].lacks
   }
 
-  // Its daily dishes count too, since its client could give one up and eat a reserve meal instead.
+  not has_scarce(box, unpacked, top_up(demands, unpacked).scarce_dishes())
+}
+
+// Returns the ids of the boxes with a reserve that can't be spared.
+pub fn needed_back(sealed: [MealBox], demands: [Demand], unpacked: [MenuDish]) -> List<Int> {
   is_scarce = top_up(demands, unpacked).scarce_dishes()
-  for at, dish in unpacked {
-    if is_scarce[at] and box.any(line => line.dish_id == dish.id) { return false }
+  sealed
+    .filter(box => box.has_reserve() and has_scarce(box.meals, unpacked, is_scarce))
+    .map(box => box.id)
+}
+
+// Its daily dishes count too, since its client could give one up and eat a reserve meal instead.
+fn has_scarce(box: [Meals], dishes: [MenuDish], is_scarce: [Bool]) -> Bool {
+  for at, dish in dishes {
+    if is_scarce[at] and box.any(line => line.dish_id == dish.id) { return true }
   }
 
-  true
+  false
 }
 
 // Shares the unpacked meals among those who lack some. Nothing is saved, so tastes don't matter.
