@@ -8,7 +8,7 @@ import tasks
 import server/access_test { Customer }
 import server/db { Schema }
 import server/request_search
-import server/scenarios { Reply, TestClient, anonymous, as_user, kill, start, wait }
+import server/scenarios { Reply, TestClient, anonymous, as_user, kill, set_peer, start, wait }
 import server/test_db
 import ./audit
 import ./meals { Meals }
@@ -789,6 +789,40 @@ test "over fifteen weeks a small freezer stays stocked, and its reserve is repla
 
     expect kitchen_count(stew) == 200 - 15 * 7 - 3 and open_calls() == 0
   })
+}
+
+// ## Slow writes
+
+// A thousand households, of which the first 100 have a sealed box of one Stew.
+const busy_service: Sql = """
+  insert into ingredient values ('beef');
+  insert into dish (name, count) values ('Stew', 1000);
+  insert into recipe (dish_id, ingredient) values (1, 'beef');
+  insert into household (name, address, phone, delivery_day, freezer_capacity, meals_per_week,
+    reserve_target, is_active, likes, dislikes)
+  select 'Client ' || n, '', '', 'monday', 9, 1, 0, true, array[]::bigint[], array[]::bigint[]
+  from generate_series(1, 1000) n;
+  insert into box (household_id, due_on, is_sealed)
+  select n, '2027-03-01', true from generate_series(1, 100) n;
+  insert into box_line select id, 1, 'daily', 1 from box
+  """
+
+// Sends a write that takes some seconds, while a driver drops one box after another.
+fn expect_done_during_deliveries(write: concurrent fn() -> Reply) {
+  test_db.run(main, database.Migrations.steps, inserts: [busy_service], () => {
+    run_packing()
+    set_peer("sql", :slow(50ms))
+    (_, status) = tasks.all(
+      () => for box in 1..=100 { expect drop_box(admin(), box, [daily(1, 1)]).status() == 201 },
+      () => write().status(),
+    )
+    expect status < 300
+  })
+}
+
+test "a slow packing run finishes while boxes are being dropped" {
+  set_time_limit(120s)
+  expect_done_during_deliveries(() => admin().post("/packing-runs", ""))
 }
 
 // ## Against real homes
