@@ -820,9 +820,16 @@ fn expect_done_during_deliveries(write: concurrent fn() -> Reply) {
   })
 }
 
-test "a slow packing run finishes while boxes are being dropped" {
+test "every write that plans all of the boxes finishes while others are being dropped" {
   set_time_limit(120s)
-  expect_done_during_deliveries(() => admin().post("/packing-runs", ""))
+  (method, path, body) = each(
+    ("POST", "/packing-runs", ""),
+    ("PUT", "/dishes/1/count", `{"count":500}`),
+    ("POST", "/households/1000/drops", `{"meals":[{"dish_id":1,"count":5}]}`),
+  )
+  expect_done_during_deliveries(
+    () => admin().with_header("idempotency-key", "a").call(method, path, body)
+  )
 }
 
 // ## Against real homes
