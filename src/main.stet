@@ -61,6 +61,10 @@ fn main() {
   var opened = db.open_from_settings(db.all_serializable())
   opened.migrate<database.Migrations>()
 
+  // A packing run takes seconds and conflicts with every drop, so drops may have to wait for it.
+  // This is half of a request's time limit, which is the longest that a write will wait.
+  opened.max_write_pause = 15s
+
   // Up to four cores serve requests. They share what's created above, and the database's
   // connections. Each has its own copy of anything that's created inside this call.
   cores.each(config.core_count(port), _ => {
