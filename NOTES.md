@@ -6,7 +6,14 @@ SPEC.md gives no numbers, so these are guesses for the owner to confirm.
 - **When is an emergency meal aging, and what becomes of it?** After 90 days in the home. It isn't thrown out: the driver moves it to the daily meals, and a fresh one takes its place.
 - **What is "eating much less"?** Out of at least five planned meals, half or fewer were eaten, or more than a week's worth weren't.
 - **When is a dish piling up?** When a check finds three or more that have been there a week.
-- **May a reserve be packed while someone is short of daily meals?** Only from dishes that can't help them, even by a trade. That's asked when the box is planned, and again when it's sealed. If a shortage comes later, the next run asks the kitchen to unpack it. Until they do, it can still be dropped.
+- **May a reserve be packed while someone is short of daily meals?** Only from dishes that can't help them, even by a trade. That's asked when the box is planned, and again when it's sealed. If a shortage comes later, the next run asks the kitchen to unpack it. Until they do, it can still be dropped. No run asks for a paused client's sealed daily meals, or held-back ones.
+- **Is a check every 28 days often enough?** A client who stops eating a week before one isn't noticed for five weeks, since one untouched box isn't more than a week's worth. Throwing that box out would raise a call. A check could too, or could ask for another in 7 days.
+- **Should a household with no box still get a visit?** Without a box there's no slip. So nobody is sent to a freezer that's full of excluded meals, or overdue for a check. It only shows in /freezers, and in a run as short of `space`. A slip with no meals could send a driver.
+- **May a box be dropped early, as before a storm?** It can, but its slip is for its own day, so it may overfill the freezer. The slip could instead be for a day that the driver names.
+- **Should a coordinator be told when a driver leaves an excluded meal against the slip?** Nobody is. The drop is recorded, so that the next slip says to take it away.
+- **In a shortage, should today's box come before next week's?** They share alike. So a kitchen that restocks weekly sends short boxes, while it holds meals for a client who was served yesterday.
+- **Is a dish piling up if it's thrown out every week?** No, only a check finds a pile. So it goes on being sent until a coordinator notes the dislike.
+- **Were excluded meals eaten, if a check finds them gone?** They count as eaten, like any that go missing. So a family that clears them out can hide a poor appetite until the next check.
 
 ## Rules that must always hold
 1. My box never has an ingredient that I've excluded.
@@ -44,4 +51,4 @@ Boxes
 
 Calls
 - A check is judged against an earlier check, and a discard of meals that were thought eaten against about the last two weeks. Days away and days with no daily meals don't count. Once a slow eater would have run out by keeping to the plan, a day only counts if the next check finds a daily meal that was there on it.
-- A household has one open call at most. Only a coordinator closes it, and only another report raises another.
+- A household has one open call at most. Only a coordinator closes it, and a report whose call was closed raises no other. Removing that report can raise one for an earlier report.

@@ -26,9 +26,9 @@ It needs Postgres 14 or later, and creates its own tables. With that database's 
     api POST /boxes/1/drop '{"meals": [{"dish_id": 1, "count": 7}, {"dish_id": 1, "purpose": "reserve", "count": 3}]}'
     api GET /households/1/freezer
 
-A **packing run** plans the next box of every household, and replaces all unsealed boxes. Run it each morning, and when stock comes in. Its reply lists who is `short`, and whether of `stock` or of `space`. It also lists the sealed boxes to `unpack`, whose reserve is needed for daily meals: open each, `DELETE` it, and run the packing again. The kitchen **seals** a box once it has filled it, and the driver then **drops** it, saying what they really left. A seal gets 409 `out_of_date` if the box no longer suits its household, or its reserve is now needed for someone's daily meals. Run the packing again then.
+A **packing run** plans the next box of every household, and replaces all unsealed boxes. Run it each morning, and when stock comes in. Its reply lists who is `short`, and whether of `stock` or of `space`. It also lists the sealed boxes to `unpack`, whose reserve is needed for daily meals: open each, `DELETE` it, and run the packing again. The kitchen **seals** a box once it has filled it, and the driver then **drops** it, saying what they really left. A seal gets 409 `out_of_date` if the box no longer suits its household, or its reserve is now needed for someone's daily meals. Run the packing again then. A drop of an unsealed box gets the same answer if it leaves such a reserve.
 
-A box's **slip** is worked out afresh each time, so read it at the door:
+A box's **slip** is worked out afresh each time, so read it at the door. It's for the day that the box is due, so before then, leave no more than the freezer's `room`.
 
 | Field | What to do |
 |-|-|
@@ -79,12 +79,12 @@ Each proof is about one function, for any values that it's given, whenever it re
 
 | Of | That | Where it stops |
 |-|-|-|
-| Filling the boxes (src/packing.stet) | No box has an ingredient that its household excludes, or more meals than it has room for or is missing. No more of a dish is packed than is available. If a household with room is short of daily meals, every meal that it could eat has gone out as someone's daily meal, and none as a reserve. A reserve is only left short if the freezer is full, or nothing that its client can eat is left. | It's one run, and the stock leaves out the sealed boxes. That trades hand out as many daily meals as possible is only tested. |
-| What a next box has to make up (src/next_box.stet) | It has the household's own exclusions. Its room is exactly what the estimate and the safe meals in sealed boxes leave. The daily meals counted as in hand are the estimate's edible ones, with the aging reserve, plus no more than the sealed boxes' safe daily meals. Its target is the plan's meals for the days to be covered, rounded up. | Whether a box is due and when, how many days it covers, which dishes in the freezer are excluded, and the missing reserve are only tested. |
-| Sealing a reserve (src/reserves.stet) | If it's allowed, everyone who could eat one of the box's dishes can get the daily meals that they lack from stock that's in no box. It's only refused if sharing out that stock leaves someone short. | Working out what each household lacks is only tested. So are that a refusal is never needless, and that a reserve can't help anyone by a trade. |
+| Filling the boxes (src/packing.stet) | No box has an ingredient that its household excludes, or more meals than it has room for or is missing. No more of a dish is packed than is available. If a household with room is short of daily meals, every meal that it could eat has gone out as someone's daily meal, and none as a reserve. A reserve is only left short if the freezer is full, or nothing that its client can eat is left. | It's one run, and the stock leaves out the sealed boxes. That trades hand out as many daily meals as possible is only tested, and so is that a box's saved lines list each dish once. |
+| What a next box has to make up (src/next_box.stet) | It has the household's own exclusions. Its room is exactly what the estimate and the safe meals in sealed boxes leave. The daily meals counted as in hand are the estimate's edible ones, with the aging reserve, plus no more than the sealed boxes' safe daily meals. Its target is the plan's meals for the days to be covered, rounded up. With sealed boxes, it's due no later than it would be without them. | Otherwise, whether a box is due and when, how many days it covers, which dishes in the freezer are excluded, and the missing reserve are only tested. |
+| Sealing a reserve (src/reserves.stet) | If it's allowed, everyone who could eat one of the box's dishes can get the daily meals that they lack from stock that's in no box. It's only refused if sharing out that stock leaves someone short. | Working out what each household lacks is only tested. So are that a refusal is never needless, that a reserve can't help anyone by a trade, and which sealed boxes a run asks to have unpacked. |
 | A slip (src/boxes.stet, src/inspection.stet) | The meals to leave have no excluded ingredient, and fit beside the estimate and the household's earlier boxes. When a box is sorted out, every meal is either left or held back, a safe one is only held back for want of room, and daily meals get the room first. | The room is for the day that the box is due, or today if it's late. That the slip shows both lists just as they were sorted is only tested. A drop isn't refused for being early, or for ignoring its slip. |
-| The estimate (src/estimate.stet, src/freezer.stet) | Every meal that was dropped and not discarded is either in the freezer or counted as eaten. Just after a check, it has as many meals as the driver counted. Between visits, meals never go faster than the plan has them on the days at home. A dinner takes one meal if there's any food, never an excluded one, and from the reserve only if there's no daily one. | That meals go no slower than they should, which days were at home and under which plan, which of the other dishes go first, and how old they are, are only tested. |
-| Judging an appetite (src/intake.stet) | There's a reading whenever five meals have been expected since a check. Eating none of a reading's meals is much less, and eating them all isn't. | Counting the expected meals, the thresholds in between, and raising the call are only tested. |
+| The estimate (src/estimate.stet, src/freezer.stet) | Every meal that was dropped and not discarded is either in the freezer or counted as eaten. Just after a check, it has as many meals as the driver counted. Between visits, meals never go faster than the plan has them on the days at home. A dinner takes one meal if there's any food, never an excluded one, and from the reserve only if there's no daily one. A discard lowers an excluded dish by just what was taken away, or to none. | That meals go no slower than they should, which days were at home and under which plan and exclusions, what a discard of another dish removes, which of the other dishes go first, and how old they are, are only tested. |
+| Judging an appetite (src/intake.stet) | When a visit is judged, there's a reading if five meals have been expected since a check. Eating none of a reading's meals is much less, and eating them all isn't. | Which visits are judged, counting the expected meals, the thresholds in between, and raising the call are only tested. |
 
 ### Checked at run time
 
@@ -97,11 +97,13 @@ Each trade of dishes between two boxes is checked as it's made, and a bad one wo
 
 ### Only tested
 
-- **Against a real home** (src/plain.tests), with generated plans, trips, exclusions, reserves and sealed boxes: the estimate and the next box's need are exact for a client who keeps to the plan. Served for months, such a client never runs out, overflows or is thought to eat too little, and one with at least five meals a week, who eats 45% of them or fewer, is noticed by the second check. Both have ample stock.
+- **Against a real home** (src/plain.tests), with generated plans, trips, exclusions, reserves and sealed boxes: the estimate and the next box's need are exact for a client who keeps to the plan. Served for months, such a client never runs out, overflows or is thought to eat too little, and one with at least five meals a week, who eats 45% of them or fewer, is noticed by the second check. From the day after a short box, no meal is missed. Those have ample stock. Old meals may be thrown out before or after a drop.
 - **Against three real homes** (src/plain_service.tests), with generated steps on a running server: loading and saving, delivery days, and rules 1 to 5 of the saved boxes. Rules 3 and 5 are checked after each run, since news can put an unsealed box out of date until the next.
 - **With generated requests to every route:** none gets a 500 or is let in with the wrong role, and each sequence ends with an audit of rules 1 to 5 (src/audit.tests).
-- **By examples:** variety and even shares, raising and closing calls, that a drop counts once, and callers who act at the same time.
+- **By examples:** variety and even shares, raising and closing calls, that a drop counts once, callers who act at the same time, and that a slow run finishes during deliveries.
 
 ## Speed
 
 Each estimate replays its household's whole history. With 3,000 households and three years of weekly visits, a packing run took about 8 seconds. Sealing a box that has a reserve looks at everyone's boxes, which took about 0.1 seconds. When stock is tight it replays histories too, and took about 6 seconds.
+
+A run that keeps conflicting with drops makes other writes wait for it. At that size, with two drops a second, it took 15 to 30 seconds, and the slowest drop 6. A run that needs over 15 seconds by itself can get 503 until the drops stop.
