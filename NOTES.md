@@ -2,14 +2,8 @@
 
 ## Open questions
 SPEC.md gives no numbers, so these are guesses for the owner to confirm.
-- **Is a box a week right?** Each household has one delivery day a week.
-- **When is an emergency meal aging, and what becomes of it?** After 90 days in the home. It isn't thrown out: the driver moves it to the daily meals, and a fresh one takes its place.
-- **What is "eating much less"?** Out of at least five planned meals, half or fewer were eaten, or more than a week's worth weren't.
-- **When is a dish piling up?** When a check finds three or more that have been there a week.
-- **May a reserve be packed while someone is short of daily meals?** Only from dishes that can't help them, even by a trade. That's asked when the box is planned, and again when it's sealed. If a shortage comes later, the next run asks the kitchen to unpack it. Until they do, it can still be dropped. No run asks for a paused client's sealed daily meals, or held-back ones.
 - **Is a check every 28 days often enough?** A client who stops eating a week before one isn't noticed for five weeks, since one untouched box isn't more than a week's worth. Throwing that box out would raise a call. A check could too, or could ask for another in 7 days.
 - **Should a household with no box still get a visit?** Without a box there's no slip. So nobody is sent to a freezer that's full of excluded meals, or overdue for a check. It only shows in /freezers, and in a run as short of `space`. A slip with no meals could send a driver.
-- **May a box be dropped early, as before a storm?** It can, but its slip is for its own day, so it may overfill the freezer. The slip could instead be for a day that the driver names.
 - **Should a coordinator be told when a driver leaves an excluded meal against the slip?** Nobody is. The drop is recorded, so that the next slip says to take it away.
 - **In a shortage, should today's box come before next week's?** They share alike. So a kitchen that restocks weekly sends short boxes, while it holds meals for a client who was served yesterday.
 - **Is a dish piling up if it's thrown out every week?** No, only a check finds a pile. So it goes on being sent until a coordinator notes the dislike.
@@ -39,16 +33,21 @@ The estimate
 - A report may be dated from enrollment to today. Removing a drop doesn't put its meals back in the kitchen's count.
 
 Boxes
+- Each household has one delivery day a week.
 - A box tops up the daily meals to cover the days at home until the next delivery day, and the reserve to its target.
+- A reserve meal is aging after 90 days in the home. It isn't thrown out: the driver moves it to the daily meals, and a fresh one takes its place.
 - A client who's away on their delivery day gets a box on their first day back. After their first drop or delivery day, a box is due at once if the daily meals won't last the week, and either this week's box never came or they won't last the day. After a drop, that's tomorrow at the soonest.
 - A shortage is spread so that each household has about the same fraction of what it needs. The odd meal goes to the box that's due soonest.
+- While someone is short of daily meals, a reserve is only packed from dishes that can't help them, even by a trade. If a shortage comes after it's sealed, the next run asks the kitchen to unpack it. Until they do, it can still be dropped. No run asks for a paused client's sealed daily meals, or held-back ones.
 - A box favors the dishes that the freezer has fewest of, and a liked one comes about twice as often. One that's disliked or piling up is only picked when no other that the client can eat is left in stock.
-- A dish counts as piling up until the next check. Its meals still count as food in the home until they're discarded.
+- A dish is piling up from a check that finds three or more daily meals of it that have been there a week, until the next check. Its meals still count as food in the home until they're discarded.
 - A run brings a sealed box forward if its household is due a box sooner, and never puts one off. If it falls short, the household gets a second box for the same day, or for their first day back.
 - A box can't be sealed if its slip holds anything back, or its client isn't expecting it. One with a reserve also can't be if any of its dishes could feed someone whose daily meals aren't covered by their own boxes and the unpacked stock. Running the packing again clears each of those.
 - Any box can be dropped, even its held-back meals, since a drop records what happened. The exception is an unsealed box's reserve, which gets the same test as at a seal. If that was left anyway, record it as a drop with no box.
+- A box may be dropped early. Its slip is still for its own day, so it may overfill the freezer.
 - A lower count, or a drop with no box, plans the unsealed boxes again if they no longer fit the count. It's refused if the sealed ones wouldn't.
 
 Calls
+- A client is eating much less if, out of at least five planned meals, half or fewer were eaten, or more than a week's plan weren't.
 - A check is judged against an earlier check, and a discard of meals that were thought eaten against about the last two weeks. Days away and days with no daily meals don't count. Once a slow eater would have run out by keeping to the plan, a day only counts if the next check finds a daily meal that was there on it.
 - A household has one open call at most. Only a coordinator closes it, and a report whose call was closed raises no other. Removing that report can raise one for an earlier report.

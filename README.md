@@ -107,3 +107,5 @@ Each trade of dishes between two boxes is checked as it's made, and a bad one wo
 Each estimate replays its household's whole history. With 3,000 households and three years of weekly visits, a packing run took about 8 seconds. Sealing a box that has a reserve looks at everyone's boxes, which took about 0.1 seconds. When stock is tight it replays histories too, and took about 6 seconds.
 
 A run that keeps conflicting with drops makes other writes wait for it. At that size, with two drops a second, it took 15 to 30 seconds, and the slowest drop 6. A run that needs over 15 seconds by itself can get 503 until the drops stop.
+
+Nothing limits a household's reports, and thousands of the largest checks on one household can make its routes fail. With 5,000 checks of 500 lines, removing a visit there got 500, and with 10,000 so did reading its freezer.
