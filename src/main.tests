@@ -184,6 +184,15 @@ fn check_freezer(household: Int, found: List<Meals>) -> ignorable Int {
   admin().post("/households/{household}/checks", report(found)).int_at("id")
 }
 
+// A drop with no box.
+fn leave(household: Int, left: List<Meals>) -> ignorable Int {
+  path = "/households/{household}"
+  key = "{path} {Clock.now()} {admin().get("{path}/visits").int_at("items.size")}"
+  reply = admin().with_header("idempotency-key", key).post("{path}/drops", report(left))
+  expect reply.status() == 201
+  reply.int_at("id")
+}
+
 test "drivers record visits, and only a coordinator removes one" {
   with_server(() => {
     (dev, stew, path) =
@@ -350,6 +359,40 @@ test "days away raise no call, until they turn out to have been at home" {
     expect open_calls() == 0
     _ = admin().delete("/absences/{trip}")
     expect open_calls() == 1
+  })
+}
+
+// Ada is left 7 Stew a week, and it's now day 28.
+fn serve_four_weeks() -> (Int, Int) {
+  (stew, ada) = (add_dish("Stew", ["beef"], 100), enroll("Ada", capacity: 12, reserve: 3))
+  for _ in 0..4 {
+    leave(ada, [daily(stew, 7)])
+    pass_days(7)
+  }
+
+  (stew, ada)
+}
+
+test "a check that finds a week's meals uneaten raises a call" {
+  with_server(() => {
+    (stew, ada) = serve_four_weeks()
+    check_freezer(ada, [daily(stew, 7)])
+    expect open_calls() == 1
+    listed = admin().get("/calls")
+    expect listed.int_at("items.0.eaten") == 21 and listed.int_at("items.0.expected") == 28
+  })
+}
+
+test "a check that finds over half a week's meals uneaten asks for another in a week" {
+  (found, days) = each((4, 7), (3, 28))
+  with_server(() => {
+    (stew, ada) = serve_four_weeks()
+    check_freezer(ada, [daily(stew, found)])
+    expect open_calls() == 0
+    pass_days(days - 1)
+    expect freezer_of(ada).json_at("needs_check") == "false"
+    pass_days(1)
+    expect freezer_of(ada).json_at("needs_check") == "true"
   })
 }
 
