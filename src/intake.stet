@@ -49,6 +49,7 @@ pub fn latest_reading(marks: [Mark]) -> Reading? {
 pub fn Reading.is_much_less(self, meals_per_week: Size) -> Bool {
   claim if @eaten == 0 { result }
   claim if @eaten >= @expected { not result }
+  claim if @expected - @eaten >= meals_per_week >= 5 { result }
 
   2 * @eaten <= @expected or @expected - @eaten > meals_per_week
 }

@@ -180,6 +180,10 @@ fn pass_days(days: Int) {
 
 fn report(lines: List<Meals>) -> Text { json.object().put("meals", lines).finish() }
 
+fn report_for(day: Str, lines: List<Meals>) -> Text {
+  json.object().put("day", day).put("meals", lines).finish()
+}
+
 fn check_freezer(household: Int, found: List<Meals>) -> ignorable Int {
   admin().post("/households/{household}/checks", report(found)).int_at("id")
 }
@@ -393,6 +397,37 @@ test "a check that finds over half a week's meals uneaten asks for another in a 
     expect freezer_of(ada).json_at("needs_check") == "false"
     pass_days(1)
     expect freezer_of(ada).json_at("needs_check") == "true"
+  })
+}
+
+// Each of these comes out after a later check has found that all is well.
+type LateNews = check | drop | trip_canceled | trip_moved
+
+test "a week's uneaten meals raise one call, however late they come to light" {
+  news = each(LateNews.all)
+  with_server(() => {
+    (stew, ada) = (add_dish("Stew", ["beef"], 100), enroll("Ada", capacity: 30))
+    late = admin().with_header("idempotency-key", "late")
+    leave(ada, [daily(stew, if news is :drop { 21 } else { 28 })])
+    if news is :trip_canceled | :trip_moved { _ = note_away(ada, "2027-03-15", "2027-03-21") }
+    pass_days(21)
+    if news is not :check { check_freezer(ada, [daily(stew, 14)]) }
+    pass_days(7)
+    check_freezer(ada, [daily(stew, 6)])
+    expect open_calls() == 0
+
+    reply = match news {
+      :check => late.post("/households/{ada}/checks", report_for("2027-03-22", [daily(stew, 14)]))
+      :drop => late.post("/households/{ada}/drops", report_for("2027-03-08", [daily(stew, 7)]))
+      :trip_canceled => late.delete("/absences/1")
+      :trip_moved => late.put("/absences/1", `{"first_day":"2027-06-01"}`)
+    }
+
+    expect reply.status() < 300 and open_calls() == 1
+    expect admin().get("/calls").text_at("items.0.until") == "2027-03-22"
+    expect admin().post("/calls/1/close", `{"outcome":"She had a cold."}`).status() == 204
+    _ = note_away(ada, "2027-02-01", "2027-02-02")
+    expect open_calls() == 0
   })
 }
 

@@ -379,6 +379,24 @@ test "a client whose appetite falls below half is noticed by the second check" (
   }
 }
 
+test "a client who stops eating is noticed by a week's uneaten meals, and soon after half a week's" (
+  meals_per_week: MostDays,
+  spare_room: Few,
+  days_before_check: Few,
+) {
+  var world = World(meals_per_week, meals_per_week + 3 + spare_room, :thursday)
+  for day in 0..28 {
+    if day == 28 - days_before_check { world.real.appetite = 0 }
+    world.serve_day(wants_to_check: false)
+  }
+
+  uneaten = world.real.offered - world.real.eaten
+  world.serve_day(wants_to_check: false)
+  expect world.is_worrying() == (uneaten >= meals_per_week)
+  for _ in 0..7 { world.serve_day(wants_to_check: false) }
+  expect world.is_worrying() == (2 * uneaten > meals_per_week)
+}
+
 test "whatever the appetite, a check says what was eaten, and expects no meal that wasn't there" (
   meals_per_week: Weekly,
   appetites: [Appetite; 4],
