@@ -2,7 +2,6 @@
 
 ## Open questions
 SPEC.md gives no numbers, so these are guesses for the owner to confirm.
-- **Is a check every 28 days often enough?** A client who stops eating a week before one isn't noticed for five weeks, since one untouched box isn't more than a week's worth. Throwing that box out would raise a call. A check could too, or could ask for another in 7 days.
 - **Should a household with no box still get a visit?** Without a box there's no slip. So nobody is sent to a freezer that's full of excluded meals, or overdue for a check. It only shows in /freezers, and in a run as short of `space`. A slip with no meals could send a driver.
 - **Should a coordinator be told when a driver leaves an excluded meal against the slip?** Nobody is. The drop is recorded, so that the next slip says to take it away.
 - **In a shortage, should today's box come before next week's?** They share alike. So a kitchen that restocks weekly sends short boxes, while it holds meals for a client who was served yesterday.
@@ -17,6 +16,7 @@ SPEC.md gives no numbers, so these are guesses for the owner to confirm.
 5. My box isn't short of daily meals while there's room in my freezer and a spare meal that I can eat.
 6. A delivery counts once, however often the driver sends it.
 7. If I seem to be eating much less, a coordinator is asked to call me.
+8. If a check shows a week of my meals uneaten, five or more, a coordinator is asked to call me.
 
 ## Other rules
 Ingredients and dishes
@@ -29,7 +29,7 @@ The estimate
 - A check replaces the estimate, even if it finds more than the capacity. The meals that it finds are taken to be the newest that could be there. A reserve meal that nobody recorded is taken to be aging.
 - A discard that follows a drop on the same day is taken to be of older meals, if they could all have been there. To throw out what has just come, record a check first. An excluded dish is discarded whatever its age, and from either the daily meals or the reserve.
 - If a check finds that a client eats more slowly than planned, that pace is assumed for 28 days. It's never under half of the plan, or over all of it.
-- A check is asked for after 28 days, or after 7 if the client seems to be eating much less.
+- A check is asked for after 28 days, or after 7 if the client seems to be eating much less, or the last check showed more than half a week's plan uneaten.
 - A report may be dated from enrollment to today. Removing a drop doesn't put its meals back in the kitchen's count.
 
 Boxes
@@ -48,6 +48,7 @@ Boxes
 - A lower count, or a drop with no box, plans the unsealed boxes again if they no longer fit the count. It's refused if the sealed ones wouldn't.
 
 Calls
-- A client is eating much less if, out of at least five planned meals, half or fewer were eaten, or more than a week's plan weren't.
+- A client is eating much less if, out of at least five planned meals, half or fewer were eaten, or more than a week's plan weren't. Exactly a week's plan is enough if that's five meals or more. The plan is the one on the day of the report.
 - A check is judged against an earlier check, and a discard of meals that were thought eaten against about the last two weeks. Days away and days with no daily meals don't count. Once a slow eater would have run out by keeping to the plan, a day only counts if the next check finds a daily meal that was there on it.
+- A call goes by the latest report that was judged. But if a late report or absence leaves a check from its day on showing a week's meals uneaten, that raises one too, unless there has been a call about that check's day or a later one.
 - A household has one open call at most. Only a coordinator closes it, and a report whose call was closed raises no other. Removing that report can raise one for an earlier report.

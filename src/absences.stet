@@ -45,24 +45,25 @@ fn add_absence(
     insert into {access.editable_absences(coordinator)} (household_id, first_day, last_day)
     values ({household.id}, {dates.first_day}, {dates.last_day}) returning *
     """))
-  calls.raise_if_needed(edit tx, household.id)
+  calls.raise_if_needed(edit tx, household.id, absence.first_day)
   Created(absence)
 }
 
 fn change_absence(coordinator: Coordinator, edit tx: Tx, id: Int, dates: Dates) -> AbsenceRow {
+  before = error.found(tx.find<AbsenceRow>(access.absences(), id))
   absence = error.found(tx.execute_one<AbsenceRow>("""
     update {access.editable_absences(coordinator)}
     set first_day = {dates.first_day}, last_day = {dates.last_day} where id = {id} returning *
     """))
-  calls.raise_if_needed(edit tx, absence.household_id)
+  calls.raise_if_needed(edit tx, absence.household_id, min(before.first_day, absence.first_day))
   absence
 }
 
 fn remove_absence(coordinator: Coordinator, edit tx: Tx, id: Int) {
-  household_id = error.found(
-    tx.execute_one<Int>(
-      "delete from {access.editable_absences(coordinator)} where id = {id} returning household_id"
+  absence = error.found(
+    tx.execute_one<AbsenceRow>(
+      "delete from {access.editable_absences(coordinator)} where id = {id} returning *"
     )
   )
-  calls.raise_if_needed(edit tx, household_id)
+  calls.raise_if_needed(edit tx, absence.household_id, absence.first_day)
 }

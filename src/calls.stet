@@ -8,6 +8,7 @@ import server/http
 import server/verbs { Verbs }
 import ./access { Coordinator }
 import ./calendar
+import ./estimate { Finding }
 import ./homes
 import ./inputs { Note, Paging }
 
@@ -16,20 +17,32 @@ pub fn add_routes(edit router: http.Router<Text>) {
   router.change("POST /calls/:id/close", close_call)
 }
 
-// Call this after changing a household's visits or absences. A household has one open call at most,
-// which has the latest figures, and only a coordinator closes it.
-pub fn raise_if_needed(edit tx: Tx, household_id: Int) {
-  today = calendar.today()
-  finding = homes.find(edit tx, household_id).history.estimate(today).finding else return
-  if not finding.is_much_less { return }
-
+// Call this after changing a household's visits or absences, with the first day that changed.
+pub fn raise_if_needed(edit tx: Tx, household_id: Int, changed_from: Date) {
+  estimate = homes.find(edit tx, household_id).history.estimate(calendar.today())
   calls = access.calls_to_raise()
-  answered = tx.one<Int>(
-    "select id from {calls} where visit_id = {finding.visit_id} and closed_by is not null"
-  )
-  if answered is not none { return }
+  if estimate.finding is some(latest) and latest.is_much_less {
+    answered = tx.one<Int>(
+      "select id from {calls} where visit_id = {latest.visit_id} and closed_by is not null"
+    )
+    if answered is none { raise_eating_less(edit tx, household_id, latest) }
+    return
+  }
 
-  reading = finding.reading
+  // What's noted late can show a week's meals uneaten at a check that's no longer the latest.
+  earlier = estimate.uneaten_week else return
+  checked_on = calendar.date_of(earlier.reading.until)
+  if checked_on < changed_from { return }
+
+  raised_since = tx.all<Int>(
+    "select id from {calls} where household_id = {household_id} and until >= {checked_on}"
+  )
+  if raised_since.is_empty() { raise_eating_less(edit tx, household_id, earlier) }
+}
+
+// If the household already has an open call, that gets these figures.
+fn raise_eating_less(edit tx: Tx, household_id: Int, finding: Finding) {
+  (calls, today, reading) = (access.calls_to_raise(), calendar.today(), finding.reading)
   tx.execute("""
     insert into {calls} (household_id, visit_id, raised_on, since, until, eaten, expected)
     values ({household_id}, {finding.visit_id}, {calendar.date_of(today)},

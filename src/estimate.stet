@@ -11,7 +11,7 @@ import ./schedule { Schedule }
 // A check sets the pace for this many days, and then another is due.
 const check_life = 28
 
-// The next check is due sooner for a client who's eating much less.
+// The next check is due sooner for a client who's eating much less, or may have begun to.
 const worrying_check_life = 7
 
 // A dish is piling up if a check finds this many that have been there for `pile_age` days.
@@ -62,6 +62,10 @@ pub type Estimate {
   pub readonly checked_on: Day? = none,
   pub readonly piling_up: Map<Int, Size> = Map(),  // By dish, as the last check found them.
   pub readonly finding: Finding? = none,           // The latest.
+
+  // The latest check that found a week's meals uneaten, and whether the last one found over half.
+  pub readonly uneaten_week: Finding? = none,
+  needs_recheck: Bool = false,
 
   // The freezer if nothing had been eaten since the last check, which dates what the next one
   // finds.
@@ -132,7 +136,7 @@ pub fn History.estimate(self, day: Day) -> Estimate {
 }
 
 pub fn Estimate.needs_check(self, history: History) -> Bool {
-  is_worrying = @finding?.is_much_less else false
+  is_worrying = @needs_recheck or (@finding?.is_much_less else false)
   @day - (@checked_on else history.enrolled_on)
     >= if is_worrying { worrying_check_life } else { check_life }
 }
@@ -257,7 +261,15 @@ fn Estimate.note_check(edit self, history: History, visit: Visit) {
   @piling_up.retain((_, count) => count >= pile_size)
 
   @mark(is_check: true)
-  @pace = @take_reading(history, visit)?.pace() else 100
+  @judge_check(history, visit)
+}
+
+fn Estimate.judge_check(edit self, history: History, visit: Visit) {
+  reading = @take_reading(history, visit)
+  meals_per_week = history.meals_per_week_on(@day)
+  @pace = reading?.pace() else 100
+  @needs_recheck = reading?.needs_recheck(meals_per_week) else false
+  if reading?.has_uneaten_week(meals_per_week) == true { @uneaten_week = @finding }
 }
 
 // A daily meal that a check finds was there to be eaten at every mealtime since it came.

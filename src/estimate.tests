@@ -33,6 +33,16 @@ test "a check's slower pace lasts four weeks" {
   expect not history.estimate(35).needs_check(history) and history.estimate(36).needs_check(history)
 }
 
+test "only another check calls off an early one, and a discard doesn't ask for one" {
+  history = enrolled().then(0, :drop, [daily(stew, 28)])
+  checked = history.then(28, :check, [daily(stew, 4)]).then(28, :drop, [daily(stew, 2)])
+  discarded = checked.then(34, :discard, [daily(stew, 1)])
+  expect discarded.estimate(35).needs_check(discarded)
+
+  calm = each(checked.then(35, :check, []), history.then(28, :discard, [daily(stew, 4)]))
+  expect not calm.estimate(42).needs_recheck
+}
+
 test "a dish that's left week after week is piling up, and one that has just come isn't" {
   var history = enrolled()
   for day in [0, 7, 14, 21] {

@@ -45,14 +45,23 @@ pub fn latest_reading(marks: [Mark]) -> Reading? {
 }
 
 // Checks can be months apart, and an average over months would hide a client who has just stopped
-// eating. So more than a week of uneaten meals is enough too.
+// eating. So a week of uneaten meals is enough too, or more than a week of a small plan.
 pub fn Reading.is_much_less(self, meals_per_week: Size) -> Bool {
   claim if @eaten == 0 { result }
   claim if @eaten >= @expected { not result }
   claim if @expected - @eaten >= meals_per_week >= 5 { result }
 
-  2 * @eaten <= @expected or @expected - @eaten > meals_per_week
+  2 * @eaten <= @expected or @uneaten() > meals_per_week or @has_uneaten_week(meals_per_week)
 }
+
+fn Reading.uneaten(self) -> Int { @expected - @eaten }
+
+pub fn Reading.has_uneaten_week(self, meals_per_week: Size) -> Bool {
+  @uneaten() >= max(meals_per_week, min_expected_meals)
+}
+
+// The client may have stopped eating a few days ago.
+pub fn Reading.needs_recheck(self, meals_per_week: Size) -> Bool { 2 * @uneaten() > meals_per_week }
 
 pub type Percent = Int where 0 <= it <= 100
 

@@ -22,9 +22,14 @@ test "a discard is judged over two weeks, and a check since the last one" {
   expect latest_reading(earlier + [checked(84, 77, 84)])?.since == 0
 }
 
-test "much less is half of the plan, or more than a week's meals uneaten" {
+test "much less is half of the plan, or a week's meals uneaten" {
   expect ate(7, of: 14).is_much_less(7) and not ate(8, of: 14).is_much_less(7)
-  expect ate(172, of: 180).is_much_less(7) and not ate(173, of: 180).is_much_less(7)
+  expect ate(173, of: 180).is_much_less(7) and not ate(174, of: 180).is_much_less(7)
+}
+
+test "a plan of under five meals needs more than a week's uneaten" {
+  expect ate(15, of: 20).is_much_less(5) and not ate(16, of: 20).is_much_less(5)
+  expect ate(15, of: 20).is_much_less(4) and not ate(16, of: 20).is_much_less(4)
 }
 
 test "the assumed pace is from half of the plan to all of it" {

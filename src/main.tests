@@ -401,26 +401,28 @@ test "a check that finds over half a week's meals uneaten asks for another in a 
 }
 
 // Each of these comes out after a later check has found that all is well.
-type LateNews = check | drop | trip_canceled | trip_moved
+type LateNews = check | discard | trip_canceled | trip_moved
 
 test "a week's uneaten meals raise one call, however late they come to light" {
   news = each(LateNews.all)
   with_server(() => {
     (stew, ada) = (add_dish("Stew", ["beef"], 100), enroll("Ada", capacity: 30))
-    late = admin().with_header("idempotency-key", "late")
-    leave(ada, [daily(stew, if news is :drop { 21 } else { 28 })])
+    (first, second) = if news is :discard { (7, 0) } else { (14, 6) }
+    leave(ada, [daily(stew, 28)])
     if news is :trip_canceled | :trip_moved { _ = note_away(ada, "2027-03-15", "2027-03-21") }
     pass_days(21)
-    if news is not :check { check_freezer(ada, [daily(stew, 14)]) }
+    if news is not :check { check_freezer(ada, [daily(stew, first)]) }
     pass_days(7)
-    check_freezer(ada, [daily(stew, 6)])
+    check_freezer(ada, [daily(stew, second)])
     expect open_calls() == 0
 
     reply = match news {
-      :check => late.post("/households/{ada}/checks", report_for("2027-03-22", [daily(stew, 14)]))
-      :drop => late.post("/households/{ada}/drops", report_for("2027-03-08", [daily(stew, 7)]))
-      :trip_canceled => late.delete("/absences/1")
-      :trip_moved => late.put("/absences/1", `{"first_day":"2027-06-01"}`)
+      :check =>
+        admin().post("/households/{ada}/checks", report_for("2027-03-22", [daily(stew, 14)]))
+      :discard =>
+        admin().post("/households/{ada}/discards", report_for("2027-03-08", [daily(stew, 7)]))
+      :trip_canceled => admin().delete("/absences/1")
+      :trip_moved => admin().put("/absences/1", `{"first_day":"2027-06-01"}`)
     }
 
     expect reply.status() < 300 and open_calls() == 1

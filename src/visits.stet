@@ -75,16 +75,16 @@ pub fn record(
     values ({household_id}, {kind}, {calendar.date_of(day)}, {lines}, {access.account_id(driver.worker)})
     returning *
     """))
-  calls.raise_if_needed(edit tx, household_id)
+  calls.raise_if_needed(edit tx, household_id, visit.day)
   visit
 }
 
 // This is for a report that was made by mistake.
 fn remove_visit(coordinator: Coordinator, edit tx: Tx, id: Int) {
-  household_id = error.found(
-    tx.execute_one<Int>(
-      "delete from {access.visits_to_correct(coordinator)} where id = {id} returning household_id"
+  visit = error.found(
+    tx.execute_one<VisitRow>(
+      "delete from {access.visits_to_correct(coordinator)} where id = {id} returning *"
     )
   )
-  calls.raise_if_needed(edit tx, household_id)
+  calls.raise_if_needed(edit tx, visit.household_id, visit.day)
 }
