@@ -433,6 +433,20 @@ test "a week's uneaten meals raise one call, however late they come to light" {
   })
 }
 
+test "excluded meals that were cleared out don't hide a poor appetite" {
+  with_server(() => {
+    (stew, satay) = (add_dish("Stew", ["beef"], 100), add_dish("Satay", ["peanut"], 100))
+    ada = enroll("Ada", reserve: 3)
+    leave(ada, [daily(stew, 7), daily(satay, 7)])
+    amend(ada, `{"excludes":["peanut"]}`)
+    pass_days(7)
+    check_freezer(ada, [daily(stew, 7)])
+    expect open_calls() == 1
+    listed = admin().get("/calls")
+    expect listed.int_at("items.0.eaten") == 0 and listed.int_at("items.0.expected") == 7
+  })
+}
+
 // ## Packing
 
 fn run_packing() -> ignorable Reply {
