@@ -299,6 +299,36 @@ test "whatever the appetite, old meals may be thrown out before or after the new
   }
 }
 
+test "a check judges excluded meals that are missing just as if they had been discarded" (
+  appetite: Appetite,
+  box: [(Dish, Purpose, Few); 6],
+  events: [Event; 6],
+  cleared_out: [Few; 3],
+) {
+  var world = World(7, 20, :thursday)
+  world.real.appetite = appetite
+  world.happen(:exclude(satay))
+  world.drop(box.map(((dish_id, purpose, count)) => Meals { dish_id, purpose, count }))
+  for event in events {
+    world.happen(event)
+    world.happen(:days_pass(3))
+
+    var untold = copy world, missing = List<Meals>()
+    estimated = world.estimate().freezer.by_dish(lot => world.real.excluded.has(lot.dish_id))
+    for dish_id, count in estimated {
+      _ = untold.real.discard(dish_id, cleared_out[dish_id - 1])
+      left = untold.real.meals.count(meal => meal.dish_id == dish_id)
+      if left < count { missing.push(daily(dish_id, count - left)) }
+    }
+
+    var told = copy untold
+    told.report(:discard, missing)
+    told.check()
+    untold.check()
+    expect untold.estimate().finding?.reading == told.estimate().finding?.reading
+  }
+}
+
 // ## Served for months
 
 // A day of the service, with ample stock. The driver brings any box that's due, and counts the
