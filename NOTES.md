@@ -6,7 +6,6 @@ SPEC.md gives no numbers, so these are guesses for the owner to confirm.
 - **Should a coordinator be told when a driver leaves an excluded meal against the slip?** Nobody is. The drop is recorded, so that the next slip says to take it away.
 - **In a shortage, should today's box come before next week's?** They share alike. So a kitchen that restocks weekly sends short boxes, while it holds meals for a client who was served yesterday.
 - **Is a dish piling up if it's thrown out every week?** No, only a check finds a pile. So it goes on being sent until a coordinator notes the dislike.
-- **Were excluded meals eaten, if a check finds them gone?** They count as eaten, like any that go missing. So a family that clears them out can hide a poor appetite until the next check.
 
 ## Rules that must always hold
 1. My box never has an ingredient that I've excluded.
@@ -50,5 +49,6 @@ Boxes
 Calls
 - A client is eating much less if, out of at least five planned meals, half or fewer were eaten, or more than a week's plan weren't. Exactly a week's plan is enough if that's five meals or more. The plan is the one on the day of the report.
 - A check is judged against an earlier check, and a discard of meals that were thought eaten against about the last two weeks. Days away and days with no daily meals don't count. Once a slow eater would have run out by keeping to the plan, a day only counts if the next check finds a daily meal that was there on it.
+- If a check finds fewer of an excluded dish than were estimated, on both shelves together, the missing ones are judged as discarded and not as eaten. That goes by what was excluded when the check was recorded, or at the end of its day if it was recorded later.
 - A call goes by the latest report that was judged. But if a late report or absence leaves a check from its day on showing a week's meals uneaten, that raises one too, unless there has been a call about that check's day or a later one.
 - A household has one open call at most. Only a coordinator closes it, and a report whose call was closed raises no other. Removing that report can raise one for an earlier report.

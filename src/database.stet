@@ -190,5 +190,9 @@ pub Migrations is db.Schema {
         """,
     ),
     db_rules.drop("sealed_box_suits"),
+    db.step(
+      "add_visit_recorded_at",
+      "alter table visit add column recorded_at timestamptz not null default now()",
+    ),
   ]
 }

@@ -22,17 +22,35 @@ pub type VisitKind = drop | discard | check
 pub VisitKind is Json
 pub VisitKind is Row
 
-pub data Visit { id: Int, day: Day, kind: VisitKind, meals: List<Meals> }
+pub data Visit {
+  id: Int,
+  day: Day,
+  kind: VisitKind,
+  meals: List<Meals>,
+  recorded_at: Moment = Moment.epoch(),
+}
 
 // A meal plan that was replaced on the day `until`.
 pub data EarlierPlan { until: Day, meals_per_week: Size }
 
 // A dish that was known to have an excluded ingredient from `since`, and is allowed again on
-// `until`.
-pub data ExcludedDish { dish_id: Int, since: Day, until: Day? = none }
+// `until`. The moments put those changes in order with the visits of the same day.
+pub data ExcludedDish {
+  dish_id: Int,
+  since: Day,
+  until: Day? = none,
+  began_at: Moment = Moment.epoch(),
+  ended_at: Moment? = none,
+}
 
 fn ExcludedDish.applies_on(self, day: Day) -> Bool {
   @since <= day and not (@until is some(end) and end <= day)
+}
+
+fn ExcludedDish.applies_to(self, visit: Visit) -> Bool {
+  made = (visit.day, visit.recorded_at)
+  has_ended = @until is some(day) and @ended_at is some(moment) and (day, moment) <= made
+  (@since, @began_at) <= made and not has_ended
 }
 
 pub data History {
@@ -50,6 +68,12 @@ fn History.meals_per_week_on(self, day: Day) -> Size {
 
 pub fn History.excluded_on(self, day: Day) -> List<Int> {
   @excluded_dishes.filter(dish => dish.applies_on(day)).map(dish => dish.dish_id)
+}
+
+fn History.excluded_at(self, visit: Visit) -> List<Int> {
+  claim if @excluded_dishes.is_empty() { result.is_empty() }
+
+  @excluded_dishes.filter(dish => dish.applies_to(visit)).map(dish => dish.dish_id)
 }
 
 // A reading, and the visit at which it was taken.
@@ -80,6 +104,9 @@ pub type Estimate {
   // A slow eater is sent less, and so may or may not have had food once `left_on_plan` ran out.
   // This has the day of each such mealtime since the last check.
   doubtful_mealtimes: List<Day> = [],
+
+  // The excluded meals that checks have found to be gone.
+  cleared_out: Int = 0,
   totals: Totals = Totals {},
   marks: List<Mark>,
   pace: Percent = 100,
@@ -101,8 +128,10 @@ spec fn net_delivered(visits: [Visit]) -> Int {
 }
 
 pub fn History.estimate(self, day: Day) -> Estimate {
-  // Each meal that was dropped and not discarded is either in the freezer or taken to be eaten.
-  claim result.accounted_for() == net_delivered(@visits)
+  // Each meal that was dropped and not discarded is in the freezer, or taken to be eaten or cleared
+  // out.
+  claim result.accounted_for() + result.cleared_out == net_delivered(@visits)
+  claim if @excluded_dishes.is_empty() { result.cleared_out == 0 }
 
   // Just after a check, the estimate is what the driver counted.
   claim if @visits.last() is some(last) and last.kind is :check and day <= last.day {
@@ -113,7 +142,9 @@ pub fn History.estimate(self, day: Day) -> Estimate {
   start = Mark { day: @enrolled_on, totals: Totals {}, is_check: true }
   var estimate = Estimate { day: @enrolled_on, marks: [start] }
   for at, visit in @visits {
-    invariant estimate.accounted_for() + estimate.unshelved.sum(line => line.count)
+    invariant estimate.accounted_for()
+        + estimate.cleared_out
+        + estimate.unshelved.sum(line => line.count)
       == net_delivered(@visits[..at])
     invariant if at > 0 and @visits[at - 1].kind is :check {
       estimate.freezer.size() == @visits[at - 1].meals.sum(line => line.count)
@@ -250,7 +281,9 @@ fn Estimate.note_discard(edit self, history: History, visit: Visit) {
 }
 
 fn Estimate.note_check(edit self, history: History, visit: Visit) {
-  @totals.eaten += @freezer.total() - meals.total(visit.meals)
+  cleared_out = @freezer.missing_from(visit.meals, history.excluded_at(visit))
+  @cleared_out += cleared_out
+  @totals.eaten += @freezer.total() - cleared_out - meals.total(visit.meals)
   @freezer = @untouched.recounted(@day, visit.meals, @checked_on else history.enrolled_on)
   @untouched = @freezer
   @left_on_plan = @freezer.daily.total()

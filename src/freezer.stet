@@ -20,6 +20,10 @@ spec fn count_of(lots: [Lot], dish_id: Int) -> Int {
   lots.sum(lot => if lot.dish_id == dish_id { lot.count } else { 0 })
 }
 
+pub spec fn Shelf.matching(self, matches: fn(Lot) -> Bool) -> Int {
+  @lots.sum(lot => if matches(lot) { lot.count } else { 0 })
+}
+
 // The meals that aren't of an excluded dish.
 pub spec fn Shelf.food(self, excluded: [Int]) -> Int {
   @lots.sum(lot => if excluded.has(lot.dish_id) { 0 } else { lot.count })
@@ -39,7 +43,7 @@ pub fn Shelf.count(self, matches: fn(Lot) -> Bool) -> Size {
 
 // Adds up the lots that match, for each dish.
 pub fn Shelf.by_dish(self, matches: fn(Lot) -> Bool) -> Map<Int, Size> {
-  claim result.values().sum() == @lots.sum(lot => if matches(lot) { lot.count } else { 0 })
+  claim result.values().sum() == @matching(matches)
 
   var counts = Map<Int, Size>()
   for lot in @lots {
@@ -153,8 +157,17 @@ pub spec fn Freezer.daily_food(self, day: Day, excluded: [Int]) -> Int {
 pub fn Freezer.total(self) -> Size { @daily.total() + @reserve.total() }
 
 pub fn Freezer.by_dish(self, matches: fn(Lot) -> Bool) -> Map<Int, Size> {
+  claim result.values().sum() == @daily.matching(matches) + @reserve.matching(matches)
+
   var counts = @daily.by_dish(matches)
-  for dish_id, count in @reserve.by_dish(matches) { counts.get_or_insert(dish_id, 0) += count }
+  in_reserve = @reserve.by_dish(matches)
+  for dish_id, count in in_reserve {
+    invariant counts.values().sum() + _rest.entry_list().sum(entry => entry.value)
+      == @daily.matching(matches) + @reserve.matching(matches)
+
+    counts.get_or_insert(dish_id, 0) += count
+  }
+
   counts
 }
 
@@ -165,6 +178,21 @@ pub fn Freezer.has_all(self, lines: [Meals]) -> Bool {
   }
 
   true
+}
+
+// How many of the excluded meals a driver didn't find, on either shelf.
+pub fn Freezer.missing_from(self, counted: [Meals], excluded: [Int]) -> Int {
+  claim 0 <= result <= @size() - @food(excluded)
+
+  estimated = @by_dish(lot => excluded.has(lot.dish_id))
+  var missing = 0
+  for dish_id, count in estimated {
+    invariant missing + _rest.entry_list().sum(entry => entry.value) <= @size() - @food(excluded)
+
+    missing += max(count - meals.total_of(counted, dish_id), 0)
+  }
+
+  missing
 }
 
 pub fn Freezer.aging_reserve(self, day: Day, excluded: [Int]) -> Map<Int, Size> {

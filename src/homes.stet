@@ -71,18 +71,30 @@ fn add_excluded_dishes(edit tx: Tx, edit homes: Map<Int, Home>) {
       dish_id: row.dish_id,
       since: calendar.day_at(row.since),
       until: row.until.map(moment => calendar.day_at(moment)),
+      began_at: row.since,
+      ended_at: row.until,
     }
 
     homes[row.household_id].history.excluded_dishes.push(dish)
   }
 }
 
+data RecordedVisit is Row { row: VisitRow, recorded_at: Moment }
+
 fn add_visits(edit tx: Tx, edit homes: Map<Int, Home>) {
-  rows = tx.all<VisitRow>(
+  rows = tx.all<RecordedVisit>(
     "select * from {access.visits()} where household_id = any({homes.keys()}) order by day, id"
   )
-  for row in take rows {
-    visit = Visit { id: row.id, day: row.day.day_number(), kind: row.kind, meals: row.meals.value }
+  for recorded in take rows {
+    RecordedVisit { row, recorded_at } = take recorded
+    visit = Visit {
+      id: row.id,
+      day: row.day.day_number(),
+      kind: row.kind,
+      meals: row.meals.value,
+      recorded_at,
+    }
+
     homes[row.household_id].history.visits.push(visit)
   }
 }

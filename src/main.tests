@@ -447,6 +447,21 @@ test "excluded meals that were cleared out don't hide a poor appetite" {
   })
 }
 
+test "an exclusion that's noted just after a check doesn't change what the check found eaten" {
+  is_excluded_first = each(false, true)
+  with_server(() => {
+    (stew, satay) = (add_dish("Stew", ["beef"], 100), add_dish("Satay", ["peanut"], 100))
+    ada = enroll("Ada")
+    leave(ada, [daily(stew, 7), daily(satay, 7)])
+    pass_days(7)
+    if is_excluded_first { amend(ada, `{"excludes":["peanut"]}`) }
+    check_freezer(ada, [daily(stew, 7)])
+    amend(ada, `{"excludes":["peanut"]}`)
+    leave(ada, [daily(stew, 1)])
+    expect open_calls() == if is_excluded_first { 1 } else { 0 }
+  })
+}
+
 // ## Packing
 
 fn run_packing() -> ignorable Reply {
