@@ -188,6 +188,10 @@ fn check_freezer(household: Int, found: List<Meals>) -> ignorable Int {
   admin().post("/households/{household}/checks", report(found)).int_at("id")
 }
 
+fn discard(household: Int, thrown_out: List<Meals>) {
+  expect admin().post("/households/{household}/discards", report(thrown_out)).status() == 201
+}
+
 // A drop with no box.
 fn leave(household: Int, left: List<Meals>) -> ignorable Int {
   path = "/households/{household}"
@@ -515,6 +519,27 @@ test "a dish that's piling up isn't sent again" {
     check_freezer(ada, [daily(fish, 3)])
     run_packing()
     expect dishes_at(box_of(ada), "meals") == "11 Stew"
+  })
+}
+
+test "a dish that's thrown out on two days isn't sent, until the first is four weeks old" {
+  with_server(() => {
+    (stew, satay) = (add_dish("Stew", ["beef"], 100), add_dish("Satay", ["peanut"], 100))
+    ada = enroll("Ada", capacity: 12)
+    for _ in 0..2 {
+      leave(ada, [daily(stew, 4), daily(satay, 3)])
+      expect dishes_at(freezer_of(ada), "piling_up") == ""
+      pass_days(7)
+      discard(ada, [daily(satay, 3)])
+    }
+
+    expect dishes_at(freezer_of(ada), "piling_up") == "6 Satay"
+    run_packing()
+    expect dishes_at(box_of(ada), "meals") == "7 Stew"
+    pass_days(20)
+    expect dishes_at(freezer_of(ada), "piling_up") == "6 Satay"
+    pass_days(1)
+    expect dishes_at(freezer_of(ada), "piling_up") == ""
   })
 }
 
