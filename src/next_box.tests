@@ -123,9 +123,12 @@ fn World.new(meals_per_week: Weekly, capacity: Capacity, delivery_day: Weekday) 
   World { real: PlainHome { meals_per_week }, home: Home { id: 1, profile, history } }
 }
 
+// This clock ticks after each visit.
+fn World.now(self) -> Moment { Moment.from_ms(@home.history.visits.size) }
+
 fn World.report(edit self, kind: VisitKind, take lines: List<Meals>) {
   id = @home.history.visits.size
-  @home.history.visits.push(Visit { id, day: @real.day, kind, meals: lines })
+  @home.history.visits.push(Visit { id, day: @real.day, kind, meals: lines, recorded_at: @now() })
 }
 
 fn World.drop(edit self, lines: [Meals]) {
@@ -207,8 +210,19 @@ fn World.happen(edit self, event: Event) {
     :exclude(dish_id) => {
       @real.excluded.push(dish_id)
       @home.profile.excludes.push_unique(main_ingredients[dish_id - 1])
-      @home.history.excluded_dishes.push(ExcludedDish { dish_id, since: today })
+      @home.history.excluded_dishes.push(ExcludedDish { dish_id, since: today, began_at: @now() })
     }
+  }
+}
+
+fn World.expect_freezer(self) {
+  freezer = @estimate().freezer
+  for dish_id in 1..=3 {
+    counted = @real.meals.filter(meal => meal.dish_id == dish_id)
+    expect freezer.daily.count(lot => lot.dish_id == dish_id)
+      == counted.count(meal => meal.purpose is :daily)
+    expect freezer.reserve.count(lot => lot.dish_id == dish_id)
+      == counted.count(meal => meal.purpose is :reserve)
   }
 }
 
@@ -233,6 +247,7 @@ fn World.expect_need(self, next: NextBox, sealed: [MealBox]) {
     day += 1
   }
 
+  expect next.need.avoids.sorted() == [1, 2, 3].filter(dish_id => @real.pile_of(dish_id) > 0)
   expect next.need.room == max(capacity - real.meals.size, 0)
   expect next.need.daily.missing()
     == max((days_at_home * real.meals_per_week).ceil_div(7) - real.food(:daily), 0)
@@ -251,15 +266,7 @@ test "for a client who keeps to the plan, the estimate and the next box's need a
     .map(((dish_id, purpose, count)) => Meals { dish_id, purpose, count })
   for event in events {
     world.happen(event)
-    freezer = world.estimate().freezer
-    for dish_id in 1..=3 {
-      counted = world.real.meals.filter(meal => meal.dish_id == dish_id)
-      expect freezer.daily.count(lot => lot.dish_id == dish_id)
-        == counted.count(meal => meal.purpose is :daily)
-      expect freezer.reserve.count(lot => lot.dish_id == dish_id)
-        == counted.count(meal => meal.purpose is :reserve)
-    }
-
+    world.expect_freezer()
     expect not world.is_worrying()
 
     due_on = world.real.day + 2
@@ -269,6 +276,23 @@ test "for a client who keeps to the plan, the estimate and the next box's need a
       world.expect_need(next, sealed)
     } else {
       expect world.real.away.any(day => day >= world.real.day)
+    }
+  }
+}
+
+// Most sequences have too few meals to throw out.
+test "a box avoids just the dishes that are piling up today, which are eaten as before" (
+  steps: [(Dish, Few, Event); 10],
+) {
+  var world = World(1, 40, :thursday)
+  for dish_id in 1..=3 { world.drop([reserve(dish_id, 1), daily(dish_id, 4)]) }
+  for (dish_id, days, event) in steps {
+    world.happen(:discard(dish_id, 1))
+    world.happen(event)
+    world.happen(:days_pass(days))
+    world.expect_freezer()
+    if for_home(world.home, [], menu_with(0, 0, 0), world.real.day) is some(next) {
+      world.expect_need(next, [])
     }
   }
 }

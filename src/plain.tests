@@ -4,14 +4,18 @@ import ./meals { Meals, Purpose }
 
 pub data Meal { dish_id: Int, purpose: Purpose, since: Int }
 
+// A daily meal that the client could have eaten was thrown out.
+pub data Waste { dish_id: Int, day: Int }
+
 pub data PlainHome {
   day: Int = 0,
   meals_per_week: Int = 7,
   appetite: Int = 100,  // The percentage of their planned meals that the client eats.
   excluded: List<Int> = [],
   away: List<Int> = [],
-  meals: List<Meal> = [],  // In the order that they'll be eaten, other things being equal.
-  shunned: List<Int> = [],
+  meals: List<Meal> = [],   // In the order that they'll be eaten, other things being equal.
+  shunned: List<Int> = [],  // The dish of each meal that the last check found in a pile.
+  wasted: List<Waste> = [],
   eaten: Int = 0,
   reserves_eaten: Int = 0,
   offered: Int = 0,  // The planned mealtimes at which there was a daily meal to eat.
@@ -77,7 +81,11 @@ pub fn PlainHome.receive(edit self, lines: [Meals]) {
 pub fn PlainHome.discard(edit self, dish_id: Int, most: Int) -> List<Meals> {
   var lines = List<Meals>()
   while lines.size < most and @meals.find_where(meal => meal.dish_id == dish_id) is some(at) {
-    lines.push(Meals { dish_id, purpose: @meals.remove(at).purpose, count: 1 })
+    purpose = @meals.remove(at).purpose
+    lines.push(Meals { dish_id, purpose, count: 1 })
+    if purpose is :daily and not @excluded.has(dish_id) {
+      @wasted.push(Waste { dish_id, day: @day })
+    }
   }
 
   lines
@@ -100,4 +108,11 @@ pub fn PlainHome.tidy(edit self) {
   @shunned =
     stale.map(meal => meal.dish_id).filter(id => stale.count(meal => meal.dish_id == id) >= 3)
   @has_eaten_reserve = false
+}
+
+// It's 0 unless the dish is piling up.
+pub fn PlainHome.pile_of(self, dish_id: Int) -> Int {
+  if @shunned.has(dish_id) { return @shunned.count(id => id == dish_id) }
+  recent = @wasted.filter(waste => waste.dish_id == dish_id and @day - waste.day <= 27)
+  if recent.any(waste => waste.day != recent[0].day) { recent.size } else { 0 }
 }

@@ -218,7 +218,11 @@ fn Service.compare(self) {
   expect @admin.get("/calls").int_at("items.size") == 0
   for id, dish in @dishes { expect seen.count_of(id) == dish.count }
   for id, client in @clients {
-    expect @admin.get("/households/{id}/freezer").int_at("total") == client.home.meals.size
+    freezer = @admin.get("/households/{id}/freezer")
+    expect freezer.int_at("total") == client.home.meals.size
+    piles = @dishes.keys().map(dish_id => Meals { dish_id, count: client.home.pile_of(dish_id) })
+    expect json.decode<List<Meals>>(freezer.json_at("piling_up"))
+      == piles.filter(pile => pile.count > 0)
 
     slips = seen.slips.filter(slip => slip.household_id == id)
     home = client.home_on(client.arrival(slips.first() else continue))
