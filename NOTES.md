@@ -5,7 +5,6 @@ SPEC.md gives no numbers, so these are guesses for the owner to confirm.
 - **Should a household with no box still get a visit?** Without a box there's no slip. So nobody is sent to a freezer that's full of excluded meals, or overdue for a check. It only shows in /freezers, and in a run as short of `space`. A slip with no meals could send a driver.
 - **Should a coordinator be told when a driver leaves an excluded meal against the slip?** Nobody is. The drop is recorded, so that the next slip says to take it away.
 - **In a shortage, should today's box come before next week's?** They share alike. So a kitchen that restocks weekly sends short boxes, while it holds meals for a client who was served yesterday.
-- **Is a dish piling up if it's thrown out every week?** No, only a check finds a pile. So it goes on being sent until a coordinator notes the dislike.
 
 ## Rules that must always hold
 1. My box never has an ingredient that I've excluded.
@@ -24,7 +23,7 @@ Ingredients and dishes
 
 The estimate
 - Meals are eaten at the plan's rate on days at home, after that day's visits. A new plan doesn't change earlier days.
-- The oldest daily meal goes first, then dishes that are piling up, and then the reserve. From the day that a dish is excluded until the day that it's allowed again, it takes room and isn't eaten.
+- The oldest daily meal goes first, then dishes that the last check found piling up, and then the reserve. From the day that a dish is excluded until the day that it's allowed again, it takes room and isn't eaten.
 - A check replaces the estimate, even if it finds more than the capacity. The meals that it finds are taken to be the newest that could be there. A reserve meal that nobody recorded is taken to be aging.
 - A discard that follows a drop on the same day is taken to be of older meals, if they could all have been there. To throw out what has just come, record a check first. An excluded dish is discarded whatever its age, and from either the daily meals or the reserve.
 - If a check finds that a client eats more slowly than planned, that pace is assumed for 28 days. It's never under half of the plan, or over all of it.
@@ -40,6 +39,7 @@ Boxes
 - While someone is short of daily meals, a reserve is only packed from dishes that can't help them, even by a trade. If a shortage comes after it's sealed, the next run asks the kitchen to unpack it. Until they do, it can still be dropped. No run asks for a paused client's sealed daily meals, or held-back ones.
 - A box favors the dishes that the freezer has fewest of, and a liked one comes about twice as often. One that's disliked or piling up is only picked when no other that the client can eat is left in stock.
 - A dish is piling up from a check that finds three or more daily meals of it that have been there a week, until the next check. Its meals still count as food in the home until they're discarded.
+- A dish is also piling up while daily meals of it were discarded on two or more days, among today and the 27 before, even for a box that's due later. A discard that was made while it was excluded doesn't count. Its count is the number discarded, unless the last check found it piling up. A check doesn't clear it.
 - A run brings a sealed box forward if its household is due a box sooner, and never puts one off. If it falls short, the household gets a second box for the same day, or for their first day back.
 - A box can't be sealed if its slip holds anything back, or its client isn't expecting it. One with a reserve also can't be if any of its dishes could feed someone whose daily meals aren't covered by their own boxes and the unpacked stock. Running the packing again clears each of those.
 - Any box can be dropped, even its held-back meals, since a drop records what happened. The exception is an unsealed box's reserve, which gets the same test as at a seal. If that was left anyway, record it as a drop with no box.

@@ -18,6 +18,9 @@ const worrying_check_life = 7
 const pile_size = 3
 const pile_age = 7
 
+// So is one that was thrown out on two days of this many.
+const waste_window = 28
+
 pub type VisitKind = drop | discard | check
 pub VisitKind is Json
 pub VisitKind is Row
@@ -84,8 +87,8 @@ pub type Estimate {
   pub readonly day: Day,
   pub readonly freezer: Freezer = Freezer(),
   pub readonly checked_on: Day? = none,
-  pub readonly piling_up: Map<Int, Size> = Map(),  // By dish, as the last check found them.
-  pub readonly finding: Finding? = none,           // The latest.
+  piles_found: Map<Int, Size> = Map(),    // By dish, as the last check found them.
+  pub readonly finding: Finding? = none,  // The latest.
 
   // The latest check that found a week's meals uneaten, and whether the last one found over half.
   pub readonly uneaten_week: Finding? = none,
@@ -172,6 +175,31 @@ pub fn Estimate.needs_check(self, history: History) -> Bool {
     >= if is_worrying { worrying_check_life } else { check_life }
 }
 
+// Counts the meals of each dish that's piling up. An estimate for a later day has the same piles.
+pub fn Estimate.piling_up(self, history: History, today: Day) -> Map<Int, Size> {
+  var piles = history.repeated_waste(today)
+  for dish_id, count in @piles_found { piles[dish_id] = count }
+  piles
+}
+
+// Counts the daily meals that were lately thrown out, of each dish that was on more than one day.
+fn History.repeated_waste(self, today: Day) -> Map<Int, Size> {
+  var counts = Map<Int, Size>(), days = Map<Int, Set<Day>>()
+  for visit in @visits {
+    if visit.kind is not :discard or today - visit.day >= waste_window { continue }
+
+    excluded = @excluded_at(visit)
+    for line in visit.meals {
+      if line.purpose is not :daily or excluded.has(line.dish_id) { continue }
+      counts.get_or_insert(line.dish_id, 0) += line.count
+      days.get_or_insert(line.dish_id, Set()).add(visit.day)
+    }
+  }
+
+  counts.retain((dish_id, _) => days[dish_id].size > 1)
+  counts
+}
+
 // The meals that the present plan has for the next so many days at home.
 pub fn Estimate.planned_in(self, history: History, days: Size) -> Int {
   (@plan_carry + days * history.meals_per_week) / 7
@@ -239,7 +267,7 @@ fn Estimate.pass_mealtime(edit self, excluded: [Int]) {
   @pace_carry -= 100
 
   before = @freezer.total()
-  @freezer.eat_one(@piling_up.keys(), excluded)
+  @freezer.eat_one(@piles_found.keys(), excluded)
   @totals.eaten += before - @freezer.total()
 }
 
@@ -290,8 +318,8 @@ fn Estimate.note_check(edit self, history: History, visit: Visit) {
   @checked_on = @day
   @settle_doubts(history.excluded_on(@day))
 
-  @piling_up = @freezer.daily.by_dish(lot => @day - lot.since >= pile_age)
-  @piling_up.retain((_, count) => count >= pile_size)
+  @piles_found = @freezer.daily.by_dish(lot => @day - lot.since >= pile_age)
+  @piles_found.retain((_, count) => count >= pile_size)
 
   @mark(is_check: true)
   @judge_check(history, visit)

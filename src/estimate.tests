@@ -50,9 +50,19 @@ test "a dish that's left week after week is piling up, and one that has just com
   }
 
   history = history.then(21, :check, [daily(fish, 4), daily(stew, 6)])
-  expect history.estimate(21).piling_up == Map.of_pairs([(fish, 3)])
+  expect history.estimate(21).piling_up(history, 21) == Map.of_pairs([(fish, 3)])
   expect history.estimate(25).freezer.daily.count(lot => lot.dish_id == fish) == 4
   expect not history.worries(21)
+}
+
+test "a check doesn't clear a dish that was thrown out, but the pile that it finds stands" {
+  history = enrolled()
+    .then(0, :drop, [daily(fish, 20)])
+    .then(1, :discard, [daily(fish, 2)])
+    .then(2, :discard, [daily(fish, 3)])
+  (found, count) = each((0, 5), (3, 3))
+  checked = history.then(7, :check, [daily(fish, found)])
+  expect checked.estimate(7).piling_up(checked, 7) == Map.of_pairs([(fish, count)])
 }
 
 test "a check doesn't make an old reserve new" {

@@ -44,7 +44,7 @@ fn report_on(home: Home, menu: Menu, day: Day) -> FreezerReport {
     reserve: menu.named(freezer.reserve.by_dish(lot => not excluded.has(lot.dish_id))),
     aging_reserve: menu.named(freezer.aging_reserve(day, excluded)),
     excluded: menu.named(freezer.by_dish(lot => excluded.has(lot.dish_id))),
-    piling_up: menu.named(estimate.piling_up),
+    piling_up: menu.named(estimate.piling_up(home.history, day)),
     checked_on: estimate.checked_on.map(calendar.date_of),
     needs_check: estimate.needs_check(home.history),
   }

@@ -543,6 +543,20 @@ test "a dish that's thrown out on two days isn't sent, until the first is four w
   })
 }
 
+test "a discard counts toward a pile by what was excluded when it was made" {
+  was_excluded = each(false, true)
+  with_server(() => {
+    (satay, ada) = (add_dish("Satay", ["peanut"], 100), enroll("Ada"))
+    leave(ada, [daily(satay, 9)])
+    discard(ada, [daily(satay, 1)])
+    pass_days(1)
+    if was_excluded { amend(ada, `{"excludes":["peanut"]}`) }
+    discard(ada, [daily(satay, 1)])
+    amend(ada, if was_excluded { `{"excludes":[]}` } else { `{"excludes":["peanut"]}` })
+    expect dishes_at(freezer_of(ada), "piling_up") == if was_excluded { "" } else { "2 Satay" }
+  })
+}
+
 test "a discard of what the slip says to take away removes those meals, even from the reserve" {
   with_server(() => {
     (stew, satay) = (add_dish("Stew", ["beef"], 50), add_dish("Satay", ["peanut"], 0))

@@ -40,7 +40,7 @@ pub fn for_home(home: Home, sealed: [MealBox], menu: Menu, today: Day) -> NextBo
 
   due_on = try due_day(home, sealed, today)
   if not home.expects_box_on(due_on) { return none }
-  NextBox { household_id: home.id, due_on, need: need_on(due_on, home, sealed, menu) }
+  NextBox { household_id: home.id, due_on, need: need_on(due_on, home, sealed, menu, today) }
 }
 
 // Sealing a box never has a household wait longer for food, or drop out of a run.
@@ -88,7 +88,7 @@ fn is_overdue(home: Home, today: Day) -> Bool {
     and (runs_out_today or not has_drop_since(home, week_start))
 }
 
-fn need_on(day: Day, home: Home, sealed: [MealBox], menu: Menu) -> Need {
+fn need_on(day: Day, home: Home, sealed: [MealBox], menu: Menu, today: Day) -> Need {
   profile = home.profile
   estimate = home.history.estimate(day)
   excluded = home.history.excluded_on(day)
@@ -100,7 +100,7 @@ fn need_on(day: Day, home: Home, sealed: [MealBox], menu: Menu) -> Need {
   Need {
     excludes: profile.excludes,
     likes: profile.likes,
-    avoids: profile.dislikes + estimate.piling_up.keys(),
+    avoids: profile.dislikes + estimate.piling_up(home.history, today).keys(),
     room: freezer.room(profile.freezer_capacity),
     daily: Want {
       target: (home.history.schedule.days_to_cover(day) * profile.meals_per_week).ceil_div(7),
