@@ -54,6 +54,16 @@ test "only coordinators hand out tokens, and a replaced or revoked one stops wor
   })
 }
 
+test "the admin's token can't be replaced or revoked, since it's a setting" {
+  with_server(() => {
+    for method in ["POST", "DELETE"] {
+      reply = admin().call(method, "/accounts/1/token", "")
+      expect reply.status() == 409 and reply.text_at("code") == "admin_token"
+      expect reply.contains("ADMIN_TOKEN") and admin().get("/accounts").status() == 200
+    }
+  })
+}
+
 // ## The menu
 
 fn add_dish(name: Str, recipe: List<Text>, count: Int) -> Int {
