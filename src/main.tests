@@ -25,6 +25,11 @@ with Keys, KeyChecks =
 
 fn with_server(scene: fn()) { test_db.run(main, database.Migrations.steps, scene) }
 
+// Starts on rows that were saved before a visit had `recorded_at`. The server migrates them.
+fn with_old_rows(rows: Sql, scene: fn()) {
+  test_db.run(main, database.Migrations.steps[..17], inserts: [rows], scene)
+}
+
 // ## Accounts
 
 fn with_token(name: Str, token: Str) -> TestClient {
@@ -60,6 +65,25 @@ test "the admin's token can't be replaced or revoked, since it's a setting" {
       reply = admin().call(method, "/accounts/1/token", "")
       expect reply.status() == 409 and reply.text_at("code") == "admin_token"
       expect reply.contains("ADMIN_TOKEN") and admin().get("/accounts").status() == 200
+    }
+  })
+}
+
+// Each account's token is its name.
+const saved_tokens: Sql = """
+  insert into account (name, role) values ('cora', 'coordinator');
+  update account set token_hash = sha256(convert_to(name, 'UTF8'))
+  """
+
+test "no stored token signs in as the admin, whether it was saved earlier or by other code" {
+  with_old_rows(saved_tokens, () => {
+    expect with_token("cora", "cora").get("/accounts").status() == 200
+    expect with_token("other", "admin").get("/accounts").status() == 401
+    with db.Pool = db.new_pool(), db.Db = test_db.of_scene() {
+      expect db.execute(
+        db.unchecked("update account set token_hash = 'a' where id = 1")
+      ) fails error.Error { .. }
+      expect db.execute(db.unchecked("update account set token_hash = 'a' where id = 2")) == 1
     }
   })
 }
