@@ -10,7 +10,7 @@ It needs Postgres 14 or later, and creates its own tables. With that database's 
     export ADMIN_TOKEN=$(openssl rand -hex 16)
     TIME_ZONE=America/Chicago tmp/main &
 
-`ADMIN_TOKEN` is the first coordinator's token. `TIME_ZONE` (UTC by default) says when a day begins. It listens on `HOST` and `PORT` (127.0.0.1 and 8080), and `HOSTS` lists the names that it answers to.
+`ADMIN_TOKEN` is the only token of account 1, the first coordinator. To replace or revoke it, change the setting. `TIME_ZONE` (UTC by default) says when a day begins. It listens on `HOST` and `PORT` (127.0.0.1 and 8080), and `HOSTS` lists the names that it answers to.
 
 ## A first delivery
 
@@ -63,7 +63,7 @@ Every route but `/healthz` takes a bearer token. A coordinator may use them all.
 | | `DELETE /visits/:id`, for a mistaken report | |
 | | `GET /calls`, `POST /calls/:id/close` | `?closed=true`; `outcome` |
 | | `GET` and `POST /accounts` | `name`, `role`: `driver`, `kitchen` or `coordinator` |
-| | `POST` and `DELETE /accounts/:id/token` | |
+| | `POST` and `DELETE /accounts/:id/token`. Account 1 gets 409 `admin_token` | |
 
 Defaults are in parentheses, and a date is written as 2027-03-01.
 - A **report** has `meals` and a `day` (today). Each of its meals has a `dish_id`, a `count` and a `purpose`, which is `daily` (the default) or `reserve`. A check lists all that's in the freezer.

@@ -1,4 +1,5 @@
 // Coordinators add accounts, and hand out and revoke their tokens.
+import error
 import json { Json }
 import sql { Row }
 import server/auth
@@ -35,6 +36,7 @@ fn add_account(coordinator: Coordinator, edit tx: Tx, new: NewAccount) -> Create
 
 // The account's last token stops working.
 fn replace_token(coordinator: Coordinator, edit tx: Tx, id: Int) -> http.Response {
+  refuse_admin(id)
   token = auth.new_token()
   tx.must_change(
     "update {access.accounts(coordinator)} set token_hash = {token.hash} where id = {id}"
@@ -43,5 +45,15 @@ fn replace_token(coordinator: Coordinator, edit tx: Tx, id: Int) -> http.Respons
 }
 
 fn revoke_token(coordinator: Coordinator, edit tx: Tx, id: Int) {
+  refuse_admin(id)
   tx.must_change("update {access.accounts(coordinator)} set token_hash = null where id = {id}")
+}
+
+fn refuse_admin(id: Int) {
+  if id == access.admin_id {
+    fail error.conflict(
+      "this account's token is ADMIN_TOKEN, so change that setting and restart the server",
+      code: "admin_token",
+    )
+  }
 }
