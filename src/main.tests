@@ -500,6 +500,26 @@ test "an exclusion that's noted just after a check doesn't change what the check
   })
 }
 
+test "leaving an excluded meal raises a call of its own" {
+  with_server(() => {
+    (stew, satay) = (add_dish("Stew", ["beef"], 100), add_dish("Satay", ["peanut"], 100))
+    ada = enroll("Ada", capacity: 12, reserve: 3, excludes: ["peanut"])
+    leave(ada, [daily(stew, 7), daily(satay, 2)])
+    expect admin().get("/calls").json_at("items")
+      == `[{"id":1,"household_id":1,"name":"Ada","phone":"555-0100","raised_on":"2027-03-01",`
+        + `"reason":"excluded_meal","dish_ids":[2]}]`
+
+    pass_days(7)
+    check_freezer(ada, [daily(stew, 7), daily(satay, 2)])
+    expect open_calls() == 2
+    expect admin().post("/calls/1/close", `{"outcome":"She knows."}`).status() == 204
+    leave(ada, [daily(stew, 1)])
+    expect open_calls() == 1 and admin().get("/calls").text_at("items.0.reason") == "eating_less"
+    leave(ada, [daily(satay, 1)])
+    expect open_calls() == 2 and admin().get("/calls").text_at("items.1.reason") == "excluded_meal"
+  })
+}
+
 // ## Packing
 
 fn run_packing() -> ignorable Reply {
