@@ -1065,6 +1065,23 @@ test "however exclusions and recipes come and go, a freezer agrees with its real
   })
 }
 
+// Long sequences seldom have a driver leave what's excluded.
+test "a call lists just the excluded dishes that were left since the last was closed" (
+  rounds: [(DietNews, plain_service.Id, meals.Purpose, Bool); 3],
+) {
+  set_time_limit(120s)
+  with_server(() => {
+    var service = plain_service.open(admin(), [21, 21, 21])
+    for (news, dish, purpose, is_closed) in rounds {
+      service.take_step(:replace_exclusions(1, news.excluded))
+      service.take_step(:add_to_recipe(news.dish, news.ingredient))
+      service.take_step(:ignore_slip(1))
+      if is_closed { service.take_step(:close_call(1)) }
+      service.take_step(:leave_one(1, dish, purpose))
+    }
+  })
+}
+
 type Tight = Int where 4 <= it <= 8
 
 // Long sequences seldom have a reserve, a new need and a seal in that order, with so little stock.

@@ -1,10 +1,10 @@
 // Three real homes and a kitchen, which report all that they do to a running server. After each
 // step, its freezers and boxes are compared with the homes. Every client keeps to their plan.
-import json
+import json { Json }
 import time { Date }
 import server/scenarios { Reply, TestClient, kill, start, wait }
 import ./audit { Slip }
-import ./meals { Meals }
+import ./meals { Meals, Purpose }
 import ./plain { PlainHome }
 
 pub type Id = Int where 1 <= it <= 3
@@ -16,6 +16,9 @@ pub type Step =
   | seal(Id)
   | seal_and_run(Id)
   | deliver(Id)
+  | ignore_slip(Id)
+  | leave_one(Id, Id, Purpose)
+  | close_call(Id)
   | unpack(Id)
   | recount(Id, Many)
   | days_pass(Few)
@@ -43,16 +46,19 @@ data Client {
   capacity: Int = 12,
   excludes: List<Int> = [],
   last_drop: Int = -1,
+  wrongly_left: Set<Int> = Set(),  // The excluded dishes that nobody has called about yet.
   home: PlainHome = PlainHome {},
 }
 
 data Dish { recipe: List<Int>, count: Int }
+data Call is Json { id: Int, household_id: Int, reason: Text, dish_ids: List<Int> = [] }
 
 pub type Service {
   admin: TestClient,
   clients: Map<Int, Client> = Map(),
   dishes: Map<Int, Dish> = Map(),
   is_freshly_packed: Bool = false,
+  keys_used: Int = 0,
 }
 
 pub fn open(take admin: TestClient, counts: [Many; 3]) -> Service {
@@ -118,6 +124,17 @@ pub fn Service.take_step(edit self, step: Step) {
     :deliver(id) => if slips.first_where(slip => slip.household_id == id) is some(slip) {
       @deliver(slip)
     }
+    :ignore_slip(id) => if slips.first_where(slip => slip.household_id == id) is some(slip) {
+      @deliver(Slip { ..slip, meals: slip.meals + slip.hold_back })
+    }
+    :leave_one(id, dish_id, purpose) => {
+      sealed = audit.packed_in(slips.filter(slip => slip.is_sealed), dish_id)
+      @leave(id, Meals { dish_id, purpose, count: 1 }, is_in_stock: @dishes[dish_id].count > sealed)
+    }
+    :close_call(id) => for call in @open_calls().filter(call => call.household_id == id) {
+      _ = @send("POST", "/calls/{call.id}/close", json.object().put("outcome", "Warned."))
+      @clients[id].wrongly_left = Set()
+    }
     :unpack(id) => if slips.first_where(slip => slip.household_id == id) is some(slip) {
       expect @admin.delete("/boxes/{slip.id}").status() == 204
     }
@@ -174,6 +191,7 @@ pub fn Service.take_step(edit self, step: Step) {
   }
 
   @compare()
+  @compare_calls()
 }
 
 fn Service.set_exclusions(edit self, id: Int, take excludes: List<Int>) {
@@ -205,17 +223,44 @@ fn Service.deliver(edit self, slip: Slip) {
     return
   }
 
-  for line in slip.meals { @dishes[line.dish_id].count -= line.count }
-  edit client = @clients[slip.household_id]
-  client.home.receive(slip.meals)
-  client.last_drop = client.home.day
+  @hand_over(slip.household_id, slip.meals)
 }
 
-// Rules 1, 2, 4, 6 and 7.
+fn Service.leave(edit self, id: Int, line: Meals, is_in_stock: Bool) {
+  @keys_used += 1
+  reply = @admin.with_header("idempotency-key", "{@keys_used}")
+    .post("/households/{id}/drops", json.object().put("meals", List.filled(1, line)).finish())
+  expect reply.status() == if is_in_stock { 201 } else { 409 }
+  if is_in_stock { @hand_over(id, [line]) }
+}
+
+fn Service.hand_over(edit self, id: Int, lines: [Meals]) {
+  edit client = @clients[id]
+  client.home.receive(lines)
+  client.last_drop = client.home.day
+  for line in lines {
+    @dishes[line.dish_id].count -= line.count
+    if client.home.excluded.has(line.dish_id) { client.wrongly_left.add(line.dish_id) }
+  }
+}
+
+fn Service.open_calls(self) -> List<Call> {
+  json.decode<List<Call>>(@admin.get("/calls").json_at("items"))
+}
+
+// Rules 7 to 9.
+fn Service.compare_calls(self) {
+  calls = @open_calls().sorted_by(call => call.household_id)
+  to_call = @clients.values().filter(client => not client.wrongly_left.is_empty())
+  expect calls.all(call => call.reason == "excluded_meal")
+  expect calls.map(call => (call.household_id, call.dish_ids))
+    == to_call.map(client => (client.id, client.wrongly_left.keys().sorted()))
+}
+
+// Rules 1, 2, 4 and 6.
 fn Service.compare(self) {
   seen = audit.look_at(@admin)
   seen.expect_safe()
-  expect @admin.get("/calls").int_at("items.size") == 0
   for id, dish in @dishes { expect seen.count_of(id) == dish.count }
   for id, client in @clients {
     freezer = @admin.get("/households/{id}/freezer")
