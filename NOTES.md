@@ -3,7 +3,6 @@
 ## Open questions
 SPEC.md gives no numbers, so these are guesses for the owner to confirm.
 - **Should a household with no box still get a visit?** Without a box there's no slip. So nobody is sent to a freezer that's full of excluded meals, or overdue for a check. It only shows in /freezers, and in a run as short of `space`. A slip with no meals could send a driver.
-- **Should a coordinator be told when a driver leaves an excluded meal against the slip?** Nobody is. The drop is recorded, so that the next slip says to take it away.
 - **In a shortage, should today's box come before next week's?** They share alike. So a kitchen that restocks weekly sends short boxes, while it holds meals for a client who was served yesterday.
 
 ## Rules that must always hold
@@ -15,6 +14,7 @@ SPEC.md gives no numbers, so these are guesses for the owner to confirm.
 6. A delivery counts once, however often the driver sends it.
 7. If I seem to be eating much less, a coordinator is asked to call me.
 8. If a check shows a week of my meals uneaten, five or more, a coordinator is asked to call me.
+9. If an excluded meal is left in my home, a coordinator is asked to call me.
 
 ## Other rules
 Ingredients and dishes
@@ -50,5 +50,6 @@ Calls
 - A client is eating much less if, out of at least five planned meals, half or fewer were eaten, or more than a week's plan weren't. Exactly a week's plan is enough if that's five meals or more. The plan is the one on the day of the report.
 - A check is judged against an earlier check, and a discard of meals that were thought eaten against about the last two weeks. Days away and days with no daily meals don't count. Once a slow eater would have run out by keeping to the plan, a day only counts if the next check finds a daily meal that was there on it.
 - If a check finds fewer of an excluded dish than were estimated, on both shelves together, the missing ones are judged as discarded and not as eaten. That goes by what was excluded when the check was recorded, or at the end of its day if it was recorded later.
-- A call goes by the latest report that was judged. But if a late report or absence leaves a check from its day on showing a week's meals uneaten, that raises one too, unless there has been a call about that check's day or a later one.
-- A household has one open call at most. Only a coordinator closes it, and a report whose call was closed raises no other. Removing that report can raise one for an earlier report.
+- An `eating_less` call goes by the latest report that was judged. But if a late report or absence leaves a check from its day on showing a week's meals uneaten, that raises one too, unless there has been a call about that check's day or a later one.
+- A drop that leaves a dish which the client excludes when it's recorded, whatever its day, succeeds and opens an `excluded_meal` call. A later one adds its dishes to that call, or opens another if it was closed. Excluding a dish that's already in the freezer opens none.
+- A household has at most one open call for each reason. Only a coordinator closes it, even if its report is removed. A report whose call was closed raises no other. Removing that report can raise one for an earlier report.

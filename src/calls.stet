@@ -1,4 +1,5 @@
-// Asks a coordinator to call a client who seems to be eating much less.
+// Asks a coordinator to call a client who seems to be eating much less, or was left an excluded
+// meal.
 import error
 import json { Json }
 import sql { Row }
@@ -9,13 +10,20 @@ import server/verbs { Verbs }
 import ./access { Coordinator }
 import ./calendar
 import ./estimate { Finding }
+import ./excluded_dishes
 import ./homes
 import ./inputs { Note, Paging }
+import ./meals { Meals }
 
 pub fn add_routes(edit router: http.Router<Text>) {
   router.read("GET /calls", list_calls)
   router.change("POST /calls/:id/close", close_call)
 }
+
+// A household has at most one open call for each reason, and only a coordinator closes it.
+type Reason = eating_less | excluded_meal
+Reason is Json
+Reason is Row
 
 // Call this after changing a household's visits or absences, with the first day that changed.
 pub fn raise_if_needed(edit tx: Tx, household_id: Int, changed_from: Date) {
@@ -40,17 +48,31 @@ pub fn raise_if_needed(edit tx: Tx, household_id: Int, changed_from: Date) {
   if raised_since.is_empty() { raise_eating_less(edit tx, household_id, earlier) }
 }
 
-// If the household already has an open call, that gets these figures.
+// If the household already has such a call open, that gets these figures.
 fn raise_eating_less(edit tx: Tx, household_id: Int, finding: Finding) {
   (calls, today, reading) = (access.calls_to_raise(), calendar.today(), finding.reading)
   tx.execute("""
-    insert into {calls} (household_id, visit_id, raised_on, since, until, eaten, expected)
-    values ({household_id}, {finding.visit_id}, {calendar.date_of(today)},
+    insert into {calls} (household_id, reason, visit_id, raised_on, since, until, eaten, expected)
+    values ({household_id}, {Reason.eating_less}, {finding.visit_id}, {calendar.date_of(today)},
       {calendar.date_of(reading.since)}, {calendar.date_of(reading.until)},
       {reading.eaten}, {reading.expected})
-    on conflict (household_id) where closed_by is null do update
+    on conflict (household_id, reason) where closed_by is null do update
     set visit_id = excluded.visit_id, since = excluded.since, until = excluded.until,
       eaten = excluded.eaten, expected = excluded.expected
+    """)
+}
+
+// Call this as a drop is recorded. The call isn't tied to the visit, so it outlasts its removal.
+pub fn raise_if_excluded(edit tx: Tx, household_id: Int, left: [Meals]) {
+  dish_ids = excluded_dishes.among(edit tx, household_id, left.map(line => line.dish_id))
+  if dish_ids.is_empty() { return }
+
+  today = calendar.date_of(calendar.today())
+  tx.execute("""
+    insert into {access.calls_to_raise()} (household_id, reason, raised_on, dish_ids)
+    values ({household_id}, {Reason.excluded_meal}, {today}, {dish_ids}::bigint[])
+    on conflict (household_id, reason) where closed_by is null do update
+    set dish_ids = array(select distinct unnest(call.dish_ids || excluded.dish_ids) order by 1)
     """)
 }
 
@@ -60,10 +82,12 @@ data Call is Json, Row {
   name: Text,
   phone: Text,
   raised_on: Date,
-  since: Date,
-  until: Date,
-  eaten: Int,
-  expected: Int,
+  reason: Reason,
+  dish_ids: List<Int>?,  // This is for an excluded meal, and the next four are for eating less.
+  since: Date?,
+  until: Date?,
+  eaten: Int?,
+  expected: Int?,
   closed_by: Int?,
   outcome: Text?,
 }

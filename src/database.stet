@@ -202,5 +202,22 @@ pub Migrations is db.Schema {
           check (id <> 1 or token_hash is null)
         """,
     ),
+    db.step(
+      "add_call_reason",
+      """
+        alter table call
+          add column reason text not null default 'eating_less',
+          add column dish_ids bigint[],
+          alter column since drop not null,
+          alter column until drop not null,
+          alter column eaten drop not null,
+          alter column expected drop not null,
+          add constraint call_fits_reason check (
+            num_nonnulls(since, until, eaten, expected) = case reason when 'eating_less' then 4 else 0 end
+            and (dish_ids is not null) = (reason = 'excluded_meal'));
+        drop index one_open_call;
+        create unique index one_open_call on call (household_id, reason) where closed_by is null
+        """,
+    ),
   ]
 }

@@ -14,6 +14,14 @@ fn clashes() -> sql.Rows<Clash> {
     """
 }
 
+// Returns those of the dishes that the household excludes now, in order.
+pub fn among(edit tx: Tx, household_id: Int, dish_ids: [Int]) -> List<Int> {
+  tx.all<Int>("""
+    select distinct dish_id from {clashes()} clash
+    where household_id = {household_id} and dish_id = any({dish_ids}) order by dish_id
+    """)
+}
+
 // Call this before removing the household's other exclusions.
 pub fn end_for_household(edit tx: Tx, id: Int, kept: [Text]) {
   end(edit tx, clashes().where("household_id = {id} and ingredient <> all({kept})"))

@@ -520,6 +520,55 @@ test "leaving an excluded meal raises a call of its own" {
   })
 }
 
+test "excluded meals that are left at once share a call, which outlasts their drops" {
+  with_server(() => {
+    dishes = [add_dish("Satay", ["peanut"], 9), add_dish("Curry", ["peanut"], 9)]
+    (ada, drivers) =
+      (enroll("Ada", excludes: ["peanut"]), [hire("dev", "driver"), hire("dot", "driver")])
+    recorded = tasks.map_index(2, at => {
+      drivers[at].with_header("idempotency-key", "a")
+        .post("/households/{ada}/drops", report([reserve(dishes[1 - at], 1)]))
+        .int_at("id")
+    })
+
+    for visit in recorded { expect admin().delete("/visits/{visit}").status() == 204 }
+    expect open_calls() == 1 and admin().get("/calls").json_at("items.0.dish_ids") == "[1,2]"
+  })
+}
+
+test "only a meal that's left raises that call, and it goes by today's exclusions" {
+  with_server(() => {
+    (stew, satay) = (add_dish("Stew", ["beef"], 9), add_dish("Satay", ["peanut"], 9))
+    ada = enroll("Ada")
+    pass_days(1)
+    amend(ada, `{"excludes":["peanut"]}`)
+    check_freezer(ada, [daily(satay, 2)])
+    discard(ada, [daily(satay, 2)])
+    leave(ada, [daily(stew, 1), daily(satay, 0)])
+    expect open_calls() == 0
+
+    late = report_for("2027-03-01", [daily(satay, 1)])
+    _ = admin().with_header("idempotency-key", "a").post("/households/{ada}/drops", late)
+    expect open_calls() == 1
+  })
+}
+
+const saved_call: Sql = """
+  insert into household (name, address, phone, delivery_day, freezer_capacity, meals_per_week,
+    reserve_target, is_active, likes, dislikes)
+  values ('Ada', '', '', 'monday', 9, 7, 0, true, array[]::bigint[], array[]::bigint[]);
+  insert into call (household_id, raised_on, since, until, eaten, expected)
+  values (1, '2027-02-08', '2027-02-01', '2027-02-08', 2, 7)
+  """
+
+test "a call that was saved without a reason is for eating less" {
+  with_old_rows(saved_call, () => {
+    listed = admin().get("/calls")
+    expect listed.text_at("items.0.reason") == "eating_less" and listed.int_at("items.0.eaten") == 2
+    expect not listed.contains("dish_ids")
+  })
+}
+
 // ## Packing
 
 fn run_packing() -> ignorable Reply {

@@ -75,6 +75,7 @@ pub fn record(
     values ({household_id}, {kind}, {calendar.date_of(day)}, {lines}, {access.account_id(driver.worker)})
     returning *
     """))
+  if kind is :drop { calls.raise_if_excluded(edit tx, household_id, lines.value) }
   calls.raise_if_needed(edit tx, household_id, visit.day)
   visit
 }
