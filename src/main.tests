@@ -676,6 +676,35 @@ test "a discard of what the slip says to take away removes those meals, even fro
   })
 }
 
+test "a freezer that's full of excluded meals gets an empty box, so that a driver goes" {
+  with_server(() => {
+    (stew, satay) = (add_dish("Stew", ["beef"], 100), add_dish("Satay", ["peanut"], 100))
+    ada = enroll("Ada", capacity: 12, reserve: 3)
+    leave(ada, [daily(satay, 12)])
+    amend(ada, `{"excludes":["peanut"]}`)
+    expect open_calls() == 0
+    pass_days(1)
+    summary = run_packing()
+    expect summary.int_at("boxes") == 0
+      and summary.json_at("short")
+        == `[{"household_id":1,"due_on":"2027-03-02","daily":6,"reserve":3,"cause":"space"}]`
+
+    expect admin().get("/boxes").int_at("items.size") == 1
+    slip = box_of(ada)
+    expect slip.text_at("due_on") == "2027-03-02" and dishes_at(slip, "meals") == ""
+    expect dishes_at(slip, "take_away") == "12 Satay"
+    box = slip.int_at("id")
+    expect try_to_seal(box).text_at("code") == "empty_box"
+    expect drop_box(admin(), box, []).status() == 400
+    expect drop_box(admin(), box, [daily(stew, 1)]).text_at("code") == "not_in_box"
+
+    discard(ada, [daily(satay, 12)])
+    run_packing()
+    expect box_of(ada).text_at("due_on") == "2027-03-02"
+    expect dishes_at(box_of(ada), "meals") == "6 Stew, 3 Stew"
+  })
+}
+
 test "the database itself refuses to have more packed than counted" {
   with_server(() => {
     _ = (add_dish("Stew", ["beef"], 7), enroll("Ada"))
