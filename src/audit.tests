@@ -50,6 +50,8 @@ pub fn packed_in(slips: [Slip], dish_id: Int) -> Int {
     .sum(line => if line.dish_id == dish_id { line.count } else { 0 })
 }
 
+pub fn Slip.is_empty(self) -> Bool { @meals.is_empty() and @hold_back.is_empty() }
+
 pub fn Slip.reserve_dishes(self) -> List<Int> {
   @meals.filter(line => line.purpose is :reserve).map(line => line.dish_id)
 }
@@ -79,6 +81,8 @@ pub fn run_packing(admin: TestClient) {
 
   for dish in wanted { expect packed_in(service.slips, dish.id) == dish.count }
   expect service.slips.all(slip => slip.is_sealed or slip.hold_back.is_empty())
+  expect reply.int_at("boxes")
+    == service.slips.count(slip => not slip.is_sealed and not slip.is_empty())
 
   // No reserve is wanted, unless it's sealed and the kitchen is asked to unpack it.
   asked = json.decode<List<Int>>(reply.json_at("unpack"))
@@ -92,11 +96,17 @@ pub fn run_packing(admin: TestClient) {
   }
 }
 
-// Checks the boxes as they are, and that a run then plans boxes that can all be sealed.
+// Checks the boxes as they are, and that a run then plans boxes that can all be sealed, unless
+// they're empty.
 pub fn finish(admin: TestClient) {
   look_at(admin).expect_safe()
   run_packing(admin)
   for slip in look_at(admin).slips {
-    expect admin.post("/boxes/{slip.id}/seal", "").status() == 200
+    reply = admin.post("/boxes/{slip.id}/seal", "")
+    if slip.is_empty() {
+      expect reply.status() == 409 and reply.text_at("code") == "empty_box"
+    } else {
+      expect reply.status() == 200
+    }
   }
 }

@@ -1160,6 +1160,25 @@ test "a call lists just the excluded dishes that were left since the last was cl
   })
 }
 
+type Waits = Int where 0 <= it <= 7
+
+// Long sequences seldom leave a household with no meals in its box, or last until a check is due.
+test "a household that gets no meals still has a slip if a driver has a job there" (
+  waits: Waits,
+  news: [plain_service.Step; 3],
+) {
+  set_time_limit(120s)
+  with_server(() => {
+    var service = plain_service.open(admin(), [1, 1, 1])
+    for id in 1..=2 { service.take_step(:deliver(id)) }
+    for step in news { service.take_step(step) }
+    service.take_step(:exclude(1, 1))
+    for _ in 0..waits { service.take_step(:days_pass(4)) }
+    service.take_step(:run)
+    service.take_step(:seal(1))
+  })
+}
+
 type Tight = Int where 4 <= it <= 8
 
 // Long sequences seldom have a reserve, a new need and a seal in that order, with so little stock.

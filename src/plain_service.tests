@@ -46,6 +46,7 @@ data Client {
   capacity: Int = 12,
   excludes: List<Int> = [],
   last_drop: Int = -1,
+  last_check: Int = 0,
   wrongly_left: Set<Int> = Set(),  // The excluded dishes that nobody has called about yet.
   home: PlainHome = PlainHome {},
 }
@@ -107,6 +108,11 @@ pub fn Service.take_step(edit self, step: Step) {
     :seal(id) | :seal_and_run(id) => {
       slip = slips.first_where(slip => slip.household_id == id and not slip.is_sealed) else return
       status = @admin.post("/boxes/{slip.id}/seal", "").status()
+      if slip.is_empty() {
+        expect status == 409 and @try_to_drop(slip) == 400
+        return
+      }
+
       expect status == 200 or (status == 409 and not was_freshly_packed)
 
       // If nothing else is wrong with the box, its reserve is needed, and mustn't get out at all.
@@ -207,6 +213,7 @@ fn Service.set_recipe(edit self, id: Int, take recipe: List<Int>) {
 fn Service.check(edit self, id: Int) {
   @report("/households/{id}/checks", @clients[id].home.count())
   @clients[id].home.tidy()
+  @clients[id].last_check = @clients[id].home.day
 }
 
 fn Service.try_to_drop(self, slip: Slip) -> Int {
@@ -292,6 +299,13 @@ fn Service.run(edit self) -> List<Int> {
     }
 
     var home = client.home_on(due_on)
+
+    // A driver with a job to do there has a slip, and an empty box is only ever for that.
+    has_job =
+      due_on - client.last_check >= 28 or home.meals.any(meal => home.excluded.has(meal.dish_id))
+    needs_empty_box = has_job and slips.all(slip => slip.is_empty())
+    expect slips.count(slip => slip.is_empty()) == if needs_empty_box { 1 } else { 0 }
+
     for slip in slips {
       // A sealed box keeps its date while it waits for its client to come home.
       arrival = client.arrival(slip)
