@@ -2,7 +2,6 @@
 
 ## Open questions
 SPEC.md gives no numbers, so these are guesses for the owner to confirm.
-- **Should a household with no box still get a visit?** Without a box there's no slip. So nobody is sent to a freezer that's full of excluded meals, or overdue for a check. It only shows in /freezers, and in a run as short of `space`. A slip with no meals could send a driver.
 - **In a shortage, should today's box come before next week's?** They share alike. So a kitchen that restocks weekly sends short boxes, while it holds meals for a client who was served yesterday.
 
 ## Rules that must always hold
@@ -40,9 +39,10 @@ Boxes
 - A box favors the dishes that the freezer has fewest of, and a liked one comes about twice as often. One that's disliked or piling up is only picked when no other that the client can eat is left in stock.
 - A dish is piling up from a check that finds three or more daily meals of it that have been there a week, until the next check. Its meals still count as food in the home until they're discarded.
 - A dish is also piling up while daily meals of it were discarded on two or more days, among today and the 27 before, even for a box that's due later. A discard that was made while it was excluded doesn't count. Its count is the number discarded, unless the last check found it piling up. A check doesn't clear it.
+- A household that's due a box, has none sealed and gets no meals has an empty box, if that day's slip would have something to `take_away` or `needs_check`. A run's `boxes` doesn't count it. It can't be sealed or dropped, so it stays until it's deleted or the next run replaces it.
 - A run brings a sealed box forward if its household is due a box sooner, and never puts one off. If it falls short, the household gets a second box for the same day, or for their first day back.
 - A box can't be sealed if its slip holds anything back, or its client isn't expecting it. One with a reserve also can't be if any of its dishes could feed someone whose daily meals aren't covered by their own boxes and the unpacked stock. Running the packing again clears each of those.
-- Any box can be dropped, even its held-back meals, since a drop records what happened. The exception is an unsealed box's reserve, which gets the same test as at a seal. If that was left anyway, record it as a drop with no box.
+- Any of a box's meals can be dropped, even held-back ones, since a drop records what happened. The exception is an unsealed box's reserve, which gets the same test as at a seal. If that was left anyway, record it as a drop with no box.
 - A box may be dropped early. Its slip is still for its own day, so it may overfill the freezer.
 - A lower count, or a drop with no box, plans the unsealed boxes again if they no longer fit the count. It's refused if the sealed ones wouldn't.
 

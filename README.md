@@ -39,6 +39,8 @@ A box's **slip** is worked out afresh each time, so read it at the door. It's fo
 | `needs_check` | Count the freezer. |
 | `is_expected` | If it's false, don't deliver. The client is away or paused. |
 
+A household that gets no meals still has an **empty box** if there's something to take away, or a check is due. The driver records the discard or the check, and no drop. Sealing it gets 409 `empty_box`.
+
 A **call** has a `reason`. One for `eating_less` says how many meals were `eaten` of those `expected`, from `since` to `until`. One for an `excluded_meal` has the `dish_ids` that a driver left though the client excludes them.
 
 Record things in the order that they were done, which is best as discard, check, drop. A freezer is taken to be empty at enrollment, so record a check then if it isn't.

@@ -111,7 +111,7 @@ fn slip_for(box: MealBox, all_boxes: [MealBox], home: Home, menu: Menu, today: D
     meals: menu.named_meals(verdict.deliver),
     hold_back: menu.named_meals(verdict.hold_back),
     move_to_daily: menu.named(estimate.freezer.aging_reserve(day, excluded)),
-    take_away: menu.named(estimate.freezer.by_dish(lot => excluded.has(lot.dish_id))),
+    take_away: menu.named(estimate.excluded_meals(home.history)),
     needs_check: estimate.needs_check(home.history),
   }
 }
@@ -146,6 +146,10 @@ fn find_slip(edit tx: Tx, id: Int) -> Slip { slips(edit tx, [find_row(edit tx, i
 fn seal(kitchen: Kitchen, edit tx: Tx, id: Int) -> Slip {
   slip = find_slip(edit tx, id)
   if slip.is_sealed { return slip }
+  if slip.meals.is_empty() and slip.hold_back.is_empty() {
+    fail error.conflict("this box has no meals, and is only there for its slip", code: "empty_box")
+  }
+
   if not slip.is_expected or not slip.hold_back.is_empty() {
     fail error.conflict(
       "this box no longer suits its household, so run the packing again",

@@ -169,6 +169,11 @@ pub fn History.estimate(self, day: Day) -> Estimate {
   estimate
 }
 
+pub fn Estimate.excluded_meals(self, history: History) -> Map<Int, Size> {
+  excluded = history.excluded_on(@day)
+  @freezer.by_dish(lot => excluded.has(lot.dish_id))
+}
+
 pub fn Estimate.needs_check(self, history: History) -> Bool {
   is_worrying = @needs_recheck or (@finding?.is_much_less else false)
   @day - (@checked_on else history.enrolled_on)

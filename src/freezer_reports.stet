@@ -43,7 +43,7 @@ fn report_on(home: Home, menu: Menu, day: Day) -> FreezerReport {
     daily: menu.named(freezer.daily.by_dish(lot => not excluded.has(lot.dish_id))),
     reserve: menu.named(freezer.reserve.by_dish(lot => not excluded.has(lot.dish_id))),
     aging_reserve: menu.named(freezer.aging_reserve(day, excluded)),
-    excluded: menu.named(freezer.by_dish(lot => excluded.has(lot.dish_id))),
+    excluded: menu.named(estimate.excluded_meals(home.history)),
     piling_up: menu.named(estimate.piling_up(home.history, day)),
     checked_on: estimate.checked_on.map(calendar.date_of),
     needs_check: estimate.needs_check(home.history),

@@ -1,11 +1,13 @@
 // Works out when a household's next box is due, and what it has to make up.
 import ./calendar { Day }
+import ./estimate { Estimate }
 import ./homes { Home }
 import ./inspection { MealBox, room_after, safe_in }
 import ./menu { Menu }
 import ./packing { Need, Want }
 
-pub data NextBox { household_id: Int, due_on: Day, need: Need }
+// It `goes_even_if_empty` when there's a job for the driver, and no sealed box's slip will say so.
+pub data NextBox { household_id: Int, due_on: Day, need: Need, goes_even_if_empty: Bool }
 
 // Returns none if no box is due within a week. If the household has sealed boxes, they go
 // with this one, which only needs what they lack.
@@ -40,7 +42,16 @@ pub fn for_home(home: Home, sealed: [MealBox], menu: Menu, today: Day) -> NextBo
 
   due_on = try due_day(home, sealed, today)
   if not home.expects_box_on(due_on) { return none }
-  NextBox { household_id: home.id, due_on, need: need_on(due_on, home, sealed, menu, today) }
+
+  estimate = home.history.estimate(due_on)
+  has_job =
+    estimate.needs_check(home.history) or not estimate.excluded_meals(home.history).is_empty()
+  NextBox {
+    household_id: home.id,
+    due_on,
+    need: need_on(due_on, estimate, home, sealed, menu, today),
+    goes_even_if_empty: has_job and sealed.is_empty(),
+  }
 }
 
 // Sealing a box never has a household wait longer for food, or drop out of a run.
@@ -88,9 +99,15 @@ fn is_overdue(home: Home, today: Day) -> Bool {
     and (runs_out_today or not has_drop_since(home, week_start))
 }
 
-fn need_on(day: Day, home: Home, sealed: [MealBox], menu: Menu, today: Day) -> Need {
+fn need_on(
+  day: Day,
+  estimate: Estimate,
+  home: Home,
+  sealed: [MealBox],
+  menu: Menu,
+  today: Day,
+) -> Need {
   profile = home.profile
-  estimate = home.history.estimate(day)
   excluded = home.history.excluded_on(day)
 
   // The aging reserve will be this week's daily meals, so replacing it takes no extra room.

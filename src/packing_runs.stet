@@ -67,12 +67,11 @@ pub fn run(edit tx: Tx) -> Summary {
   packed = packing.pack(due.map(next => next.need), in_stock)
 
   plans = List.filled_by(due.size, at => Plan { next: due[at], packed: packed[at] })
-  filled = plans.filter(plan => plan.size() > 0)
-  save(edit tx, filled, in_stock)
+  save(edit tx, plans.filter(plan => plan.size() > 0 or plan.next.goes_even_if_empty), in_stock)
   bring_forward(edit tx, due)
   Summary {
-    boxes: filled.size,
-    meals: filled.sum(plan => plan.size()),
+    boxes: plans.count(plan => plan.size() > 0),
+    meals: plans.sum(plan => plan.size()),
     short: plans.filter_map(plan => plan.shortfall()),
     unpack: reserves_needed(edit tx, plans.map(plan => plan.demand(in_stock))),
   }

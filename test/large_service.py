@@ -106,6 +106,8 @@ def check_rules(summary, boxes):
             assert can_eat(box["household_id"], line["dish_id"]), box
             packed[line["purpose"]][line["dish_id"]] += line["count"]
 
+    # Every freezer is overdue for a check, so each has a box, if only an empty one.
+    assert len(boxes) == HOUSEHOLDS and summary["boxes"] == sum(1 for box in boxes if box["meals"])
     assert 0 < summary["meals"] == sum(dish["packed"] for dish in dishes.values())
     hungry = [short for short in summary["short"] if short["daily"] and short["cause"] == "stock"]
     for dish_id, dish in dishes.items():
@@ -136,7 +138,8 @@ def seal_reserves_in_a_shortage():
 
 def deliver_during_a_run():
     before = sum(dish["count"] for dish in every("/dishes"))
-    sealed = timed("sealing a page of boxes", lambda: seal(call("GET", "/boxes")["items"]))
+    filled = [box for box in call("GET", "/boxes")["items"] if box["meals"]]
+    sealed = timed("sealing a page of boxes", lambda: seal(filled))
     with ThreadPoolExecutor(5) as pool:
         run = pool.submit(call, "POST", "/packing-runs")
         delivered = sum(pool.map(deliver, sealed))
