@@ -51,7 +51,7 @@ Every route but `/healthz` takes a bearer token. A coordinator may use them all.
 
 | Who | Route | Body or query |
 |-|-|-|
-| Any role | `GET /ingredients`, `/dishes`, `/dishes/:id` | |
+| Any role | `GET /ingredients`, `/dishes`, `/dishes/:id`, `/restock` | |
 | | `GET /households`, `/households/:id`, `/households/:id/visits` | |
 | | `GET /freezers`, `/households/:id/freezer` | |
 | | `GET /boxes`, `/boxes/:id` | `?due_by=DATE`, `?household_id=ID` |
@@ -59,6 +59,7 @@ Every route but `/healthz` takes a bearer token. A coordinator may use them all.
 | | `POST /dishes` | `name`, `ingredients`, `count` (0) |
 | | `PUT /dishes/:id/ingredients` | `ingredients` |
 | | `PUT /dishes/:id/count` | `count`, which includes meals in boxes that haven't been dropped |
+| | `PUT /restock` | `day`, after today, on which stock next comes |
 | | `POST /packing-runs`, `POST /boxes/:id/seal`, `DELETE /boxes/:id` | |
 | Driver | `POST /boxes/:id/drop`, `/households/:id/discards`, `/households/:id/checks` | A report |
 | | `POST /households/:id/drops`, for meals that weren't in a box | A report, and an `Idempotency-Key` |

@@ -114,6 +114,12 @@ Recipes is tables.Shared { name = "recipe" }
 pub fn recipes() -> sql.Rows<Recipes> { Recipes.rows().read_only() }
 pub fn editable_recipes(_: Kitchen) -> Editable<Recipes> { Recipes.rows() }
 
+pub type Restock {}
+Restock is tables.Shared { name = "restock" }
+
+pub fn restock() -> sql.Rows<Restock> { Restock.rows().read_only() }
+pub fn editable_restock(_: Kitchen) -> Editable<Restock> { Restock.rows() }
+
 // ### Households
 
 pub type Households {}

@@ -219,5 +219,13 @@ pub Migrations is db.Schema {
         create unique index one_open_call on call (household_id, reason) where closed_by is null
         """,
     ),
+    db.step(
+      "create_restock",
+      """
+        create table restock (
+          id bigint primary key default 1 check (id = 1),
+          day date not null)
+        """,
+    ),
   ]
 }

@@ -23,11 +23,13 @@ import ./absences
 import ./households
 import ./dishes
 import ./ingredients
+import ./restock
 
 fn add_routes(edit router: http.Router<Text>) {
   accounts.add_routes(edit router)
   ingredients.add_routes(edit router)
   dishes.add_routes(edit router)
+  restock.add_routes(edit router)
   households.add_routes(edit router)
   absences.add_routes(edit router)
   visits.add_routes(edit router)

@@ -1071,6 +1071,30 @@ test "over fifteen weeks a small freezer stays stocked, and its reserve is repla
   })
 }
 
+// ## The restock day
+
+fn restock_on(day: Str) {
+  expect admin().put("/restock", json.object().put("day", day).finish()).text_at("day") == day
+}
+
+test "the kitchen names a restock day after today, which anyone can read until it comes" {
+  with_server(() => {
+    (kim, dev) = (hire("kim", "kitchen"), hire("dev", "driver"))
+    expect dev.get("/restock").body == `{}`
+    expect dev.put("/restock", `{"day":"2027-03-08"}`).status() == 403
+    expect kim.put("/restock", `{"day":"2027-03-08"}`).status() == 200
+    restock_on("2027-03-03")
+    for body in [`{"day":"2027-03-01"}`, `{"day":"2027-02-28"}`, `{}`] {
+      expect kim.put("/restock", body).status() == 400
+    }
+
+    pass_days(1)
+    expect dev.get("/restock").body == `{"day":"2027-03-03"}`
+    pass_days(1)
+    expect dev.get("/restock").body == `{}`
+  })
+}
+
 // ## Slow writes
 
 // A thousand households, of which the first 100 have a sealed box of one Stew.
@@ -1252,6 +1276,7 @@ fn set_up_service(name: Str) -> Customer {
     "/dishes/{dish}/ingredients",
     json.object().put("ingredients", ["{name} beef"]).finish(),
   )
+  restock_on("2027-03-05")
   amend(ben, `{"meals_per_week":5}`)
   _ = note_away(ben, "2027-03-03", "2027-03-04")
   check_freezer(ada, [daily(dish, 2)])
@@ -1278,7 +1303,7 @@ fn set_up_service(name: Str) -> Customer {
       ),
       (
         cook,
-        "POST PUT PATCH DELETE /* except /ingredients /dishes/* /packing-runs /boxes/:id /boxes/:id/seal",
+        "POST PUT PATCH DELETE /* except /ingredients /dishes/* /restock /packing-runs /boxes/:id /boxes/:id/seal",
       ),
       (driver, "GET /accounts"),
       (driver, "GET /calls"),
