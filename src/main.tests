@@ -1095,6 +1095,44 @@ test "the kitchen names a restock day after today, which anyone can read until i
   })
 }
 
+test "today's box isn't cut for one that's due once stock has come" {
+  (day, bens, adas) = each((some("2027-03-08"), 7, 3), (some("2027-03-09"), 5, 5), (none, 5, 5))
+  with_server(() => {
+    stew = add_dish("Stew", ["beef"], 20)
+    (ada, ben) = (enroll("Ada", capacity: 12, reserve: 3), enroll("Ben", capacity: 12, reserve: 3))
+    if day is some(date) { restock_on(date) }
+    expect run_packing().int_at("meals") == 20
+    expect drop_box(admin(), seal_box_of(ada), [daily(stew, 7), reserve(stew, 3)]).status() == 201
+    expect try_to_seal(box_of(ben).int_at("id")).text_at("code") == "out_of_date"
+
+    expect run_packing().json_at("short")
+      == `[{"household_id":2,"due_on":"2027-03-01","daily":`
+        + "{7 - bens}"
+        + `,"reserve":3,"cause":"stock"},{"household_id":1,"due_on":"2027-03-08","daily":`
+        + "{7 - adas}"
+        + `,"reserve":0,"cause":"stock"}]`
+    expect dishes_at(box_of(ben), "meals") == "{bens} Stew"
+    expect dishes_at(box_of(ada), "meals") == "{adas} Stew"
+  })
+}
+
+test "a box that's due before the restock still trades, and comes first after a lower count" {
+  with_server(() => {
+    (_, satay) = (add_dish("Stew", ["beef"], 7), add_dish("Satay", ["peanut"], 7))
+    ada = enroll("Ada", capacity: 12, reserve: 3)
+    ben = enroll("Ben", capacity: 12, reserve: 3, excludes: ["peanut"], on: "thursday")
+    amend(ada, `{"likes":[1]}`)
+    restock_on("2027-03-03")
+    run_packing()
+    expect dishes_at(box_of(ada), "meals") == "7 Satay"
+    expect dishes_at(box_of(ben), "meals") == "7 Stew"
+
+    _ = admin().put("/dishes/{satay}/count", `{"count":0}`)
+    expect dishes_at(box_of(ada), "meals") == "7 Stew"
+    expect admin().get("/boxes?household_id={ben}").int_at("items.size") == 0
+  })
+}
+
 // ## Slow writes
 
 // A thousand households, of which the first 100 have a sealed box of one Stew.
