@@ -1243,6 +1243,22 @@ test "a household that gets no meals still has a slip if a driver has a job ther
 
 type Tight = Int where 4 <= it <= 8
 
+test "whatever the restock day, the boxes before it come first, and every daily meal before a reserve" (
+  counts: [Tight; 3],
+  days: plain_service.Soon,
+  news: [plain_service.Step; 3],
+) {
+  set_time_limit(120s)
+  with_server(() => {
+    var service = plain_service.open(admin(), [counts[0], counts[1], counts[2]])
+    service.take_step(:restock_in(days))
+    service.take_step(:pause_or_resume(3))
+    for step in news { service.take_step(step) }
+    service.take_step(:run)
+    service.take_step(:seal_and_run(1))
+  })
+}
+
 // Long sequences seldom have a reserve, a new need and a seal in that order, with so little stock.
 test "whatever happens between a run and a seal, a sealed reserve isn't anyone's daily meal" (
   counts: [Tight; 3],

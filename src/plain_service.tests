@@ -10,6 +10,7 @@ import ./plain { PlainHome }
 pub type Id = Int where 1 <= it <= 3
 type Few = Int where 1 <= it <= 4
 pub type Many = Int where 1 <= it <= 21
+pub type Soon = Int where 1 <= it <= 8
 
 pub type Step =
   | run
@@ -21,6 +22,7 @@ pub type Step =
   | close_call(Id)
   | unpack(Id)
   | recount(Id, Many)
+  | restock_in(Soon)
   | days_pass(Few)
   | check(Id)
   | discard(Id, Id, Many)
@@ -60,6 +62,7 @@ pub type Service {
   dishes: Map<Int, Dish> = Map(),
   is_freshly_packed: Bool = false,
   keys_used: Int = 0,
+  restock_day: Int = 0,
 }
 
 pub fn open(take admin: TestClient, counts: [Many; 3]) -> Service {
@@ -149,6 +152,10 @@ pub fn Service.take_step(edit self, step: Step) {
       status = @admin.put("/dishes/{id}/count", json.object().put("count", count).finish()).status()
       expect status == if is_allowed { 200 } else { 409 }
       if is_allowed { @dishes[id].count = count }
+    }
+    :restock_in(days) => {
+      @restock_day = @clients[1].home.day + days
+      _ = @send("PUT", "/restock", json.object().put("day", date(@restock_day)))
     }
     :days_pass(days) => {
       kill()
@@ -316,7 +323,14 @@ fn Service.run(edit self) -> List<Int> {
 
     needed = (client.days_to_cover(due_on) * home.meals_per_week).ceil_div(7)
     if home.food(:daily) < needed and home.meals.size < client.capacity {
-      wanted.extend(@dishes.keys().filter(dish_id => not home.excluded.has(dish_id)))
+      edible = @dishes.keys().filter(dish_id => not home.excluded.has(dish_id))
+      wanted.extend(edible)
+
+      // Nothing that would feed them before the restock is kept for a box that's due after it.
+      if due_on < @restock_day {
+        later = all_slips.filter(slip => not slip.is_sealed and slip.due_on >= date(@restock_day))
+        expect edible.all(dish_id => audit.packed_in(later, dish_id) == 0)
+      }
     }
   }
 
