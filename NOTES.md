@@ -2,12 +2,11 @@
 
 ## Open questions
 SPEC.md gives no numbers, so these are guesses for the owner to confirm.
-- **In a shortage, should today's box come before next week's?** They share alike. So a kitchen that restocks weekly sends short boxes, while it holds meals for a client who was served yesterday.
 
 ## Rules that must always hold
 1. My box never has an ingredient that I've excluded.
 2. My box never has more meals than my freezer is estimated to fit.
-3. When stock is short, nobody gets a reserve meal that could have been my daily meal.
+3. Whatever the restock day, nobody gets a reserve meal that could have been my daily meal.
 4. The boxes never hold more of a dish than the kitchen has counted.
 5. My box isn't short of daily meals while there's room in my freezer and a spare meal that I can eat.
 6. A delivery counts once, however often the driver sends it.
@@ -35,6 +34,7 @@ Boxes
 - A reserve meal is aging after 90 days in the home. It isn't thrown out: the driver moves it to the daily meals, and a fresh one takes its place.
 - A client who's away on their delivery day gets a box on their first day back. After their first drop or delivery day, a box is due at once if the daily meals won't last the week, and either this week's box never came or they won't last the day. After a drop, that's tomorrow at the soonest.
 - A shortage is spread so that each household has about the same fraction of what it needs. The odd meal goes to the box that's due soonest.
+- Until the restock day comes, the boxes that are due before it share the daily meals first, and later boxes share the rest. Dishes are still traded between them. Reserves, seals and `unpack` count everyone's daily meals. Setting the day plans no boxes by itself.
 - While someone is short of daily meals, a reserve is only packed from dishes that can't help them, even by a trade. If a shortage comes after it's sealed, the next run asks the kitchen to unpack it. Until they do, it can still be dropped. No run asks for a paused client's sealed daily meals, or held-back ones.
 - A box favors the dishes that the freezer has fewest of, and a liked one comes about twice as often. One that's disliked or piling up is only picked when no other that the client can eat is left in stock.
 - A dish is piling up from a check that finds three or more daily meals of it that have been there a week, until the next check. Its meals still count as food in the home until they're discarded.

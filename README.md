@@ -28,6 +28,8 @@ It needs Postgres 14 or later, and creates its own tables. With that database's 
 
 A **packing run** plans the next box of every household, and replaces all unsealed boxes. Run it each morning, and when stock comes in. Its reply lists who is `short`, and whether of `stock` or of `space`. It also lists the sealed boxes to `unpack`, whose reserve is needed for daily meals: open each, `DELETE` it, and run the packing again. The kitchen **seals** a box once it has filled it, and the driver then **drops** it, saying what they really left. A seal gets 409 `out_of_date` if the box no longer suits its household, or its reserve is now needed for someone's daily meals. Run the packing again then. A drop of an unsealed box gets the same answer if it leaves such a reserve.
 
+The kitchen can say when stock next comes, by `PUT /restock`. Until that **restock day**, the boxes that are due before it get their daily meals first. `GET /restock` has no `day` if none was given, or it has come.
+
 A box's **slip** is worked out afresh each time, so read it at the door. It's for the day that the box is due, so before then, leave no more than the freezer's `room`.
 
 | Field | What to do |

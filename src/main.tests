@@ -1095,6 +1095,13 @@ test "the kitchen names a restock day after today, which anyone can read until i
   })
 }
 
+fn shortfall_at(summary: Reply, at: Int) -> Text {
+  path = "short.{at}"
+  "{summary.int_at("{path}.household_id")} on {summary.text_at("{path}.due_on")}: "
+    + "{summary.int_at("{path}.daily")} daily, {summary.int_at("{path}.reserve")} reserve, "
+    + summary.text_at("{path}.cause")
+}
+
 test "today's box isn't cut for one that's due once stock has come" {
   (day, bens, adas) = each((some("2027-03-08"), 7, 3), (some("2027-03-09"), 5, 5), (none, 5, 5))
   with_server(() => {
@@ -1105,12 +1112,9 @@ test "today's box isn't cut for one that's due once stock has come" {
     expect drop_box(admin(), seal_box_of(ada), [daily(stew, 7), reserve(stew, 3)]).status() == 201
     expect try_to_seal(box_of(ben).int_at("id")).text_at("code") == "out_of_date"
 
-    expect run_packing().json_at("short")
-      == `[{"household_id":2,"due_on":"2027-03-01","daily":`
-        + "{7 - bens}"
-        + `,"reserve":3,"cause":"stock"},{"household_id":1,"due_on":"2027-03-08","daily":`
-        + "{7 - adas}"
-        + `,"reserve":0,"cause":"stock"}]`
+    summary = run_packing()
+    expect shortfall_at(summary, 0) == "{ben} on 2027-03-01: {7 - bens} daily, 3 reserve, stock"
+    expect shortfall_at(summary, 1) == "{ada} on 2027-03-08: {7 - adas} daily, 0 reserve, stock"
     expect dishes_at(box_of(ben), "meals") == "{bens} Stew"
     expect dishes_at(box_of(ada), "meals") == "{adas} Stew"
   })

@@ -16,6 +16,7 @@ pub data Need {
   room: Size,
   daily: Want,
   reserve: Want,
+  is_urgent: Bool = false,  // It's due before stock next comes.
 }
 
 // A box's number of each dish, in the order of the dishes that it was packed from.
@@ -40,7 +41,8 @@ spec fn reserve_total(boxes: [Packed], dish: Int) -> Int {
   sharing.handed_out(boxes.map(box => box.reserve), dish)
 }
 
-// Returns a box for each need. The reserves share only what's left after all of the daily meals.
+// Returns a box for each need. The urgent ones get their daily meals first, and the reserves share
+// only what's left after everyone's.
 pub fn pack(needs: [Need], dishes: [MenuDish]) -> List<Packed> {
   claim result.size == needs.size
   claim every box in result {
@@ -87,7 +89,10 @@ pub fn pack(needs: [Need], dishes: [MenuDish]) -> List<Packed> {
     }
   }
 
-  daily_requests = needs.map(need => need.request(need.daily, need.room, dishes))
+  daily_requests = needs.map(need => {
+    Request { ..need.request(need.daily, need.room, dishes), is_urgent: need.is_urgent }
+  })
+
   daily = sharing.share(daily_requests, dishes.map(dish => dish.available))
 
   reserve_requests = List.filled_by(needs.size, at => {

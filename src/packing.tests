@@ -26,6 +26,12 @@ test "the reserves share what the daily meals leave" {
     .all(box => box == [daily(stew, 7), reserve(stew, 1)])
 }
 
+test "an urgent box comes first for daily meals, and not for its reserve" {
+  needs = [Need { ..bare(), is_urgent: true }, bare(), bare()]
+  expect boxes(needs, menu_with(13, 0, 0)) == [[daily(stew, 7)], [daily(stew, 3)], [daily(stew, 3)]]
+  expect boxes(needs, menu_with(24, 0, 0)).all(box => box == [daily(stew, 7), reserve(stew, 1)])
+}
+
 test "no reserve is packed if it could free a daily meal for someone else" {
   packed = boxes([bare(), bare(excludes: ["cod"])], menu_with(7, 7, 0))
   expect packed == [[daily(fish, 7)], [daily(stew, 7)]]

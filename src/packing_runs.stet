@@ -14,8 +14,9 @@ import ./homes
 import ./households { Household }
 import ./menu { Menu, MenuDish }
 import ./next_box { NextBox }
-import ./packing { Packed }
+import ./packing { Need, Packed }
 import ./reserves { Demand }
+import ./restock
 
 pub fn add_routes(edit router: http.Router<Text>) {
   router.with(homes.long_request, group => group.change("POST /packing-runs", start_run))
@@ -64,7 +65,7 @@ pub fn run(edit tx: Tx) -> Summary {
   menu = dishes.load_menu(edit tx)
   due = boxes_due(edit tx, households.active(edit tx), menu)
   in_stock = menu.dishes.filter(dish => dish.available > 0)
-  packed = packing.pack(due.map(next => next.need), in_stock)
+  packed = packing.pack(needs_of(due, restock.next_day(edit tx)), in_stock)
 
   plans = List.filled_by(due.size, at => Plan { next: due[at], packed: packed[at] })
   save(edit tx, plans.filter(plan => plan.size() > 0 or plan.next.goes_even_if_empty), in_stock)
@@ -75,6 +76,12 @@ pub fn run(edit tx: Tx) -> Summary {
     short: plans.filter_map(plan => plan.shortfall()),
     unpack: reserves_needed(edit tx, plans.map(plan => plan.demand(in_stock))),
   }
+}
+
+fn needs_of(due: [NextBox], restock_on: Date?) -> List<Need> {
+  due.map(next => {
+    Need { ..next.need, is_urgent: restock_on is some(date) and next.due_on < date.day_number() }
+  })
 }
 
 fn reserves_needed(edit tx: Tx, demands: [Demand]) -> List<Int> {

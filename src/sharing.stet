@@ -10,8 +10,8 @@ pub table Taste | weight: Int {
 }
 
 // `tastes` and `held` have an item for each dish. `held` is what the household already has, and
-// `count` is how many more it should get.
-pub data Request { tastes: List<Taste>, held: List<Size>, count: Size }
+// `count` is how many more it should get. Urgent requests share the stock first.
+pub data Request { tastes: List<Taste>, held: List<Size>, count: Size, is_urgent: Bool = false }
 
 pub fn Request.allows(self, dish: Int) -> Bool {
   @tastes.get(dish) is some(taste) and taste is not :excluded
@@ -90,17 +90,25 @@ pub fn share(requests: [Request], stock: [Size]) -> Shares {
   given = List.filled(requests.size, List.filled(stock.size, Size(0)))
   var shares = Shares { requests, stock, given, left: stock }
   var is_dead_end = List.filled(stock.size, false)
-  for round in 1..rounds + 1 { shares.deal_round(round, edit is_dead_end) }
+  for round in 1..rounds + 1 {
+    shares.deal_round(round, edit is_dead_end, urgent_only: true)
+  }
+
+  // A trade may change an urgent household's dishes, but never how many meals it has.
+  for round in 1..rounds + 1 {
+    shares.deal_round(round, edit is_dead_end, urgent_only: false)
+  }
 
   shares
 }
 
-fn Shares.deal_round(edit self, round: Int, edit is_dead_end: List<Bool>) {
+fn Shares.deal_round(edit self, round: Int, edit is_dead_end: List<Bool>, urgent_only: Bool) {
   proved require @is_within_requests()
   claim @is_within_requests()
-  claim if round == rounds { @has_served(@requests.size) }
+  claim if round == rounds and not urgent_only { @has_served(@requests.size) }
 
   for household in 0..@requests.size {
+    if urgent_only and not @requests[household].is_urgent { continue }
     @fill(household, @requests[household].quota(round), edit is_dead_end)
   }
 }

@@ -66,6 +66,24 @@ test "no other sharing hands out more meals" (samples: [Sample; 5], stock: [Few;
     == most_possible(samples, stock.map(count => Int(count)))
 }
 
+test "urgent requests get as many meals as they would alone, and as many go out in all" (
+  samples: [Sample; 5],
+  is_urgent: [Bool; 5],
+  counts: [Few; 4],
+) {
+  requests = List.filled_by(5, at => {
+    Request { ..samples[at].request([samples[at].held]), is_urgent: is_urgent[at] }
+  })
+
+  stock = counts.map(count => Size(count))
+  totals = share(requests, stock).given.map(row => row.sum())
+  expect totals.sum() == most_possible(samples, counts.map(count => Int(count)))
+
+  urgent = [0, 1, 2, 3, 4].filter(at => is_urgent[at])
+  alone = share(urgent.map(at => Request { ..requests[at], is_urgent: false }), stock)
+  expect urgent.map(at => totals[at]) == alone.given.map(row => row.sum())
+}
+
 test "a dish is scarce just if more of it would feed someone" (
   samples: [Sample; 5],
   stock: [Few; 4],

@@ -89,6 +89,21 @@ def pack_with(meals_per_household):
         call("PUT", f"/dishes/{dish}/count", {"count": int(meals_per_household * HOUSEHOLDS / DISHES)})
     summary = timed(f"packing with {meals_per_household} meals each", lambda: call("POST", "/packing-runs"))
     check_rules(summary, timed("listing the boxes", lambda: every("/boxes")))
+    return summary
+
+
+def pack_before_a_restock(meals_per_household):
+    """As many daily meals are packed as without one, and more of them in the boxes before it. The
+    households that have just had a delivery are the ones that are due later."""
+    for box in every("/boxes"):  # Otherwise each lower count would start a run.
+        call("DELETE", f"/boxes/{box['id']}")
+    day = str(datetime.date.today() + datetime.timedelta(days=3))
+    before = pack_with(meals_per_household)["short"]
+    call("PUT", "/restock", {"day": day})
+    after = pack_with(meals_per_household)["short"]
+    assert sum(short["daily"] for short in after) == sum(short["daily"] for short in before)
+    assert (sum(short["daily"] for short in after if short["due_on"] < day)
+            < sum(short["daily"] for short in before if short["due_on"] < day))
 
 
 def check_rules(summary, boxes):
@@ -171,6 +186,7 @@ try:
     seal_reserves_in_a_shortage()
     pack_with(20)
     timed("delivering during a run", deliver_during_a_run)
+    pack_before_a_restock(4)
     timed("the largest requests", send_largest_requests)
 finally:
     server.terminate()
