@@ -1,7 +1,9 @@
 # Notes
 
 ## Open questions
-SPEC.md gives no numbers, so these are guesses for the owner to confirm.
+- **Which plan is "a week's plan", if it has just changed?** The one on the day of the report. So if it goes from 7 meals to 14 on the morning of a check, last week's 7 untouched meals out of 28 raise no call.
+- **Should a sealed box that's due after the restock give way to today's?** It doesn't, since `unpack` only asks for reserves. A kitchen that seals next week's boxes early can still send a short one today.
+- **Should a drop that's recorded late raise a call, if its dish was excluded that day and no longer is?** It doesn't.
 
 ## Rules that must always hold
 1. My box never has an ingredient that I've excluded.
@@ -47,7 +49,7 @@ Boxes
 - A lower count, or a drop with no box, plans the unsealed boxes again if they no longer fit the count. It's refused if the sealed ones wouldn't.
 
 Calls
-- A client is eating much less if, out of at least five planned meals, half or fewer were eaten, or more than a week's plan weren't. Exactly a week's plan is enough if that's five meals or more. The plan is the one on the day of the report.
+- A client is eating much less if, out of at least five planned meals, half or fewer were eaten, or more than a week's plan weren't. Exactly a week's plan is enough if that's five meals or more.
 - A check is judged against an earlier check, and a discard of meals that were thought eaten against about the last two weeks. Days away and days with no daily meals don't count. Once a slow eater would have run out by keeping to the plan, a day only counts if the next check finds a daily meal that was there on it.
 - If a check finds fewer of an excluded dish than were estimated, on both shelves together, the missing ones are judged as discarded and not as eaten. That goes by what was excluded when the check was recorded, or at the end of its day if it was recorded later.
 - An `eating_less` call goes by the latest report that was judged. But if a late report or absence leaves a check from its day on showing a week's meals uneaten, that raises one too, unless there has been a call about that check's day or a later one.

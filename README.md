@@ -12,6 +12,8 @@ It needs Postgres 14 or later, and creates its own tables. With that database's 
 
 `ADMIN_TOKEN` is the only token of account 1, the first coordinator. To replace or revoke it, change the setting. `TIME_ZONE` (UTC by default) says when a day begins. It listens on `HOST` and `PORT` (127.0.0.1 and 8080), and `HOSTS` lists the names that it answers to.
 
+To upgrade, stop the old build first. One from before calls had a `reason` can't raise them in the new tables.
+
 ## A first delivery
 
     api() { curl -s -X "$1" "127.0.0.1:8080$2" -H "Authorization: Bearer $ADMIN_TOKEN" ${3:+--json "$3"}; echo; }
@@ -86,28 +88,30 @@ Each proof is about one function, for any values that it's given, whenever it re
 
 | Of | That | Where it stops |
 |-|-|-|
-| Filling the boxes (src/packing.stet) | No box has an ingredient that its household excludes, or more meals than it has room for or is missing. No more of a dish is packed than is available. If a household with room is short of daily meals, every meal that it could eat has gone out as someone's daily meal, and none as a reserve. A reserve is only left short if the freezer is full, or nothing that its client can eat is left. | It's one run, and the stock leaves out the sealed boxes. That trades hand out as many daily meals as possible is only tested, and so is that a box's saved lines list each dish once. |
-| What a next box has to make up (src/next_box.stet) | It has the household's own exclusions. Its room is exactly what the estimate and the safe meals in sealed boxes leave. The daily meals counted as in hand are the estimate's edible ones, with the aging reserve, plus no more than the sealed boxes' safe daily meals. Its target is the plan's meals for the days to be covered, rounded up. With sealed boxes, it's due no later than it would be without them. | Otherwise, whether a box is due and when, how many days it covers, which dishes in the freezer are excluded, and the missing reserve are only tested. |
+| Filling the boxes (src/packing.stet) | No box has an ingredient that its household excludes, or more meals than it has room for or is missing. No more of a dish is packed than is available. If a household with room is short of daily meals, every meal that it could eat has gone out as someone's daily meal, and none as a reserve. A reserve is only left short if the freezer is full, or nothing that its client can eat is left. All of that holds whichever boxes are due before the restock. | It's one run, and the stock leaves out the sealed boxes. That trades hand out as many daily meals as possible is only tested. So are that the boxes before the restock come first, and that a box's saved lines list each dish once. |
+| What a next box has to make up (src/next_box.stet) | It has the household's own exclusions. Its room is exactly what the estimate and the safe meals in sealed boxes leave. The daily meals counted as in hand are the estimate's edible ones, with the aging reserve, plus no more than the sealed boxes' safe daily meals. Its target is the plan's meals for the days to be covered, rounded up. With sealed boxes, it's due no later than it would be without them. | Otherwise, whether a box is due and when, how many days it covers, which dishes in the freezer are excluded or piling up, the missing reserve, and when an empty box goes are only tested. |
 | Sealing a reserve (src/reserves.stet) | If it's allowed, everyone who could eat one of the box's dishes can get the daily meals that they lack from stock that's in no box. It's only refused if sharing out that stock leaves someone short. | Working out what each household lacks is only tested. So are that a refusal is never needless, that a reserve can't help anyone by a trade, and which sealed boxes a run asks to have unpacked. |
 | A slip (src/boxes.stet, src/inspection.stet) | The meals to leave have no excluded ingredient, and fit beside the estimate and the household's earlier boxes. When a box is sorted out, every meal is either left or held back, a safe one is only held back for want of room, and daily meals get the room first. | The room is for the day that the box is due, or today if it's late. That the slip shows both lists just as they were sorted is only tested. A drop isn't refused for being early, or for ignoring its slip. |
-| The estimate (src/estimate.stet, src/freezer.stet) | Every meal that was dropped and not discarded is either in the freezer or counted as eaten. Just after a check, it has as many meals as the driver counted. Between visits, meals never go faster than the plan has them on the days at home. A dinner takes one meal if there's any food, never an excluded one, and from the reserve only if there's no daily one. A discard lowers an excluded dish by just what was taken away, or to none. | That meals go no slower than they should, which days were at home and under which plan and exclusions, what a discard of another dish removes, which of the other dishes go first, and how old they are, are only tested. |
-| Judging an appetite (src/intake.stet) | When a visit is judged, there's a reading if five meals have been expected since a check. Eating none of a reading's meals is much less, and eating them all isn't. | Which visits are judged, counting the expected meals, the thresholds in between, and raising the call are only tested. |
+| The estimate (src/estimate.stet, src/freezer.stet) | Every meal that was dropped and not discarded is in the freezer, or counted as eaten or cleared out. None is counted as cleared out for a client who has never had a dish excluded, and a check misses no more excluded meals than were estimated. Just after a check, it has as many meals as the driver counted. Between visits, meals never go faster than the plan has them on the days at home. A dinner takes one meal if there's any food, never an excluded one, and from the reserve only if there's no daily one. A discard lowers an excluded dish by just what was taken away, or to none. | That meals go no slower than they should, which days were at home and under which plan and exclusions, what a discard of another dish removes, that every missing excluded meal counts as cleared out, which of the other dishes go first, and how old they are, are only tested. |
+| Judging an appetite (src/intake.stet) | When a visit is judged, there's a reading if five meals have been expected since a check. Eating none of a reading's meals is much less, and so is leaving a week's plan uneaten, if that plan is five meals or more. Eating them all isn't. | Which visits are judged, counting the expected meals, the thresholds in between, when the next check is due, and raising the call are only tested. |
 
 ### Checked at run time
 
 The database refuses any commit that would:
 - leave more of a dish in boxes than the kitchen's count
 - plan or seal a box that has an excluded ingredient, or more meals than its freezer's whole capacity
-- record the same driver's key for a second drop.
+- record the same driver's key for a second drop
+- give a household two open calls for one reason
+- store a token for account 1.
 
 Each trade of dishes between two boxes is checked as it's made, and a bad one would fail the run.
 
 ### Only tested
 
-- **Against a real home** (src/plain.tests), with generated plans, trips, exclusions, reserves and sealed boxes: the estimate and the next box's need are exact for a client who keeps to the plan. Served for months, such a client never runs out, overflows or is thought to eat too little, and one with at least five meals a week, who eats 45% of them or fewer, is noticed by the second check. From the day after a short box, no meal is missed. Those have ample stock. Old meals may be thrown out before or after a drop.
-- **Against three real homes** (src/plain_service.tests), with generated steps on a running server: loading and saving, delivery days, and rules 1 to 5 of the saved boxes. Rules 3 and 5 are checked after each run, since news can put an unsealed box out of date until the next.
+- **Against a real home** (src/plain.tests), with generated plans, trips, exclusions, reserves and sealed boxes: the estimate and the next box's need are exact for a client who keeps to the plan. Served for months, such a client never runs out, overflows or is thought to eat too little, and one with at least five meals a week, who eats 45% of them or fewer, is noticed by the second check. One who stops eating is noticed by a check that finds a week's meals, or a week after one that finds over half of that. From the day after a short box, no meal is missed. Those have ample stock. Old meals may be thrown out before or after a drop. Excluded meals that go missing are judged just as discarded ones are.
+- **Against three real homes** (src/plain_service.tests), with generated steps on a running server: loading and saving, delivery days, the restock day, empty boxes, dishes that pile up, calls about excluded meals, and rules 1 to 5 of the saved boxes. Rules 3 and 5 are checked after each run, since news can put an unsealed box out of date until the next.
 - **With generated requests to every route:** none gets a 500 or is let in with the wrong role, and each sequence ends with an audit of rules 1 to 5 (src/audit.tests).
-- **By examples:** variety and even shares, raising and closing calls, that a drop counts once, callers who act at the same time, and that a slow run finishes during deliveries.
+- **By examples:** variety and even shares, raising and closing calls, even from late reports, opening an older database, that a drop counts once, callers who act at the same time, and that a slow run finishes during deliveries.
 
 ## Speed
 
