@@ -69,6 +69,17 @@ fn History.meals_per_week_on(self, day: Day) -> Size {
   @earlier_plans.first_where(plan => day < plan.until)?.meals_per_week else @meals_per_week
 }
 
+// The plan that an appetite is judged by. It's the smallest of that day and the seven before, so
+// that raising it doesn't hide last week's uneaten meals.
+fn History.weeks_plan(self, day: Day) -> Size {
+  var smallest = @meals_per_week_on(day)
+  for earlier in max(day - 7, @enrolled_on)..day {
+    smallest = min(smallest, @meals_per_week_on(earlier))
+  }
+
+  smallest
+}
+
 pub fn History.excluded_on(self, day: Day) -> List<Int> {
   @excluded_dishes.filter(dish => dish.applies_on(day)).map(dish => dish.dish_id)
 }
@@ -332,7 +343,7 @@ fn Estimate.note_check(edit self, history: History, visit: Visit) {
 
 fn Estimate.judge_check(edit self, history: History, visit: Visit) {
   reading = @take_reading(history, visit)
-  meals_per_week = history.meals_per_week_on(@day)
+  meals_per_week = history.weeks_plan(@day)
   @pace = reading?.pace() else 100
   @needs_recheck = reading?.needs_recheck(meals_per_week) else false
   if reading?.has_uneaten_week(meals_per_week) == true { @uneaten_week = @finding }
@@ -353,7 +364,7 @@ fn Estimate.mark(edit self, is_check: Bool) {
 
 fn Estimate.take_reading(edit self, history: History, visit: Visit) -> Reading? {
   reading = try intake.latest_reading(@marks)
-  is_much_less = reading.is_much_less(history.meals_per_week_on(@day))
+  is_much_less = reading.is_much_less(history.weeks_plan(@day))
   @finding = Finding { visit_id: visit.id, reading, is_much_less }
   reading
 }

@@ -27,6 +27,26 @@ test "a new plan or a new exclusion doesn't change what was eaten before it" {
   expect history.left(30) == 20 - 3 - 2 * 2
 }
 
+test "a week's plan is the smallest of a day and the seven before, since enrollment" {
+  var history = enrolled(14)
+  history.earlier_plans = [
+    EarlierPlan { until: 0, meals_per_week: 1 },
+    EarlierPlan { until: 10, meals_per_week: 9 },
+    EarlierPlan { until: 11, meals_per_week: 5 },
+  ]
+
+  expect [0, 9, 10, 17, 18].map(day => history.weeks_plan(day)) == [9, 9, 5, 5, 14]
+}
+
+test "a plan that has just been raised doesn't hide a discard, or put off the next check" {
+  var history = enrolled(14).then(0, :drop, [daily(stew, 28)])
+  history.earlier_plans = [EarlierPlan { until: 28, meals_per_week: 7 }]
+  expect history.then(28, :discard, [daily(stew, 7)]).worries(28)
+
+  checked = history.then(28, :check, [daily(stew, 4)])
+  expect not checked.worries(28) and checked.estimate(35).needs_check(checked)
+}
+
 test "a check's slower pace lasts four weeks" {
   history = enrolled().then(0, :drop, [daily(stew, 46)]).then(8, :check, [daily(stew, 40)])
   expect history.left(8) == 40 and history.left(36) == 19 and history.left(40) == 15

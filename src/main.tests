@@ -415,9 +415,11 @@ fn serve_four_weeks() -> (Int, Int) {
   (stew, ada)
 }
 
-test "a check that finds a week's meals uneaten raises a call" {
+test "a check that finds a week's meals uneaten raises a call, even if the plan has just gone up" {
+  is_raised = each(false, true)
   with_server(() => {
     (stew, ada) = serve_four_weeks()
+    if is_raised { amend(ada, `{"meals_per_week":14}`) }
     check_freezer(ada, [daily(stew, 7)])
     expect open_calls() == 1
     listed = admin().get("/calls")
