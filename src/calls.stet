@@ -1,5 +1,5 @@
-// Asks a coordinator to call a client who seems to be eating much less, or was left an excluded
-// meal.
+// Asks a coordinator to call a client who seems to be eating much less, was left an excluded meal,
+// or was found in trouble by a driver.
 import error
 import json { Json }
 import sql { Row }
@@ -21,7 +21,7 @@ pub fn add_routes(edit router: http.Router<Text>) {
 }
 
 // A household has at most one open call for each reason, and only a coordinator closes it.
-type Reason = eating_less | excluded_meal
+type Reason = eating_less | excluded_meal | worry
 Reason is Json
 Reason is Row
 
@@ -76,6 +76,30 @@ pub fn raise_if_excluded(edit tx: Tx, household_id: Int, left: [Meals]) {
     """)
 }
 
+pub fn raise_for_worry(edit tx: Tx, household_id: Int, day: Date, note: Text) {
+  raise_for_days(edit tx, household_id, :worry, [day], notes: [note])
+}
+
+// If the household already has such a call open, these are added to it. `days` has to be ascending,
+// with each once.
+fn raise_for_days(
+  edit tx: Tx,
+  household_id: Int,
+  reason: Reason,
+  days: [Date],
+  notes: [Text] = [],
+) {
+  today = calendar.date_of(calendar.today())
+  tx.execute("""
+    insert into {access.calls_to_raise()} (household_id, reason, raised_on, days, notes)
+    values ({household_id}, {reason}, {today}, {days}::date[],
+      nullif({notes}::text[], array[]::text[]))
+    on conflict (household_id, reason) where closed_by is null do update
+    set days = array(select distinct unnest(call.days || excluded.days) order by 1),
+      notes = call.notes || excluded.notes
+    """)
+}
+
 data Call is Json, Row {
   id: Int,
   household_id: Int,
@@ -88,6 +112,8 @@ data Call is Json, Row {
   until: Date?,
   eaten: Int?,
   expected: Int?,
+  days: List<Date>?,  // This is for the other reasons, and only a worry has notes.
+  notes: List<Text>?,
   closed_by: Int?,
   outcome: Text?,
 }

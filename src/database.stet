@@ -227,5 +227,16 @@ pub Migrations is db.Schema {
           day date not null)
         """,
     ),
+    db.step(
+      "add_call_days",
+      """
+        alter table call
+          add column days date[],
+          add column notes text[],
+          add constraint call_days_fit_reason check (
+            (days is null) = (reason in ('eating_less', 'excluded_meal'))
+            and (notes is not null) = (reason = 'worry'))
+        """,
+    ),
   ]
 }

@@ -21,7 +21,7 @@ const pile_age = 7
 // So is one that was thrown out on two days of this many.
 const waste_window = 28
 
-pub type VisitKind = drop | discard | check
+pub type VisitKind = drop | discard | check | worry
 pub VisitKind is Json
 pub VisitKind is Row
 
@@ -137,7 +137,7 @@ spec fn net_delivered(visits: [Visit]) -> Int {
   visits.sum(visit => match visit.kind {
     :drop => visit.meals.sum(line => line.count)
     :discard => -visit.meals.sum(line => line.count)
-    :check => 0
+    :check | :worry => 0
   })
 }
 
@@ -172,6 +172,7 @@ pub fn History.estimate(self, day: Day) -> Estimate {
       :drop => estimate.unshelved.extend(visit.meals)
       :discard => estimate.note_discard(self, visit)
       :check => estimate.note_check(self, visit)
+      :worry => {}
     }
   }
 
@@ -288,10 +289,10 @@ fn Estimate.pass_mealtime(edit self, excluded: [Int]) {
 }
 
 // A driver who leaves new meals and then throws some out is taken to have thrown out old ones, if
-// they could all have been there.
+// they could all have been there. A door report between the two doesn't change that.
 fn Estimate.comes_before_shelving(self, history: History, visit: Visit) -> Bool {
   if visit.day > @day or visit.kind is :check { return false }
-  if visit.kind is :drop { return true }
+  if visit.kind is not :discard { return true }
 
   // An excluded dish is taken away however new it is.
   excluded = history.excluded_on(@day)

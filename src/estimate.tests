@@ -112,6 +112,15 @@ test "last week's meals, thrown out just after this week's are left, are still u
   expect history.left(7) == 7 and history.worries(7)
 }
 
+test "a door report between a drop and a discard doesn't change which meals were thrown out" {
+  history = enrolled()
+    .then(0, :drop, [daily(stew, 7)])
+    .then(7, :drop, [daily(stew, 7)])
+    .then(7, :worry, [])
+    .then(7, :discard, [daily(stew, 7)])
+  expect history.left(7) == 7 and history.worries(7)
+}
+
 test "today's meals are the ones thrown out if no older could be there, or if they're excluded" {
   first = enrolled().then(7, :drop, [daily(stew, 7)])
   second = enrolled().then(0, :drop, [daily(stew, 7)]).then(7, :drop, [daily(stew, 7)])

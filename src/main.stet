@@ -19,6 +19,7 @@ import ./packing_runs
 import ./calls
 import ./freezer_reports
 import ./visits
+import ./door_reports
 import ./absences
 import ./households
 import ./dishes
@@ -33,6 +34,7 @@ fn add_routes(edit router: http.Router<Text>) {
   households.add_routes(edit router)
   absences.add_routes(edit router)
   visits.add_routes(edit router)
+  door_reports.add_routes(edit router)
   freezer_reports.add_routes(edit router)
   calls.add_routes(edit router)
   packing_runs.add_routes(edit router)

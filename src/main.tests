@@ -1073,6 +1073,98 @@ test "over fifteen weeks a small freezer stays stocked, and its reserve is repla
   })
 }
 
+// ## Door reports
+
+fn try_at_door(household: Int, body: Str) -> Reply {
+  admin().post("/households/{household}/door-reports", body)
+}
+
+fn at_door(household: Int, body: Str) -> ignorable Int {
+  reply = try_at_door(household, body)
+  expect reply.status() == 201
+  reply.int_at("id")
+}
+
+fn worry(note: Str) -> Text {
+  json.object().put("kind", "worry").put("note", note).finish()
+}
+
+fn close_call(call: Int) {
+  expect admin().post("/calls/{call}/close", `{"outcome":"All is well."}`).status() == 204
+}
+
+fn is_check_due(household: Int) -> Bool { freezer_of(household).json_at("needs_check") == "true" }
+
+test "worries share a call, which is the only place for their notes" {
+  with_server(() => {
+    (dev, ada) = (hire("dev", "driver"), enroll("Ada"))
+    first = dev.post("/households/{ada}/door-reports", worry("Seemed confused"))
+    expect first.status() == 201
+      and first.body
+        == `{"id":1,"household_id":1,"kind":"worry","day":"2027-03-01","meals":[],"recorded_by":2}`
+    pass_days(1)
+    at_door(ada, worry("Smell of gas"))
+    expect admin().get("/calls").json_at("items")
+      == `[{"id":1,"household_id":1,"name":"Ada","phone":"555-0100","raised_on":"2027-03-01",`
+        + `"reason":"worry","days":["2027-03-01","2027-03-02"],`
+        + `"notes":["Seemed confused","Smell of gas"]}]`
+
+    listed = admin().get("/households/{ada}/visits")
+    expect listed.int_at("items.size") == 2 and listed.json_at("items.1") == first.body
+    expect listed.text_at("items.0.kind") == "worry" and not listed.contains("gas")
+    expect not is_check_due(ada)
+  })
+}
+
+test "notes stay in the order recorded, outlast their reports, and aren't added to a closed call" {
+  with_server(() => {
+    ada = enroll("Ada")
+    pass_days(1)
+    mistake = at_door(ada, worry("Pale"))
+    at_door(ada, `{"kind":"worry","day":"2027-03-01","note":"A \"fall\", {maybe}"}`)
+    at_door(ada, worry("Pale"))
+    expect admin().delete("/visits/{mistake}").status() == 204
+    close_call(1)
+    at_door(ada, worry("NULL"))
+
+    closed = admin().get("/calls?closed=true")
+    expect closed.json_at("items.0.days") == `["2027-03-01","2027-03-02"]`
+    expect closed.json_at("items.0.notes") == `["Pale","A \"fall\", {maybe}","Pale"]`
+    expect admin().get("/calls").json_at("items.0.notes") == `["NULL"]`
+  })
+}
+
+test "worries that are reported at once lose no note" {
+  with_server(() => {
+    ada = enroll("Ada")
+    _ = tasks.map_index(3, at => at_door(ada, worry("{at}")))
+    notes = json.decode<List<Text>>(admin().get("/calls").json_at("items.0.notes"))
+    expect open_calls() == 1 and notes.sorted() == ["0", "1", "2"]
+  })
+}
+
+test "a door report needs its own kind, a day up to today, and a note just if it's a worry" {
+  with_server(() => {
+    ada = enroll("Ada")
+    for body in [
+      `{"kind":"worry"}`,
+      `{"kind":"drop"}`,
+      `{"kind":"worry","note":"Pale","day":"2027-03-02"}`,
+      `{"kind":"worry","note":"Pale","day":"2027-02-28"}`,
+    ] {
+      expect try_at_door(ada, body).status() == 400
+    }
+
+    expect try_at_door(ada, worry(" \n")).status() == 400
+    expect try_at_door(ada, worry("é".repeat(1_001))).status() == 400
+    expect try_at_door(99, worry("Pale")).status() == 404
+    expect hire("kim", "kitchen").post("/households/{ada}/door-reports", worry("Pale")).status()
+      == 403
+    expect open_calls() == 0 and admin().get("/households/{ada}/visits").int_at("items.size") == 0
+    at_door(ada, worry("é".repeat(1_000)))
+  })
+}
+
 // ## The restock day
 
 fn restock_on(day: Str) {
@@ -1346,6 +1438,7 @@ fn set_up_service(name: Str) -> Customer {
   run_packing()
   _ = drop_box(driver, seal_box_of(ada), [daily(dish, 1)])
   set_up_calls(name, coordinator, dish)
+  _ = driver.post("/households/{ben}/door-reports", worry("{name} seemed confused"))
 
   // A run gives the unsealed boxes new ids, so a sealed one is left for the routes that take an id.
   _ = cook.delete("/boxes/{box_of(ben).int_at("id")}")
@@ -1359,7 +1452,7 @@ fn set_up_service(name: Str) -> Customer {
     refused: [
       (
         driver,
-        "POST PUT PATCH DELETE /* except /boxes/:id/drop /households/:id/drops /households/:id/discards /households/:id/checks",
+        "POST PUT PATCH DELETE /* except /boxes/:id/drop /households/:id/drops /households/:id/discards /households/:id/checks /households/:id/door-reports",
       ),
       (
         cook,

@@ -66,7 +66,10 @@ pub fn record(
     calendar.day_at(household.enrolled_at) <= day <= today,
     "the day has to be from enrollment to today",
   )
-  error.check(kind is :check or meals.total(report.meals) > 0, "only a check can have no meals")
+  if kind is :drop | :discard {
+    error.check(meals.total(report.meals) > 0, "only a check can have no meals")
+  }
+
   dishes.require_known(edit tx, report.meals.map(line => line.dish_id))
 
   lines = json.AsText(report.meals.filter(line => line.count > 0))
