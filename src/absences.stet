@@ -45,7 +45,7 @@ fn add_absence(
     insert into {access.editable_absences(coordinator)} (household_id, first_day, last_day)
     values ({household.id}, {dates.first_day}, {dates.last_day}) returning *
     """))
-  calls.raise_if_needed(edit tx, household.id, absence.first_day)
+  calls.raise_for_absence(edit tx, household.id, absence.first_day)
   Created(absence)
 }
 
@@ -55,7 +55,7 @@ fn change_absence(coordinator: Coordinator, edit tx: Tx, id: Int, dates: Dates) 
     update {access.editable_absences(coordinator)}
     set first_day = {dates.first_day}, last_day = {dates.last_day} where id = {id} returning *
     """))
-  calls.raise_if_needed(edit tx, absence.household_id, min(before.first_day, absence.first_day))
+  calls.raise_for_absence(edit tx, absence.household_id, min(before.first_day, absence.first_day))
   absence
 }
 
@@ -65,5 +65,5 @@ fn remove_absence(coordinator: Coordinator, edit tx: Tx, id: Int) {
       "delete from {access.editable_absences(coordinator)} where id = {id} returning *"
     )
   )
-  calls.raise_if_needed(edit tx, absence.household_id, absence.first_day)
+  calls.raise_for_absence(edit tx, absence.household_id, absence.first_day)
 }

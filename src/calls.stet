@@ -11,7 +11,7 @@ import ./access { Coordinator }
 import ./calendar
 import ./estimate { Finding }
 import ./excluded_dishes
-import ./homes
+import ./homes { Home }
 import ./inputs { Note, Paging }
 import ./meals { Meals }
 
@@ -21,13 +21,20 @@ pub fn add_routes(edit router: http.Router<Text>) {
 }
 
 // A household has at most one open call for each reason, and only a coordinator closes it.
-type Reason = eating_less | excluded_meal | worry
+type Reason = eating_less | excluded_meal | no_answer | worry
 Reason is Json
 Reason is Row
 
-// Call this after changing a household's visits or absences, with the first day that changed.
-pub fn raise_if_needed(edit tx: Tx, household_id: Int, changed_from: Date) {
-  estimate = homes.find(edit tx, household_id).history.estimate(calendar.today())
+// Call this after changing a household's absences, with the first day that changed.
+pub fn raise_for_absence(edit tx: Tx, household_id: Int, changed_from: Date) {
+  home = homes.find(edit tx, household_id)
+  raise_if_eating_less(edit tx, home, changed_from)
+  raise_if_unanswered(edit tx, home)
+}
+
+// Call this after changing a household's visits, with the first day that changed.
+pub fn raise_if_eating_less(edit tx: Tx, home: Home, changed_from: Date) {
+  (household_id, estimate) = (home.id, home.history.estimate(calendar.today()))
   calls = access.calls_to_raise()
   if estimate.finding is some(latest) and latest.is_much_less {
     answered = tx.one<Int>(
@@ -74,6 +81,27 @@ pub fn raise_if_excluded(edit tx: Tx, household_id: Int, left: [Meals]) {
     on conflict (household_id, reason) where closed_by is null do update
     set dish_ids = array(select distinct unnest(call.dish_ids || excluded.dish_ids) order by 1)
     """)
+}
+
+// Call this as an unanswered door is recorded.
+pub fn raise_if_home(edit tx: Tx, home: Home, day: Date) {
+  if home.history.schedule.is_home(day.day_number()) {
+    raise_for_days(edit tx, home.id, :no_answer, [day])
+  }
+}
+
+// An unanswered door that no call has was reported on what was then thought to be a day away.
+fn raise_if_unanswered(edit tx: Tx, home: Home) {
+  unanswered = home.history.unanswered_days().map(calendar.date_of)
+  if unanswered.is_empty() { return }
+
+  days = tx.all<Date>("""
+    select unnest({unanswered}::date[]) as day
+    except select unnest(days) from {access.calls_to_raise()}
+      where household_id = {home.id} and reason = {Reason.no_answer}
+    order by day
+    """)
+  if not days.is_empty() { raise_for_days(edit tx, home.id, :no_answer, days) }
 }
 
 pub fn raise_for_worry(edit tx: Tx, household_id: Int, day: Date, note: Text) {

@@ -15,6 +15,7 @@ pub fn add_routes(edit router: http.Router<Text>) {
 }
 
 table Trouble | visit_kind: VisitKind {
+  no_answer   | :no_answer
   worry       | :worry
 }
 
@@ -24,10 +25,8 @@ data DoorReport is Json { kind: Trouble, day: Date? = none, note: WorryNote? = n
   where (kind is :worry) == (note is not none), "must have a note just if it's a worry"
 
 fn add_door_report(driver: Driver, edit tx: Tx, id: Int, report: DoorReport) -> Created<VisitRow> {
-  visit = visits.record(driver, edit tx, id, report.kind.visit_kind, Report {
-    day: report.day,
-    meals: [],
-  })
+  no_meals = Report { day: report.day, meals: [] }
+  visit = visits.record(driver, edit tx, id, report.kind.visit_kind, no_meals)
 
   // Every role can list visits, so the note is only kept on the call.
   if report.note is some(note) { calls.raise_for_worry(edit tx, id, visit.day, note) }

@@ -21,7 +21,7 @@ const pile_age = 7
 // So is one that was thrown out on two days of this many.
 const waste_window = 28
 
-pub type VisitKind = drop | discard | check | worry
+pub type VisitKind = drop | discard | check | no_answer | worry
 pub VisitKind is Json
 pub VisitKind is Row
 
@@ -90,6 +90,19 @@ fn History.excluded_at(self, visit: Visit) -> List<Int> {
   @excluded_dishes.filter(dish => dish.applies_to(visit)).map(dish => dish.dish_id)
 }
 
+// The days at home on which nobody answered the door.
+pub fn History.unanswered_days(self) -> List<Day> {
+  claim every day: Day {
+    result.has(day)
+      == (@visits.any(visit => visit.kind is :no_answer and visit.day == day)
+        and @schedule.is_home(day))
+  }
+
+  @visits
+    .filter(visit => visit.kind is :no_answer and @schedule.is_home(visit.day))
+    .map(visit => visit.day)
+}
+
 // A reading, and the visit at which it was taken.
 pub data Finding { visit_id: Int, reading: Reading, is_much_less: Bool }
 
@@ -104,6 +117,9 @@ pub type Estimate {
   // The latest check that found a week's meals uneaten, and whether the last one found over half.
   pub readonly uneaten_week: Finding? = none,
   needs_recheck: Bool = false,
+
+  // A door report has cast doubt on the estimate since the last check.
+  is_in_doubt: Bool = false,
 
   // The freezer if nothing had been eaten since the last check, which dates what the next one
   // finds.
@@ -137,7 +153,7 @@ spec fn net_delivered(visits: [Visit]) -> Int {
   visits.sum(visit => match visit.kind {
     :drop => visit.meals.sum(line => line.count)
     :discard => -visit.meals.sum(line => line.count)
-    :check | :worry => 0
+    :check | :no_answer | :worry => 0
   })
 }
 
@@ -172,6 +188,7 @@ pub fn History.estimate(self, day: Day) -> Estimate {
       :drop => estimate.unshelved.extend(visit.meals)
       :discard => estimate.note_discard(self, visit)
       :check => estimate.note_check(self, visit)
+      :no_answer => estimate.is_in_doubt = true
       :worry => {}
     }
   }
@@ -187,6 +204,8 @@ pub fn Estimate.excluded_meals(self, history: History) -> Map<Int, Size> {
 }
 
 pub fn Estimate.needs_check(self, history: History) -> Bool {
+  if @is_in_doubt { return true }
+
   is_worrying = @needs_recheck or (@finding?.is_much_less else false)
   @day - (@checked_on else history.enrolled_on)
     >= if is_worrying { worrying_check_life } else { check_life }
@@ -333,6 +352,7 @@ fn Estimate.note_check(edit self, history: History, visit: Visit) {
   @untouched = @freezer
   @left_on_plan = @freezer.daily.total()
   @checked_on = @day
+  @is_in_doubt = false
   @settle_doubts(history.excluded_on(@day))
 
   @piles_found = @freezer.daily.by_dish(lot => @day - lot.since >= pile_age)

@@ -63,6 +63,14 @@ test "only another check calls off an early one, and a discard doesn't ask for o
   expect not calm.estimate(42).needs_recheck
 }
 
+test "an unanswered door asks for a check until one follows it" {
+  checked = enrolled().then(1, :no_answer, []).then(1, :check, [])
+  expect not checked.estimate(1).needs_check(checked)
+
+  unanswered = checked.then(1, :no_answer, []).then(2, each(:drop, :discard, :worry), [])
+  expect unanswered.estimate(2).needs_check(unanswered)
+}
+
 test "a dish that's left week after week is piling up, and one that has just come isn't" {
   var history = enrolled()
   for day in [0, 7, 14, 21] {
@@ -116,7 +124,7 @@ test "a door report between a drop and a discard doesn't change which meals were
   history = enrolled()
     .then(0, :drop, [daily(stew, 7)])
     .then(7, :drop, [daily(stew, 7)])
-    .then(7, :worry, [])
+    .then(7, each(:no_answer, :worry), [])
     .then(7, :discard, [daily(stew, 7)])
   expect history.left(7) == 7 and history.worries(7)
 }

@@ -1143,11 +1143,97 @@ test "worries that are reported at once lose no note" {
   })
 }
 
+const no_answer: Str = `{"kind":"no_answer"}`
+
+// A client with room for 12, who's left 7 daily and 3 reserve Stew. Stew is dish 1, and Satay 2.
+fn serve_the_usual(capacity: Int = 12) -> Int {
+  ada = open_with_ada(capacity)
+  leave(ada, [daily(1, 7), reserve(1, 3)])
+  ada
+}
+
+fn open_with_ada(capacity: Int = 12) -> Int {
+  _ = (add_dish("Stew", ["beef"], 100), add_dish("Satay", ["peanut"], 100))
+  enroll("Ada", capacity: capacity, reserve: 3)
+}
+
+// The open calls' reasons and days, as in "no_answer 2027-03-02 2027-03-03".
+fn days_to_call_about() -> List<Text> {
+  listed = admin().get("/calls")
+  List.filled_by(listed.int_at("items.size"), at => {
+    days = json.decode<List<Text>>(listed.json_at("items.{at}.days"))
+    "{listed.text_at("items.{at}.reason")} {days.join(" ")}"
+  })
+}
+
+test "unanswered doors share a call and ask for a check, and a drop settles neither" {
+  with_server(() => {
+    ada = serve_the_usual()
+    for days in [1, 1, 0] {
+      pass_days(days)
+      at_door(ada, no_answer)
+    }
+
+    expect freezer_of(ada).int_at("total") == 8 and is_check_due(ada)
+    run_packing()
+    expect box_of(ada).text_at("due_on") == "2027-03-08"
+    leave(ada, [daily(1, 1)])
+    expect days_to_call_about() == ["no_answer 2027-03-02 2027-03-03"] and is_check_due(ada)
+    expect not admin().get("/calls").contains("notes")
+  })
+}
+
+test "an unanswered door on a day away raises a call once that turns out to be a day at home" {
+  with_server(() => {
+    ben = enroll("Ben")
+    _ = note_away(ben, "2027-03-01", "2027-03-04")
+    pass_days(2)
+    at_door(ben, no_answer)
+    expect open_calls() == 0 and is_check_due(ben)
+
+    _ = admin().put("/absences/1", `{"first_day":"2027-03-01","last_day":"2027-03-02"}`)
+    expect days_to_call_about() == ["no_answer 2027-03-03"]
+    close_call(1)
+    expect admin().delete("/absences/1").status() == 204 and open_calls() == 0
+    at_door(ben, no_answer)
+    expect days_to_call_about() == ["no_answer 2027-03-03"]
+  })
+}
+
+test "only the client's own no_answer calls stand for a day, and a removed report raises none" {
+  with_server(() => {
+    (ada, ben) = (enroll("Ada"), enroll("Ben"))
+    _ = note_away(ben, "2027-03-01", "2027-03-03")
+    mistake = at_door(ben, no_answer)
+    for _ in 0..2 {
+      pass_days(1)
+      for household in [ada, ben, ben] { at_door(household, no_answer) }
+      at_door(ben, worry("Curtains drawn"))
+    }
+
+    for _ in 0..2 { close_call(admin().get("/calls").int_at("items.0.id")) }
+    expect admin().delete("/visits/{mistake}").status() == 204 and open_calls() == 0
+    _ = admin().delete("/absences/1")
+    expect days_to_call_about() == ["no_answer 2027-03-02 2027-03-03"]
+  })
+}
+
+test "a door that goes unanswered just as the absence is deleted still raises a call" {
+  with_server(() => {
+    ben = enroll("Ben")
+    _ = note_away(ben, "2027-03-01", "2027-03-04")
+    _ = tasks.all(() => at_door(ben, no_answer), () => admin().delete("/absences/1").status())
+    expect days_to_call_about() == ["no_answer 2027-03-01"]
+  })
+}
+
 test "a door report needs its own kind, a day up to today, and a note just if it's a worry" {
   with_server(() => {
     ada = enroll("Ada")
     for body in [
       `{"kind":"worry"}`,
+      `{"kind":"no_answer","note":"Pale"}`,
+      `{"kind":"no_answer","note":""}`,
       `{"kind":"drop"}`,
       `{"kind":"worry","note":"Pale","day":"2027-03-02"}`,
       `{"kind":"worry","note":"Pale","day":"2027-02-28"}`,

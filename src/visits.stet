@@ -12,6 +12,7 @@ import ./calendar
 import ./calls
 import ./dishes
 import ./estimate { VisitKind }
+import ./homes
 import ./households
 import ./inputs { Paging }
 import ./meals { Meals }
@@ -78,8 +79,10 @@ pub fn record(
     values ({household_id}, {kind}, {calendar.date_of(day)}, {lines}, {access.account_id(driver.worker)})
     returning *
     """))
+  home = homes.find(edit tx, household_id)
   if kind is :drop { calls.raise_if_excluded(edit tx, household_id, lines.value) }
-  calls.raise_if_needed(edit tx, household_id, visit.day)
+  if kind is :no_answer { calls.raise_if_home(edit tx, home, visit.day) }
+  calls.raise_if_eating_less(edit tx, home, visit.day)
   visit
 }
 
@@ -90,5 +93,5 @@ fn remove_visit(coordinator: Coordinator, edit tx: Tx, id: Int) {
       "delete from {access.visits_to_correct(coordinator)} where id = {id} returning *"
     )
   )
-  calls.raise_if_needed(edit tx, visit.household_id, visit.day)
+  calls.raise_if_eating_less(edit tx, homes.find(edit tx, visit.household_id), visit.day)
 }
