@@ -146,15 +146,16 @@ data Call is Json, Row {
   outcome: Text?,
 }
 
-data Filter is http.Query { closed: Bool = false }
+data Filter is http.Query { closed: Bool = false, reason: Reason? = none }
 
 fn list_calls(coordinator: Coordinator, filter: Filter, paging: Paging) -> Page<Call> {
-  rows: sql.Rows<Call> = """
+  var rows: sql.Rows<Call> = """
     select call.*, name, phone
     from {access.calls(coordinator)} call
     join {access.households()} household on household.id = call.household_id
     where (closed_by is not null) = {filter.closed}
     """
+  if filter.reason is some(reason) { rows = rows.where("reason = {reason}") }
   db.page<Call>(rows, "id", paging.page())
 }
 

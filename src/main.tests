@@ -1227,6 +1227,23 @@ test "a door that goes unanswered just as the absence is deleted still raises a 
   })
 }
 
+test "calls can be listed by reason, whether they're open or closed" {
+  with_server(() => {
+    ada = enroll("Ada")
+    at_door(ada, worry("Seemed confused"))
+    at_door(ada, no_answer)
+    worries = admin().get("/calls?reason=worry")
+    expect open_calls() == 2 and worries.int_at("items.size") == 1
+    expect worries.text_at("items.0.reason") == "worry"
+    expect admin().get("/calls?reason=sad").status() == 400
+
+    close_call(1)
+    expect admin().get("/calls?reason=worry").int_at("items.size") == 0
+    expect admin().get("/calls?reason=worry&closed=true").int_at("items.size") == 1
+    expect admin().get("/calls?reason=no_answer&closed=true").int_at("items.size") == 0
+  })
+}
+
 test "a door report needs its own kind, a day up to today, and a note just if it's a worry" {
   with_server(() => {
     ada = enroll("Ada")
@@ -1524,7 +1541,11 @@ fn set_up_service(name: Str) -> Customer {
   run_packing()
   _ = drop_box(driver, seal_box_of(ada), [daily(dish, 1)])
   set_up_calls(name, coordinator, dish)
-  _ = driver.post("/households/{ben}/door-reports", worry("{name} seemed confused"))
+  for body in [worry("{name} seemed confused"), Text(`{"kind":"no_answer","day":"2027-03-01"}`)] {
+    expect driver.post("/households/{ben}/door-reports", body).status() == 201
+  }
+
+  _ = coordinator.get("/calls?reason=worry")
 
   // A run gives the unsealed boxes new ids, so a sealed one is left for the routes that take an id.
   _ = cook.delete("/boxes/{box_of(ben).int_at("id")}")
