@@ -21,7 +21,7 @@ pub fn add_routes(edit router: http.Router<Text>) {
 }
 
 // A household has at most one open call for each reason, and only a coordinator closes it.
-type Reason = eating_less | excluded_meal | no_answer | worry
+type Reason = eating_less | excluded_meal | no_answer | worry | ran_out
 Reason is Json
 Reason is Row
 
@@ -102,6 +102,10 @@ fn raise_if_unanswered(edit tx: Tx, home: Home) {
     order by day
     """)
   if not days.is_empty() { raise_for_days(edit tx, home.id, :no_answer, days) }
+}
+
+pub fn raise_for_running_out(edit tx: Tx, household_id: Int, day: Date) {
+  raise_for_days(edit tx, household_id, :ran_out, [day])
 }
 
 pub fn raise_for_worry(edit tx: Tx, household_id: Int, day: Date, note: Text) {

@@ -238,5 +238,9 @@ pub Migrations is db.Schema {
             and (notes is not null) = (reason = 'worry'))
         """,
     ),
+    db.step(
+      "add_visit_ran_out",
+      "alter table visit add column ran_out boolean not null default false",
+    ),
   ]
 }

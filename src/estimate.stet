@@ -11,7 +11,7 @@ import ./schedule { Schedule }
 // A check sets the pace for this many days, and then another is due.
 const check_life = 28
 
-// The next check is due sooner for a client who's eating much less, or may have begun to.
+// The next check is due sooner for a client who's eating much less, may have begun to, or ran out.
 const worrying_check_life = 7
 
 // A dish is piling up if a check finds this many that have been there for `pile_age` days.
@@ -31,6 +31,7 @@ pub data Visit {
   kind: VisitKind,
   meals: List<Meals>,
   recorded_at: Moment = Moment.epoch(),
+  ran_out: Bool = false,  // For a check, as `finds_run_out` judged it when it was recorded.
 }
 
 // A meal plan that was replaced on the day `until`.
@@ -114,7 +115,8 @@ pub type Estimate {
   piles_found: Map<Int, Size> = Map(),    // By dish, as the last check found them.
   pub readonly finding: Finding? = none,  // The latest.
 
-  // The latest check that found a week's meals uneaten, and whether the last one found over half.
+  // The latest check that found a week's meals uneaten, and whether the last one found over half or
+  // that the client had run out.
   pub readonly uneaten_week: Finding? = none,
   needs_recheck: Bool = false,
 
@@ -196,6 +198,24 @@ pub fn History.estimate(self, day: Day) -> Estimate {
   estimate.shelve()
   estimate.advance(self, day)
   estimate
+}
+
+// Whether the check at this position finds nothing to eat, though the estimate had something.
+pub fn History.finds_run_out(self, at: Size) -> Bool {
+  claim result
+    == ((every line in @visits[at].meals {
+      line.count == 0 or @excluded_at(@visits[at]).has(line.dish_id)
+    })
+      and History { ..self, visits: @visits[..at] }.estimate(@visits[at].day).freezer
+          .food(@excluded_at(@visits[at]))
+        > 0)
+
+  check = @visits[at]
+  excluded = @excluded_at(check)
+  if check.meals.any(line => line.count > 0 and not excluded.has(line.dish_id)) { return false }
+
+  freezer = History { ..self, visits: @visits[..at] }.estimate(check.day).freezer
+  freezer.daily.edible(excluded) + freezer.reserve.edible(excluded) > 0
 }
 
 pub fn Estimate.excluded_meals(self, history: History) -> Map<Int, Size> {
@@ -366,7 +386,7 @@ fn Estimate.judge_check(edit self, history: History, visit: Visit) {
   reading = @take_reading(history, visit)
   meals_per_week = history.weeks_plan(@day)
   @pace = reading?.pace() else 100
-  @needs_recheck = reading?.needs_recheck(meals_per_week) else false
+  @needs_recheck = visit.ran_out or (reading?.needs_recheck(meals_per_week) else false)
   if reading?.has_uneaten_week(meals_per_week) == true { @uneaten_week = @finding }
 }
 

@@ -79,20 +79,21 @@ fn add_excluded_dishes(edit tx: Tx, edit homes: Map<Int, Home>) {
   }
 }
 
-data RecordedVisit is Row { row: VisitRow, recorded_at: Moment }
+data RecordedVisit is Row { row: VisitRow, recorded_at: Moment, ran_out: Bool }
 
 fn add_visits(edit tx: Tx, edit homes: Map<Int, Home>) {
   rows = tx.all<RecordedVisit>(
     "select * from {access.visits()} where household_id = any({homes.keys()}) order by day, id"
   )
   for recorded in take rows {
-    RecordedVisit { row, recorded_at } = take recorded
+    RecordedVisit { row, recorded_at, ran_out } = take recorded
     visit = Visit {
       id: row.id,
       day: row.day.day_number(),
       kind: row.kind,
       meals: row.meals.value,
       recorded_at,
+      ran_out,
     }
 
     homes[row.household_id].history.visits.push(visit)

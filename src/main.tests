@@ -365,7 +365,8 @@ test "a discard raises a call, and so does removing the mistaken check that hid 
     pass_days(7)
     _ = admin().post("/households/{ada}/discards", report([daily(stew, 6)]))
     if mistake is some(visit) {
-      expect open_calls() == 0
+      expect days_to_call_about() == ["ran_out 2027-03-01"]
+      close_call(1)
       _ = admin().delete("/visits/{visit}")
     }
 
@@ -1265,6 +1266,97 @@ test "a door report needs its own kind, a day up to today, and a note just if it
       == 403
     expect open_calls() == 0 and admin().get("/households/{ada}/visits").int_at("items.size") == 0
     at_door(ada, worry("é".repeat(1_000)))
+  })
+}
+
+// ## Running out
+
+test "a check that finds nothing to eat raises a call, and asks for another in a week" {
+  with_server(() => {
+    ada = serve_the_usual()
+    pass_days(7)
+    check_freezer(ada, [])
+    expect days_to_call_about() == ["ran_out 2027-03-08"]
+    pass_days(6)
+    expect not is_check_due(ada)
+    pass_days(1)
+    expect is_check_due(ada)
+
+    // However fast the last meals went, the next go at the plan's rate.
+    leave(ada, [daily(1, 7)])
+    pass_days(2)
+    expect freezer_of(ada).int_at("total") == 5
+    check_freezer(ada, [daily(1, 0)])
+    expect days_to_call_about() == ["ran_out 2027-03-08 2027-03-17"]
+  })
+}
+
+test "running out takes an estimate with a meal that the client can eat, and a check with none" {
+  with_server(() => {
+    (ada, ben) = (serve_the_usual(), enroll("Ben"))
+    (cy, di) = (enroll("Cy", capacity: 12, reserve: 3), enroll("Di"))
+    leave(ben, [daily(1, 7)])
+    leave(cy, [daily(1, 7), reserve(1, 3), daily(2, 2)])
+    leave(di, [daily(1, 7), daily(2, 2)])
+    for household in [cy, di] { amend(household, `{"excludes":["peanut"]}`) }
+    pass_days(7)
+    check_freezer(ada, [reserve(1, 1)])
+    for household in [ben, di] { check_freezer(household, []) }
+    expect open_calls() == 0
+
+    check_freezer(cy, [daily(2, 2)])
+    expect days_to_call_about() == ["ran_out 2027-03-08"]
+    expect admin().get("/calls").text_at("items.0.name") == "Cy"
+    pass_days(7)
+    expect [ada, ben, cy, di].map(is_check_due) == [false, false, true, false]
+  })
+}
+
+test "a late check is judged for running out on its own day, with that day's exclusions" {
+  with_server(() => {
+    (ada, path) = (serve_the_usual(), "/households/1/checks")
+    pass_days(14)
+    check_freezer(ada, [])
+    amend(ada, `{"excludes":["peanut"]}`)
+    _ = admin().post(path, report_for("2027-03-05", [daily(2, 3)]))
+    expect admin().get("/calls?reason=ran_out").int_at("items.size") == 0
+
+    _ = admin().post(path, report_for("2027-03-03", []))
+    expect days_to_call_about() == ["ran_out 2027-03-03"]
+  })
+}
+
+test "what's learned after a check doesn't change whether it found that a client had run out" {
+  with_server(() => {
+    (ada, ben) = (open_with_ada(), enroll("Ben"))
+    mistake = leave(ada, [daily(1, 9)])
+    pass_days(7)
+    for household in [ada, ben] { check_freezer(household, []) }
+    close_call(1)
+
+    _ = admin().delete("/visits/{mistake}")
+    late = report_for("2027-03-01", [daily(1, 9)])
+    _ = admin().with_header("idempotency-key", "a").post("/households/{ben}/drops", late)
+    pass_days(7)
+    expect open_calls() == 0 and is_check_due(ada) and not is_check_due(ben)
+  })
+}
+
+const saved_empty_check: Sql = """
+  insert into dish (name, count) values ('Stew', 0);
+  insert into household (enrolled_at, name, address, phone, delivery_day, freezer_capacity,
+    meals_per_week, reserve_target, is_active, likes, dislikes)
+  values ('2027-02-08 12:00Z', 'Ada', '', '', 'monday', 12, 7, 0, true, array[]::bigint[],
+    array[]::bigint[]);
+  insert into visit (household_id, kind, day, meals, recorded_by)
+  values (1, 'drop', '2027-02-08', '[\{"dish_id":1,"purpose":"daily","count":10}]', 1),
+    (1, 'check', '2027-02-15', '[]', 1)
+  """
+
+test "an old check raises no call for running out" {
+  with_old_rows(saved_empty_check, () => {
+    _ = note_away(1, "2027-02-08", "2027-02-09")
+    expect open_calls() == 0 and not is_check_due(1)
   })
 }
 

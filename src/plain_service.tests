@@ -25,6 +25,7 @@ pub type Step =
   | restock_in(Soon)
   | days_pass(Few)
   | check(Id)
+  | eat_everything(Id)
   | discard(Id, Id, Many)
   | exclude(Id, Id)
   | add_to_recipe(Id, Id)
@@ -50,11 +51,20 @@ data Client {
   last_drop: Int = -1,
   last_check: Int = 0,
   wrongly_left: Set<Int> = Set(),  // The excluded dishes that nobody has called about yet.
+  found_bare: Set<Int> = Set(),    // Likewise, the days on which they had run out.
+  check_life: Int = 28,
   home: PlainHome = PlainHome {},
 }
 
 data Dish { recipe: List<Int>, count: Int }
-data Call is Json { id: Int, household_id: Int, reason: Text, dish_ids: List<Int> = [] }
+
+data Call is Json {
+  id: Int,
+  household_id: Int,
+  reason: Text,
+  dish_ids: List<Int> = [],
+  days: List<Text> = [],
+}
 
 pub type Service {
   admin: TestClient,
@@ -143,6 +153,7 @@ pub fn Service.take_step(edit self, step: Step) {
     :close_call(id) => for call in @open_calls().filter(call => call.household_id == id) {
       _ = @send("POST", "/calls/{call.id}/close", json.object().put("outcome", "Warned."))
       @clients[id].wrongly_left = Set()
+      @clients[id].found_bare = Set()
     }
     :unpack(id) => if slips.first_where(slip => slip.household_id == id) is some(slip) {
       expect @admin.delete("/boxes/{slip.id}").status() == 204
@@ -166,6 +177,7 @@ pub fn Service.take_step(edit self, step: Step) {
       }
     }
     :check(id) => @check(id)
+    :eat_everything(id) => @find_bare(id)
     :discard(id, dish_id, most) => {
       if @clients[id].home.needs_check_to_discard(dish_id) { @check(id) }
       lines = @clients[id].home.discard(dish_id, most)
@@ -221,7 +233,21 @@ fn Service.check(edit self, id: Int) {
   @report("/households/{id}/checks", @clients[id].home.count())
   @clients[id].home.tidy()
   @clients[id].last_check = @clients[id].home.day
+  @clients[id].check_life = 28
 }
+
+// The client eats all that they can, and a driver comes just afterward.
+fn Service.find_bare(edit self, id: Int) {
+  before = copy @clients[id].home
+  @clients[id].home.meals.retain(meal => before.excluded.has(meal.dish_id))
+  @check(id)
+  if before.food(:daily) + before.food(:reserve) > 0 {
+    @clients[id].found_bare.add(before.day)
+    @clients[id].check_life = 7
+  }
+}
+
+fn Client.needs_check_on(self, day: Int) -> Bool { day - @last_check >= @check_life }
 
 fn Service.try_to_drop(self, slip: Slip) -> Int {
   @admin.post("/boxes/{slip.id}/drop", json.object().put("meals", slip.meals).finish()).status()
@@ -262,13 +288,21 @@ fn Service.open_calls(self) -> List<Call> {
   json.decode<List<Call>>(@admin.get("/calls").json_at("items"))
 }
 
-// Rules 7 to 9.
+// Rules 7 to 9, and 12.
 fn Service.compare_calls(self) {
-  calls = @open_calls().sorted_by(call => call.household_id)
-  to_call = @clients.values().filter(client => not client.wrongly_left.is_empty())
-  expect calls.all(call => call.reason == "excluded_meal")
-  expect calls.map(call => (call.household_id, call.dish_ids))
-    == to_call.map(client => (client.id, client.wrongly_left.keys().sorted()))
+  calls = @open_calls().map(call => Call { ..call, id: 0 })
+  expect calls.sorted_by(call => (call.household_id, call.reason[..]))
+    == @clients.values().flat_map(client => client.calls_due())
+}
+
+fn Client.calls_due(self) -> List<Call> {
+  call = Call { id: 0, household_id: @id, reason: "" }
+  calls: List<Call> = [
+    Call { ..call, reason: "excluded_meal", dish_ids: @wrongly_left.keys().sorted() },
+    Call { ..call, reason: "ran_out", days: @found_bare.keys().sorted().map(date) },
+  ]
+
+  calls.filter(due => not due.dish_ids.is_empty() or not due.days.is_empty())
 }
 
 // Rules 1, 2, 4 and 6.
@@ -279,6 +313,7 @@ fn Service.compare(self) {
   for id, client in @clients {
     freezer = @admin.get("/households/{id}/freezer")
     expect freezer.int_at("total") == client.home.meals.size
+    expect freezer.json_at("needs_check") == "{client.needs_check_on(client.home.day)}"
     piles = @dishes.keys().map(dish_id => Meals { dish_id, count: client.home.pile_of(dish_id) })
     expect json.decode<List<Meals>>(freezer.json_at("piling_up"))
       == piles.filter(pile => pile.count > 0)
@@ -309,7 +344,7 @@ fn Service.run(edit self) -> List<Int> {
 
     // A driver with a job to do there has a slip, and an empty box is only ever for that.
     has_job =
-      due_on - client.last_check >= 28 or home.meals.any(meal => home.excluded.has(meal.dish_id))
+      client.needs_check_on(due_on) or home.meals.any(meal => home.excluded.has(meal.dish_id))
     needs_empty_box = has_job and slips.all(slip => slip.is_empty())
     expect slips.count(slip => slip.is_empty()) == if needs_empty_box { 1 } else { 0 }
 

@@ -12,7 +12,7 @@ import ./calendar
 import ./calls
 import ./dishes
 import ./estimate { VisitKind }
-import ./homes
+import ./homes { Home }
 import ./households
 import ./inputs { Paging }
 import ./meals { Meals }
@@ -82,8 +82,21 @@ pub fn record(
   home = homes.find(edit tx, household_id)
   if kind is :drop { calls.raise_if_excluded(edit tx, household_id, lines.value) }
   if kind is :no_answer { calls.raise_if_home(edit tx, home, visit.day) }
+  if kind is :check { note_if_run_out(driver, edit tx, home, visit) }
   calls.raise_if_eating_less(edit tx, home, visit.day)
   visit
+}
+
+// This goes by what's known now, so the answer is saved and isn't replayed.
+fn note_if_run_out(driver: Driver, edit tx: Tx, home: Home, check: VisitRow) {
+  at = home.history.visits.find_where(visit => visit.id == check.id)
+    else panic("the history was loaded after the check was saved")
+  if not home.history.finds_run_out(at) { return }
+
+  tx.must_change(
+    "update {access.visits_to_record(driver)} set ran_out = true where id = {check.id}"
+  )
+  calls.raise_for_running_out(edit tx, home.id, check.day)
 }
 
 // This is for a report that was made by mistake.
