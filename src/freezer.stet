@@ -1,5 +1,6 @@
 // What's in one freezer, and how drops, discards, checks and dinners change it.
 import ./calendar { Day }
+import ./eaten { Eaten }
 import ./meals { Meals, Purpose }
 
 // A reserve meal is replaced once it has been in the home for this many days.
@@ -57,11 +58,18 @@ fn Shelf.add(edit self, lot: Lot) {
   if lot.count > 0 { @lots.push(lot) }
 }
 
-// Takes meals from the lots that match, oldest first. Returns how many it couldn't find.
-fn Shelf.remove(edit self, count: Size, matches: fn(Lot) -> Bool) -> Size {
-  claim result == max(count - (old @lots).sum(lot => if matches(lot) { lot.count } else { 0 }), 0)
-  claim @size() == (old self).size() - (count - result)
-  claim if result == count { @lots == old @lots }
+// It goes ahead of the others of its day, since it was the first of them to be taken.
+fn Shelf.put_back(edit self, lot: Lot) {
+  if lot.count == 0 { return }
+  @lots.insert(@lots.find_where(other => other.since >= lot.since) else @lots.size, lot)
+}
+
+// Takes up to this many meals from the lots that match, oldest first, and returns them.
+fn Shelf.remove(edit self, count: Size, matches: fn(Lot) -> Bool) -> List<Lot> {
+  claim result.sum(lot => lot.count)
+    == min(count, (old @lots).sum(lot => if matches(lot) { lot.count } else { 0 }))
+  claim @size() == (old self).size() - result.sum(lot => lot.count)
+  claim if result.sum(lot => lot.count) == 0 { @lots == old @lots }
   claim every dish_id: Int {
     if every lot in old @lots { lot.dish_id != dish_id or not matches(lot) } {
       count_of(@lots, dish_id) == count_of(old @lots, dish_id)
@@ -70,26 +78,28 @@ fn Shelf.remove(edit self, count: Size, matches: fn(Lot) -> Bool) -> Size {
 
   claim every dish_id: Int {
     if every lot in old @lots { lot.dish_id == dish_id or not matches(lot) } {
-      count_of(@lots, dish_id) == count_of(old @lots, dish_id) - (count - result)
+      count_of(@lots, dish_id) == count_of(old @lots, dish_id) - result.sum(lot => lot.count)
     }
   }
 
-  var missing = count
+  var removed = List<Lot>(), missing = count
   for at, edit lot in @lots {
     invariant missing
       == max(count - (old @lots)[..at].sum(each => if matches(each) { each.count } else { 0 }), 0)
     invariant if missing == count { @lots == old @lots }
 
-    if not matches(lot) { continue }
+    if missing == 0 or not matches(lot) { continue }
     taken = min(missing, lot.count)
     lot.count -= taken
     missing -= taken
+    removed.push(Lot { ..lot, count: taken })
   }
 
   @lots.retain(lot => lot.count > 0)
-  missing
+  removed
 }
 
+// Returns how many it couldn't find.
 fn Shelf.remove_dish(edit self, dish_id: Int, count: Size) -> Size {
   claim result == max(count - count_of(old @lots, dish_id), 0)
   claim every each: Int {
@@ -97,7 +107,7 @@ fn Shelf.remove_dish(edit self, dish_id: Int, count: Size) -> Size {
       == count_of(old @lots, each) - if each == dish_id { count - result } else { 0 }
   }
 
-  @remove(count, lot => lot.dish_id == dish_id)
+  count - @remove(count, lot => lot.dish_id == dish_id).sum(lot => lot.count)
 }
 
 // Returns a shelf with just the counted meals, which are taken to be this one's newest. Any that
@@ -129,7 +139,11 @@ fn Shelf.recounted(self, counted: [Meals], unknown_since: Day) -> Shelf {
   shelf
 }
 
-pub type Freezer { pub readonly daily: Shelf, pub readonly reserve: Shelf }
+pub type Freezer {
+  pub readonly daily: Shelf,
+  pub readonly reserve: Shelf,
+  pub readonly eaten: Eaten = Eaten(),  // Since it was last counted.
+}
 
 pub fn Freezer.new() -> Freezer { Freezer { daily: Shelf {}, reserve: Shelf {} } }
 
@@ -268,7 +282,7 @@ pub fn Freezer.discard(edit self, day: Day, discarded: [Meals], excluded: [Int])
     @holds(dish_id) == max((old self).holds(dish_id) - listed(discarded, dish_id), 0)
   }
 
-  var misjudged = List<(Purpose, Size)>()
+  var misjudged = List<(Meals, Size)>()
   for at, line in discarded {
     invariant @size() <= (old self).size()
     invariant (old self).size() - @size() + misjudged.sum(each => each.1)
@@ -277,15 +291,15 @@ pub fn Freezer.discard(edit self, day: Day, discarded: [Meals], excluded: [Int])
       @holds(dish_id) == max((old self).holds(dish_id) - listed(discarded[..at], dish_id), 0)
     }
 
-    misjudged.push((line.purpose, @take_out(line, excluded)))
+    misjudged.push((line, @take_out(line, excluded)))
   }
 
-  for at, (purpose, count) in misjudged {
+  for at, (line, count) in misjudged {
     invariant (old self).size() - @size() + misjudged[at..].sum(each => each.1)
       <= discarded.sum(each => each.count)
 
-    edit shelf = if purpose is :daily { @daily } else { @reserve }
-    _ = shelf.remove(count, lot => lot.since < day and not excluded.has(lot.dish_id))
+    _ = @eat(line.purpose, count, lot => lot.since < day and not excluded.has(lot.dish_id))
+    @eaten.account_for(line.dish_id, line.purpose, count)
   }
 }
 
@@ -317,12 +331,28 @@ pub fn Freezer.eat_one(edit self, shunned: [Int], excluded: [Int]) {
   // The reserve is left alone while there's a daily meal to eat.
   claim if (old self).daily.food(excluded) > 0 { @reserve == old @reserve }
 
-  if @daily.remove(1, lot => not excluded.has(lot.dish_id) and not shunned.has(lot.dish_id)) == 0 {
+  if @eat(:daily, 1, lot => not excluded.has(lot.dish_id) and not shunned.has(lot.dish_id)) {
     return
   }
 
-  if @daily.remove(1, lot => not excluded.has(lot.dish_id)) == 0 { return }
-  _ = @reserve.remove(1, lot => not excluded.has(lot.dish_id))
+  if @eat(:daily, 1, lot => not excluded.has(lot.dish_id)) { return }
+  _ = @eat(:reserve, 1, lot => not excluded.has(lot.dish_id))
+}
+
+// Takes up to this many meals to be eaten. Returns false if there were none.
+fn Freezer.eat(edit self, purpose: Purpose, count: Size, matches: fn(Lot) -> Bool) -> Bool {
+  edit shelf = if purpose is :daily { @daily } else { @reserve }
+  lots = shelf.remove(count, matches)
+  @eaten.add(purpose, lots)
+  not lots.is_empty()
+}
+
+// Puts back up to this many of the meals that were taken to be eaten, the last eaten first.
+pub fn Freezer.bring_back(edit self, count: Size) {
+  for helping in @eaten.take_last(count) {
+    edit shelf = if helping.purpose is :daily { @daily } else { @reserve }
+    shelf.put_back(helping.lot)
+  }
 }
 
 // Returns what a driver counted, dated by this freezer's lots. A daily meal that nobody recorded

@@ -37,6 +37,46 @@ test "discarding a dish that was thought eaten takes an older meal, and never to
   expect freezer.daily.listed() == [(satay, 1, 0), (stew, 7, 7)]
 }
 
+test "the last eaten come back first, to their own shelf and place, until none are left" {
+  var freezer = stocked([daily(stew, 1), daily(fish, 1), reserve(satay, 1)])
+  for _ in 0..4 { freezer.eat_one([], []) }
+  freezer.receive(4, [daily(satay, 2)])
+  freezer.eat_one([], [])
+  freezer.bring_back(1)
+  expect freezer.daily.total() == 2 and freezer.reserve.total() == 0
+  freezer.bring_back(2)
+  expect freezer.daily.listed()[0] == (fish, 1, 0) and freezer.reserve.listed() == [(satay, 1, 0)]
+  freezer.bring_back(9)
+  expect freezer.daily.listed() == [(stew, 1, 0), (fish, 1, 0), (satay, 1, 4), (satay, 1, 4)]
+}
+
+test "a meal that was discarded doesn't come back, but one that was eaten in its place does" {
+  (eaten, discarded, left) = each(
+    (4, daily(stew, 2), [0, 2]),
+    (2, daily(stew, 2), [0, 2]),
+    (4, reserve(stew, 1), [1, 2]),
+    (4, daily(satay, 3), [1, 0]),
+    (4, daily(satay, 9), [0, 0]),
+  )
+  var freezer = stocked([daily(stew, 2), daily(fish, 2)])
+  for _ in 0..eaten { freezer.eat_one([], []) }
+  freezer.discard(7, [discarded], [])
+  freezer.bring_back(9)
+  expect [stew, fish].map(dish_id => freezer.daily.count(lot => lot.dish_id == dish_id)) == left
+}
+
+test "a discard accounts for a meal from its own shelf, and a check for them all" {
+  var freezer = stocked([daily(stew, 1), reserve(stew, 1)])
+  for _ in 0..2 { freezer.eat_one([], []) }
+  var counted = freezer.recounted(7, [], 0)
+  counted.bring_back(9)
+  expect counted.total() == 0
+
+  freezer.discard(7, [daily(stew, 1)], [])
+  freezer.bring_back(9)
+  expect freezer.daily.total() == 0 and freezer.reserve.total() == 1
+}
+
 test "a check keeps the newest meals, and takes an unrecorded reserve to be aging" {
   var freezer = stocked([daily(stew, 4)])
   freezer.receive(7, [daily(stew, 4)])
