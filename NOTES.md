@@ -28,7 +28,7 @@ The estimate
 - Meals are eaten at the plan's rate on days at home, after that day's visits. A new plan doesn't change earlier days.
 - The oldest daily meal goes first, then dishes that the last check found piling up, and then the reserve. From the day that a dish is excluded until the day that it's allowed again, it takes room and isn't eaten.
 - A check replaces the estimate, even if it finds more than the capacity. The meals that it finds are taken to be the newest that could be there. A reserve meal that nobody recorded is taken to be aging.
-- A discard that follows a drop on the same day is taken to be of older meals, if they could all have been there. A door report between them doesn't change that, unless it brings back an aging reserve. To throw out what has just come, record a check first. An excluded dish is discarded whatever its age, and from either the daily meals or the reserve.
+- A discard that follows a drop on the same day is taken to be of older meals, if they could all have been there. A door report between them doesn't change that, unless it's a `full` that could bring back an aging reserve. To throw out what has just come, record a check first. An excluded dish is discarded whatever its age, and from either the daily meals or the reserve.
 - A `full` brings back the meals that were taken to be eaten since the last check or enrollment, the last eaten first, each with its dish, shelf and age. It stops at the capacity, as that was when it was recorded, or when none are left. It doesn't change `checked_on`, the pace or the piles.
 - A meal that was thought eaten doesn't come back once a discard has accounted for it. That's the last eaten of the discarded dish, from the same shelf if possible, or else the last eaten of any dish. One that's then taken to have been eaten in its place can come back.
 - If a check finds that a client eats more slowly than planned, that pace is assumed for 28 days. It's never under half of the plan, or over all of it.

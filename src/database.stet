@@ -242,5 +242,13 @@ pub Migrations is db.Schema {
       "add_visit_ran_out",
       "alter table visit add column ran_out boolean not null default false",
     ),
+    db.step(
+      "add_visit_capacity",
+      """
+        alter table visit
+          add column capacity bigint check (capacity >= 0),
+          add constraint full_has_capacity check ((capacity is not null) = (kind = 'full'))
+        """,
+    ),
   ]
 }

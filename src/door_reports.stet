@@ -15,6 +15,7 @@ pub fn add_routes(edit router: http.Router<Text>) {
 }
 
 table Trouble | visit_kind: VisitKind {
+  full        | :full
   no_answer   | :no_answer
   worry       | :worry
 }

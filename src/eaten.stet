@@ -1,4 +1,5 @@
 // The meals that are only taken to be eaten, and so may still be in the freezer.
+import ./calendar { Day }
 import ./freezer { Lot }
 import ./meals { Purpose }
 
@@ -11,6 +12,10 @@ pub type Eaten { pub readonly helpings: List<Helping> = [] }
 pub fn Eaten.new() -> Eaten { Eaten {} }
 
 pub spec fn Eaten.size(self) -> Int { @helpings.sum(helping => helping.lot.count) }
+
+pub fn Eaten.has_aging_reserve(self, day: Day) -> Bool {
+  @helpings.any(helping => helping.purpose is :reserve and helping.lot.is_aging(day))
+}
 
 pub fn Eaten.add(edit self, purpose: Purpose, lots: [Lot]) {
   for lot in lots { @helpings.push(Helping { purpose, lot }) }

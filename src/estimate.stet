@@ -21,7 +21,7 @@ const pile_age = 7
 // So is one that was thrown out on two days of this many.
 const waste_window = 28
 
-pub type VisitKind = drop | discard | check | no_answer | worry
+pub type VisitKind = drop | discard | check | full | no_answer | worry
 pub VisitKind is Json
 pub VisitKind is Row
 
@@ -31,7 +31,8 @@ pub data Visit {
   kind: VisitKind,
   meals: List<Meals>,
   recorded_at: Moment = Moment.epoch(),
-  ran_out: Bool = false,  // For a check, as `finds_run_out` judged it when it was recorded.
+  ran_out: Bool = false,   // For a check, as `finds_run_out` judged it when it was recorded.
+  capacity: Size? = none,  // For a full freezer, as it was when that was recorded.
 }
 
 // A meal plan that was replaced on the day `until`.
@@ -155,7 +156,7 @@ spec fn net_delivered(visits: [Visit]) -> Int {
   visits.sum(visit => match visit.kind {
     :drop => visit.meals.sum(line => line.count)
     :discard => -visit.meals.sum(line => line.count)
-    :check | :no_answer | :worry => 0
+    :check | :full | :no_answer | :worry => 0
   })
 }
 
@@ -190,6 +191,7 @@ pub fn History.estimate(self, day: Day) -> Estimate {
       :drop => estimate.unshelved.extend(visit.meals)
       :discard => estimate.note_discard(self, visit)
       :check => estimate.note_check(self, visit)
+      :full => estimate.note_full(self, visit)
       :no_answer => estimate.is_in_doubt = true
       :worry => {}
     }
@@ -362,6 +364,27 @@ fn Estimate.note_discard(edit self, history: History, visit: Visit) {
   @totals.eaten -= uneaten
   @mark(is_check: false)
   if uneaten > 0 { _ = @take_reading(history, visit) }
+}
+
+// `left_on_plan` stays as it is. The room may have gone to groceries, so until a check finds the
+// meals that come back, it's doubtful that they were there to be eaten.
+fn Estimate.note_full(edit self, history: History, visit: Visit) {
+  @is_in_doubt = true
+  capacity = visit.capacity else panic("the database keeps a capacity with each full freezer")
+  room = capacity - @freezer.total() - meals.total(@unshelved)
+  if room <= 0 { return }
+
+  // Today's drop came first, so it didn't rotate a reserve that only comes back now.
+  if @freezer.eaten.has_aging_reserve(@day) { @shelve() }
+
+  before = @freezer.total()
+  @freezer.bring_back(room)
+  uneaten = @freezer.total() - before
+  if uneaten == 0 { return }
+
+  @totals.eaten -= uneaten
+  @mark(is_check: false)
+  _ = @take_reading(history, visit)
 }
 
 fn Estimate.note_check(edit self, history: History, visit: Visit) {

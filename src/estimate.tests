@@ -10,6 +10,11 @@ fn History.then(take self, day: Day, kind: VisitKind, take lines: List<Meals>) -
   self
 }
 
+fn History.then_full(take self, day: Day, capacity: Size) -> History {
+  @visits.push(Visit { id: @visits.size, day, kind: :full, meals: [], capacity })
+  self
+}
+
 fn History.left(self, day: Day) -> Int { @estimate(day).freezer.total() }
 fn History.worries(self, day: Day) -> Bool { @estimate(day).finding?.is_much_less else false }
 
@@ -121,12 +126,44 @@ test "last week's meals, thrown out just after this week's are left, are still u
 }
 
 test "a door report between a drop and a discard doesn't change which meals were thrown out" {
-  history = enrolled()
-    .then(0, :drop, [daily(stew, 7)])
-    .then(7, :drop, [daily(stew, 7)])
-    .then(7, each(:no_answer, :worry), [])
-    .then(7, :discard, [daily(stew, 7)])
+  dropped = enrolled().then(0, :drop, [daily(stew, 7)]).then(7, :drop, [daily(stew, 7)])
+  reported = each(
+    dropped.then(7, :no_answer, []),
+    dropped.then(7, :worry, []),
+    dropped.then_full(7, 7),
+    dropped.then_full(7, 9),
+  )
+  history = reported.then(7, :discard, [daily(stew, 7)])
   expect history.left(7) == 7 and history.worries(7)
+}
+
+test "a reserve comes back with its age, and only a later drop rotates it" {
+  history = enrolled()
+    .then(0, :drop, [reserve(stew, 3)])
+    .then(91, :drop, [daily(fish, 2)])
+    .then_full(91, 12)
+  expect history.estimate(91).freezer.aging_reserve(91, []) == Map.of_pairs([(stew, 3)])
+  expect history.then(91, :drop, [daily(fish, 1)]).estimate(91).freezer.daily.total() == 6
+}
+
+test "a full freezer only brings back what was eaten since the check, and leaves what that found" {
+  checked = enrolled().then(0, :drop, [daily(stew, 26)]).then(8, :check, [daily(stew, 20)])
+  history = checked.then_full(16, 30)
+  expect checked.left(16) == 14 and history.left(16) == 20 and history.left(24) == 14
+  expect history.estimate(16).checked_on == 8
+  expect history.estimate(16).piling_up(history, 16) == Map.of_pairs([(stew, 20)])
+}
+
+test "a full freezer isn't judged if nothing comes back" {
+  history = enrolled().then(0, :drop, [daily(stew, 20)]).then_full(7, each(0, 13))
+  expect history.left(7) == 13 and history.estimate(7).finding is none
+}
+
+test "after a full freezer, a check says whether it held meals or groceries" {
+  history = enrolled().then(0, :drop, [daily(stew, 7)]).then_full(7, 12)
+  expect history.then(14, :check, [daily(stew, 7)]).estimate(14).finding?.reading
+    == Reading { since: 0, until: 14, eaten: 0, expected: 14 }
+  expect history.worries(14) and not history.then(14, :check, []).worries(14)
 }
 
 test "today's meals are the ones thrown out if no older could be there, or if they're excluded" {

@@ -79,14 +79,14 @@ fn add_excluded_dishes(edit tx: Tx, edit homes: Map<Int, Home>) {
   }
 }
 
-data RecordedVisit is Row { row: VisitRow, recorded_at: Moment, ran_out: Bool }
+data RecordedVisit is Row { row: VisitRow, recorded_at: Moment, ran_out: Bool, capacity: Size? }
 
 fn add_visits(edit tx: Tx, edit homes: Map<Int, Home>) {
   rows = tx.all<RecordedVisit>(
     "select * from {access.visits()} where household_id = any({homes.keys()}) order by day, id"
   )
   for recorded in take rows {
-    RecordedVisit { row, recorded_at, ran_out } = take recorded
+    RecordedVisit { row, recorded_at, ran_out, capacity } = take recorded
     visit = Visit {
       id: row.id,
       day: row.day.day_number(),
@@ -94,6 +94,7 @@ fn add_visits(edit tx: Tx, edit homes: Map<Int, Home>) {
       meals: row.meals.value,
       recorded_at,
       ran_out,
+      capacity,
     }
 
     homes[row.household_id].history.visits.push(visit)

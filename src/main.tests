@@ -1250,7 +1250,7 @@ test "a door report needs its own kind, a day up to today, and a note just if it
     ada = enroll("Ada")
     for body in [
       `{"kind":"worry"}`,
-      `{"kind":"no_answer","note":"Pale"}`,
+      `{"kind":"full","note":"Pale"}`,
       `{"kind":"no_answer","note":""}`,
       `{"kind":"drop"}`,
       `{"kind":"worry","note":"Pale","day":"2027-03-02"}`,
@@ -1266,6 +1266,120 @@ test "a door report needs its own kind, a day up to today, and a note just if it
       == 403
     expect open_calls() == 0 and admin().get("/households/{ada}/visits").int_at("items.size") == 0
     at_door(ada, worry("é".repeat(1_000)))
+  })
+}
+
+// ## Full freezers
+
+const full: Str = `{"kind":"full"}`
+
+// As in "9 Stew; 3 Stew", where the reserve is second.
+fn shelves_of(household: Int) -> Text {
+  freezer = freezer_of(household)
+  "{dishes_at(freezer, "daily")}; {dishes_at(freezer, "reserve")}"
+}
+
+fn daily_and_reserve_for(household: Int) -> List<Int> {
+  lines = json.decode<List<Meals>>(box_of(household).json_at("meals"))
+  meals.Purpose.all.map(purpose => meals.total(lines.filter(line => line.purpose == purpose)))
+}
+
+// What the first open call says was eaten, and expected.
+fn appetite_to_call_about() -> (Int, Int) {
+  listed = admin().get("/calls")
+  (listed.int_at("items.0.eaten"), listed.int_at("items.0.expected"))
+}
+
+test "a full freezer brings meals back, raises a call and shrinks the next box, until it's removed" {
+  with_server(() => {
+    ada = serve_the_usual()
+    for count in [7, 2] {
+      pass_days(7)
+      leave(ada, [daily(1, count)])
+    }
+
+    visit = at_door(ada, full)
+    expect shelves_of(ada) == "9 Stew; 3 Stew" and freezer_of(ada).int_at("room") == 0
+    expect not freezer_of(ada).contains("checked_on")
+    expect open_calls() == 1 and appetite_to_call_about() == (7, 14)
+    run_packing()
+    expect box_of(ada).text_at("due_on") == "2027-03-22"
+    expect daily_and_reserve_for(ada) == [5, 0]
+
+    expect admin().delete("/visits/{visit}").status() == 204
+    expect freezer_of(ada).int_at("total") == 5 and open_calls() == 1
+    run_packing()
+    expect daily_and_reserve_for(ada) == [7, 3]
+  })
+}
+
+test "a full freezer stops at the capacity that it had then, and asks for a check" {
+  with_server(() => {
+    ada = serve_the_usual()
+    pass_days(7)
+    leave(ada, [daily(1, 6)])
+    expect freezer_of(ada).int_at("total") == 9
+    for _ in 0..2 {
+      at_door(ada, full)
+      expect freezer_of(ada).int_at("total") == 12 and open_calls() == 0 and is_check_due(ada)
+    }
+
+    amend(ada, `{"freezer_capacity":20}`)
+    expect freezer_of(ada).int_at("total") == 12
+    check_freezer(ada, [daily(1, 9), reserve(1, 3)])
+    expect not is_check_due(ada)
+  })
+}
+
+test "a full freezer that's reported late was full on its own day" {
+  with_server(() => {
+    ada = serve_the_usual()
+    pass_days(7)
+    leave(ada, [daily(1, 6)])
+    pass_days(2)
+    at_door(ada, `{"kind":"full","day":"2027-03-08"}`)
+    expect freezer_of(ada).int_at("total") == 10
+  })
+}
+
+test "the last meals eaten come back first, and no more than were eaten" {
+  (capacity, shelves, room) = each((6, "3 Stew; 3 Satay", 0), (20, "5 Stew; 3 Satay", 12))
+  with_server(() => {
+    ada = open_with_ada(capacity)
+    leave(ada, [daily(1, 3), reserve(2, 3)])
+    pass_days(5)
+    leave(ada, [daily(1, 2)])
+    at_door(ada, full)
+    expect shelves_of(ada) == shelves and freezer_of(ada).int_at("room") == room
+    expect open_calls() == 0
+  })
+}
+
+test "meals that were discarded don't come back" {
+  with_server(() => {
+    ada = open_with_ada()
+    leave(ada, [daily(1, 7)])
+    pass_days(7)
+    discard(ada, [daily(1, 3)])
+    at_door(ada, full)
+    expect shelves_of(ada) == "4 Stew; " and appetite_to_call_about() == (0, 7)
+  })
+}
+
+test "a full freezer holds back a sealed box, and leaves the kitchen's counts alone" {
+  with_server(() => {
+    ada = serve_the_usual(capacity: 10)
+    expect run_packing().int_at("meals") == 7
+    seal_box_of(ada)
+    pass_days(7)
+    counts = admin().get("/dishes").body
+    at_door(ada, full)
+
+    slip = box_of(ada)
+    expect slip.json_at("is_sealed") == "true" and slip.json_at("needs_check") == "true"
+    expect slip.json_at("meals") == "[]"
+      and meals.total(json.decode<List<Meals>>(slip.json_at("hold_back"))) == 7
+    expect admin().get("/dishes").body == counts
   })
 }
 
@@ -1633,7 +1747,11 @@ fn set_up_service(name: Str) -> Customer {
   run_packing()
   _ = drop_box(driver, seal_box_of(ada), [daily(dish, 1)])
   set_up_calls(name, coordinator, dish)
-  for body in [worry("{name} seemed confused"), Text(`{"kind":"no_answer","day":"2027-03-01"}`)] {
+  for body in [
+    worry("{name} seemed confused"),
+    Text(`{"kind":"full","day":"2027-03-01"}`),
+    no_answer,
+  ] {
     expect driver.post("/households/{ben}/door-reports", body).status() == 201
   }
 

@@ -74,9 +74,12 @@ pub fn record(
   dishes.require_known(edit tx, report.meals.map(line => line.dish_id))
 
   lines = json.AsText(report.meals.filter(line => line.count > 0))
+  capacity: Int? = if kind is :full { household.profile.freezer_capacity } else { none }
   visit = row.required(tx.execute_one<VisitRow>("""
-    insert into {access.visits_to_record(driver)} (household_id, kind, day, meals, recorded_by)
-    values ({household_id}, {kind}, {calendar.date_of(day)}, {lines}, {access.account_id(driver.worker)})
+    insert into {access.visits_to_record(driver)} (household_id, kind, day, meals, capacity,
+      recorded_by)
+    values ({household_id}, {kind}, {calendar.date_of(day)}, {lines}, {capacity},
+      {access.account_id(driver.worker)})
     returning *
     """))
   home = homes.find(edit tx, household_id)
