@@ -1629,6 +1629,30 @@ test "a call lists just the excluded dishes that were left since the last was cl
   })
 }
 
+type Doorstep = knock | leave_town | come_home | close_call | next_day | groceries | eat_everything
+
+// Long sequences seldom have several of these at one home.
+test "whatever a driver finds at one door, its calls and checks agree with the real home" (
+  news: [Doorstep; 8],
+) {
+  set_time_limit(120s)
+  with_server(() => {
+    var service = plain_service.open(admin(), [21, 21, 21])
+    service.take_step(:deliver(1))
+    for latest in news {
+      service.take_step(match latest {
+        :knock => :no_answer(1)
+        :leave_town => :trip(1, 1, 2)
+        :come_home => :cancel_trips(1)
+        :close_call => :close_call(1)
+        :next_day => :days_pass(1)
+        :groceries => :fill_with_groceries(1)
+        :eat_everything => :eat_everything(1)
+      })
+    }
+  })
+}
+
 type Waits = Int where 0 <= it <= 7
 
 // Long sequences seldom leave a household with no meals in its box, or last until a check is due.

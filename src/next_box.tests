@@ -131,6 +131,21 @@ fn World.report(edit self, kind: VisitKind, take lines: List<Meals>) {
   @home.history.visits.push(Visit { id, day: @real.day, kind, meals: lines, recorded_at: @now() })
 }
 
+fn World.report_full(edit self, capacity: Size) {
+  @report(:full, [])
+  @home.history.visits[@home.history.visits.size - 1].capacity = capacity
+}
+
+fn World.estimated_meals(self) -> List<Meal> {
+  freezer = @estimate().freezer
+  Purpose.all.flat_map(purpose => {
+    lots = if purpose is :daily { freezer.daily.lots } else { freezer.reserve.lots }
+    lots.flat_map(lot => {
+      List.filled(lot.count, Meal { dish_id: lot.dish_id, purpose, since: lot.since })
+    })
+  })
+}
+
 fn World.drop(edit self, lines: [Meals]) {
   @real.receive(lines)
   @report(:drop, lines)
@@ -144,13 +159,7 @@ fn World.check(edit self) {
   // A reserve meal that was eaten might instead have aged, and joined the daily meals. Nothing that
   // a driver reports could tell, so then the service's guess at their ages is as good as any.
   if @real.has_eaten_reserve and @real.day >= 90 {
-    lots = @estimate().freezer.daily.lots
-    guessed = lots.flat_map(lot => List.filled(lot.count, Meal {
-      dish_id: lot.dish_id,
-      purpose: :daily,
-      since: lot.since,
-    }))
-
+    guessed = @estimated_meals().filter(meal => meal.purpose is :daily)
     expect guessed.map(meal => meal.dish_id).sorted()
       == @real.meals.filter(meal => meal.purpose is :daily).map(meal => meal.dish_id).sorted()
     @real.meals = guessed + @real.meals.filter(meal => meal.purpose is :reserve)
@@ -171,6 +180,8 @@ type Event =
   | new_plan(Weekly)
   | exclude(Dish)
   | take_away
+  | no_answer
+  | worry
 
 const main_ingredients: List<Text> = ["beef", "cod", "peanut"]
 
@@ -195,6 +206,8 @@ fn World.happen(edit self, event: Event) {
       @report(:discard, lines.map(line => daily(dish_id, line.count)))
     }
     :check => @check()
+    :no_answer => @report(:no_answer, [])
+    :worry => @report(:worry, [])
     :trip(start, length) => @leave(today + start, today + start + length)
     :season_away => {
       @leave(today, today + 84)
@@ -350,6 +363,62 @@ test "a check judges excluded meals that are missing just as if they had been di
     told.check()
     untold.check()
     expect untold.estimate().finding?.reading == told.estimate().finding?.reading
+  }
+}
+
+fn in_order(stock: [Meal]) -> List<Meal> {
+  stock.sorted_by(meal => (meal.purpose is :daily, meal.dish_id, meal.since))
+}
+
+test "a full freezer brings back the last meals that were eaten, each as it was" (
+  meals_per_week: Weekly,
+  box: [(Dish, Purpose, Few); 4],
+  steps: [(Event, Few, Capacity); 10],
+) {
+  var world = World(meals_per_week, 20, :thursday)
+  world.drop(box.map(((dish_id, purpose, count)) => Meals { dish_id, purpose, count }))
+  for (event, days, capacity) in steps {
+    world.happen(:days_pass(days))
+    world.happen(event)
+
+    var told = copy world
+    told.report_full(capacity)
+    expect in_order(told.estimated_meals()) == in_order(world.real.meals_if_full(capacity))
+  }
+}
+
+// A real home's aging reserve is moved even if it was thought eaten. That comes back as a reserve,
+// and only a check can tell where it is.
+fn World.has_unseen_rotation(self) -> Bool {
+  aging = @estimate().freezer.reserve.lots.filter(lot => @real.day - lot.since >= 90)
+  aging.any(lot => {
+    not @real.meals.has(Meal { dish_id: lot.dish_id, purpose: :reserve, since: lot.since })
+  })
+}
+
+// Rule 10. The estimate has been eating all along, and the discards are of meals that it may have.
+test "if nothing was eaten, a full freezer brings back what's really there, and never more" (
+  meals_per_week: Weekly,
+  box: [(Dish, Purpose, Few); 4],
+  steps: [(Event, Few, Capacity?); 10],
+) {
+  var world = World(meals_per_week, 20, :thursday)
+  world.real.appetite = 0
+  world.drop(box.map(((dish_id, purpose, count)) => Meals { dish_id, purpose, count }))
+  for (event, days, reported) in steps {
+    world.happen(:days_pass(days))
+    world.happen(event)
+    if reported is some(capacity) {
+      before = world.estimated_meals().size
+      world.report_full(capacity)
+      expect world.estimated_meals().size == max(before, min(capacity, world.real.meals.size))
+      if world.has_unseen_rotation() { world.check() }
+    }
+
+    var told = copy world
+    told.report_full(500)
+    expect told.estimated_meals().map(meal => meal.dish_id).sorted()
+      == world.real.meals.map(meal => meal.dish_id).sorted()
   }
 }
 

@@ -16,6 +16,7 @@ pub data PlainHome {
   meals: List<Meal> = [],   // In the order that they'll be eaten, other things being equal.
   shunned: List<Int> = [],  // The dish of each meal that the last check found in a pile.
   wasted: List<Waste> = [],
+  finished: List<Meal> = [],  // Eaten since the last check, in order.
   eaten: Int = 0,
   reserves_eaten: Int = 0,
   offered: Int = 0,  // The planned mealtimes at which there was a daily meal to eat.
@@ -52,6 +53,7 @@ fn PlainHome.eat(edit self) {
   }) else return
 
   if @excluded.has(@meals[at].dish_id) { return }
+  @finished.push(@meals[at])
   if @meals.remove(at).purpose is :reserve {
     @has_eaten_reserve = true
     @reserves_eaten += 1
@@ -108,6 +110,12 @@ pub fn PlainHome.tidy(edit self) {
   @shunned =
     stale.map(meal => meal.dish_id).filter(id => stale.count(meal => meal.dish_id == id) >= 3)
   @has_eaten_reserve = false
+  @finished.clear()
+}
+
+// The meals that would be there if the freezer were full of them.
+pub fn PlainHome.meals_if_full(self, capacity: Int) -> List<Meal> {
+  @meals + @finished.last_items(max(capacity - @meals.size, 0))
 }
 
 // It's 0 unless the dish is piling up.

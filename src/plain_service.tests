@@ -26,6 +26,9 @@ pub type Step =
   | days_pass(Few)
   | check(Id)
   | eat_everything(Id)
+  | fill_with_groceries(Id)
+  | no_answer(Id)
+  | cancel_trips(Id)
   | discard(Id, Id, Many)
   | exclude(Id, Id)
   | add_to_recipe(Id, Id)
@@ -52,11 +55,15 @@ data Client {
   last_check: Int = 0,
   wrongly_left: Set<Int> = Set(),  // The excluded dishes that nobody has called about yet.
   found_bare: Set<Int> = Set(),    // Likewise, the days on which they had run out.
+  unanswered: Set<Int> = Set(),    // And those at home on which they didn't come to the door.
+  unanswered_while_away: Set<Int> = Set(),
+  ever_called_for: Set<Int> = Set(),
   check_life: Int = 28,
   home: PlainHome = PlainHome {},
 }
 
 data Dish { recipe: List<Int>, count: Int }
+data Trip is Json { id: Int, first_day: Text, last_day: Text }
 
 data Call is Json {
   id: Int,
@@ -154,6 +161,7 @@ pub fn Service.take_step(edit self, step: Step) {
       _ = @send("POST", "/calls/{call.id}/close", json.object().put("outcome", "Warned."))
       @clients[id].wrongly_left = Set()
       @clients[id].found_bare = Set()
+      @clients[id].unanswered = Set()
     }
     :unpack(id) => if slips.first_where(slip => slip.household_id == id) is some(slip) {
       expect @admin.delete("/boxes/{slip.id}").status() == 204
@@ -178,6 +186,12 @@ pub fn Service.take_step(edit self, step: Step) {
     }
     :check(id) => @check(id)
     :eat_everything(id) => @find_bare(id)
+    :fill_with_groceries(id) => @find_groceries(id)
+    :no_answer(id) => {
+      _ = @send("POST", "/households/{id}/door-reports", json.object().put("kind", "no_answer"))
+      @clients[id].miss_knock()
+    }
+    :cancel_trips(id) => @cancel_trips(id)
     :discard(id, dish_id, most) => {
       if @clients[id].home.needs_check_to_discard(dish_id) { @check(id) }
       lines = @clients[id].home.discard(dish_id, most)
@@ -241,9 +255,62 @@ fn Service.find_bare(edit self, id: Int) {
   before = copy @clients[id].home
   @clients[id].home.meals.retain(meal => before.excluded.has(meal.dish_id))
   @check(id)
-  if before.food(:daily) + before.food(:reserve) > 0 {
-    @clients[id].found_bare.add(before.day)
-    @clients[id].check_life = 7
+  if before.food(:daily) + before.food(:reserve) > 0 { @clients[id].note_bare() }
+}
+
+// A driver takes them for meals, and a check then corrects that.
+fn Service.find_groceries(edit self, id: Int) {
+  _ = @send("POST", "/households/{id}/door-reports", json.object().put("kind", "full"))
+  (home, freezer) = (copy @clients[id].home, @admin.get("/households/{id}/freezer"))
+  thought = home.meals_if_full(@clients[id].capacity)
+  expect freezer.int_at("total") == thought.size and freezer.json_at("needs_check") == "true"
+
+  // Only meals that come back can raise a call, which no client here needs.
+  for call in @open_calls().filter(call => call.reason == "eating_less") {
+    expect thought.size > home.meals.size
+    _ = @send("POST", "/calls/{call.id}/close", json.object().put("outcome", "Groceries."))
+  }
+
+  @check(id)
+  if home.food(:daily) + home.food(:reserve) == 0
+      and thought.any(meal => not home.excluded.has(meal.dish_id)) {
+    @clients[id].note_bare()
+  }
+}
+
+fn Client.note_bare(edit self) {
+  @found_bare.add(@home.day)
+  @check_life = 7
+}
+
+fn Client.miss_knock(edit self) {
+  @check_life = 0
+  if @home.away.has(@home.day) {
+    @unanswered_while_away.add(@home.day)
+  } else {
+    @unanswered.add(@home.day)
+    @ever_called_for.add(@home.day)
+  }
+}
+
+// The client is at home from today on.
+fn Service.cancel_trips(edit self, id: Int) {
+  today = @clients[id].home.day
+  listed = @admin.get("/households/{id}/absences")
+  for trip in json.decode<List<Trip>>(listed.json_at("items")) {
+    if trip.first_day >= date(today) {
+      expect @admin.delete("/absences/{trip.id}").status() == 204
+    } else if trip.last_day >= date(today) {
+      dates = json.object().put("first_day", trip.first_day).put("last_day", date(today - 1))
+      _ = @send("PUT", "/absences/{trip.id}", dates)
+    }
+  }
+
+  edit client = @clients[id]
+  client.home.away.retain(day => day < today)
+  if client.unanswered_while_away.has(today) and not client.ever_called_for.has(today) {
+    client.unanswered.add(today)
+    client.ever_called_for.add(today)
   }
 }
 
@@ -288,7 +355,7 @@ fn Service.open_calls(self) -> List<Call> {
   json.decode<List<Call>>(@admin.get("/calls").json_at("items"))
 }
 
-// Rules 7 to 9, and 12.
+// Rules 7 to 9, 11 and 12.
 fn Service.compare_calls(self) {
   calls = @open_calls().map(call => Call { ..call, id: 0 })
   expect calls.sorted_by(call => (call.household_id, call.reason[..]))
@@ -299,6 +366,7 @@ fn Client.calls_due(self) -> List<Call> {
   call = Call { id: 0, household_id: @id, reason: "" }
   calls: List<Call> = [
     Call { ..call, reason: "excluded_meal", dish_ids: @wrongly_left.keys().sorted() },
+    Call { ..call, reason: "no_answer", days: @unanswered.keys().sorted().map(date) },
     Call { ..call, reason: "ran_out", days: @found_bare.keys().sorted().map(date) },
   ]
 
