@@ -152,6 +152,9 @@ pub type Estimate {
 // The meals that are in the freezer or have been eaten.
 spec fn Estimate.accounted_for(self) -> Int { @freezer.size() + @totals.eaten }
 
+// The meals that are in the freezer, with today's drops.
+spec fn Estimate.held(self) -> Int { @freezer.size() + @unshelved.sum(line => line.count) }
+
 spec fn net_delivered(visits: [Visit]) -> Int {
   visits.sum(visit => match visit.kind {
     :drop => visit.meals.sum(line => line.count)
@@ -160,11 +163,22 @@ spec fn net_delivered(visits: [Visit]) -> Int {
   })
 }
 
+// What the last check found, and all that has been dropped since.
+spec fn supplied(visits: [Visit]) -> Int {
+  last = visits.last() else return 0
+  count = last.meals.sum(line => line.count)
+  if last.kind is :check { return count }
+  supplied(visits[..visits.size - 1]) + if last.kind is :drop { count } else { 0 }
+}
+
 pub fn History.estimate(self, day: Day) -> Estimate {
   // Each meal that was dropped and not discarded is in the freezer, or taken to be eaten or cleared
   // out.
   claim result.accounted_for() + result.cleared_out == net_delivered(@visits)
   claim if @excluded_dishes.is_empty() { result.cleared_out == 0 }
+
+  // No report makes up a meal.
+  claim result.freezer.size() <= supplied(@visits)
 
   // Just after a check, the estimate is what the driver counted.
   claim if @visits.last() is some(last) and last.kind is :check and day <= last.day {
@@ -179,6 +193,9 @@ pub fn History.estimate(self, day: Day) -> Estimate {
         + estimate.cleared_out
         + estimate.unshelved.sum(line => line.count)
       == net_delivered(@visits[..at])
+    invariant estimate.freezer.at_most() + estimate.unshelved.sum(line => line.count)
+      <= supplied(@visits[..at])
+    invariant if @excluded_dishes.is_empty() { estimate.cleared_out == 0 }
     invariant if at > 0 and @visits[at - 1].kind is :check {
       estimate.freezer.size() == @visits[at - 1].meals.sum(line => line.count)
         and estimate.day >= @visits[at - 1].day
@@ -276,6 +293,7 @@ spec fn History.planned(self, first: Day, end: Day) -> Int {
 fn Estimate.advance(edit self, history: History, day: Day) {
   claim @day == max(old @day, day)
   claim @accounted_for() == (old self).accounted_for() and @freezer.size() <= (old @freezer).size()
+  claim @freezer.at_most() == (old @freezer).at_most()
 
   // Nothing is eaten on days away.
   claim if every passed in old @day..day { not history.schedule.is_home(passed) } {
@@ -307,6 +325,7 @@ fn Estimate.advance(edit self, history: History, day: Day) {
 fn Estimate.pass_mealtime(edit self, excluded: [Int]) {
   claim @accounted_for() == (old self).accounted_for()
   claim 0 <= (old @freezer).size() - @freezer.size() <= 1
+  claim @freezer.at_most() == (old @freezer).at_most()
 
   // A bare freezer is never taken for a poor appetite.
   claim if (old @freezer).daily.food(excluded) == 0 { @totals.expected == old @totals.expected }
@@ -369,6 +388,12 @@ fn Estimate.note_discard(edit self, history: History, visit: Visit) {
 // `left_on_plan` stays as it is. The room may have gone to groceries, so until a check finds the
 // meals that come back, it's doubtful that they were there to be eaten.
 fn Estimate.note_full(edit self, history: History, visit: Visit) {
+  // Meals come back up to the capacity and never past it, unless too few were taken to be eaten.
+  claim visit.capacity is some(most)
+    and @held()
+      == max((old self).held(), min(most, (old self).held() + (old @freezer).eaten.size()))
+  claim @pace == old @pace and @checked_on == old @checked_on and @piles_found == old @piles_found
+
   @is_in_doubt = true
   capacity = visit.capacity else panic("the database keeps a capacity with each full freezer")
   room = capacity - @freezer.total() - meals.total(@unshelved)
@@ -388,6 +413,8 @@ fn Estimate.note_full(edit self, history: History, visit: Visit) {
 }
 
 fn Estimate.note_check(edit self, history: History, visit: Visit) {
+  claim if history.excluded_dishes.is_empty() { @cleared_out == old @cleared_out }
+
   cleared_out = @freezer.missing_from(visit.meals, history.excluded_at(visit))
   @cleared_out += cleared_out
   @totals.eaten += @freezer.total() - cleared_out - meals.total(visit.meals)

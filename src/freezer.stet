@@ -70,6 +70,7 @@ fn Shelf.remove(edit self, count: Size, matches: fn(Lot) -> Bool) -> List<Lot> {
     == min(count, (old @lots).sum(lot => if matches(lot) { lot.count } else { 0 }))
   claim @size() == (old self).size() - result.sum(lot => lot.count)
   claim if result.sum(lot => lot.count) == 0 { @lots == old @lots }
+  claim result.is_empty() == (result.sum(lot => lot.count) == 0)
   claim every dish_id: Int {
     if every lot in old @lots { lot.dish_id != dish_id or not matches(lot) } {
       count_of(@lots, dish_id) == count_of(old @lots, dish_id)
@@ -87,6 +88,7 @@ fn Shelf.remove(edit self, count: Size, matches: fn(Lot) -> Bool) -> List<Lot> {
     invariant missing
       == max(count - (old @lots)[..at].sum(each => if matches(each) { each.count } else { 0 }), 0)
     invariant if missing == count { @lots == old @lots }
+    invariant removed.is_empty() == (missing == count)
 
     if missing == 0 or not matches(lot) { continue }
     taken = min(missing, lot.count)
@@ -151,6 +153,16 @@ pub spec fn Freezer.size(self) -> Int { @daily.size() + @reserve.size() }
 
 spec fn Freezer.holds(self, dish_id: Int) -> Int {
   count_of(@daily.lots, dish_id) + count_of(@reserve.lots, dish_id)
+}
+
+// The meals that it would hold if none of those that were taken to be eaten had been.
+pub spec fn Freezer.at_most(self) -> Int { @size() + @eaten.size() }
+
+// The same, of one dish that was put on one shelf on one day.
+spec fn Freezer.at_most_alike(self, dish_id: Int, purpose: Purpose, since: Day) -> Int {
+  lots = if purpose is :daily { @daily.lots } else { @reserve.lots }
+  lots.sum(lot => if lot.dish_id == dish_id and lot.since == since { lot.count } else { 0 })
+    + eaten.alike(@eaten.helpings, dish_id, purpose, since)
 }
 
 spec fn listed(lines: [Meals], dish_id: Int) -> Int {
@@ -277,6 +289,9 @@ pub fn Freezer.receive(edit self, day: Day, dropped: [Meals]) {
 pub fn Freezer.discard(edit self, day: Day, discarded: [Meals], excluded: [Int]) {
   claim 0 <= (old self).size() - @size() <= discarded.sum(line => line.count)
 
+  // Those that weren't thought to be there are taken from the eaten ones, and can't come back.
+  claim @eaten.size() == max((old self).at_most() - discarded.sum(line => line.count) - @size(), 0)
+
   // An excluded dish falls by just what was taken away, wherever it was kept.
   claim every dish_id in excluded {
     @holds(dish_id) == max((old self).holds(dish_id) - listed(discarded, dish_id), 0)
@@ -297,6 +312,13 @@ pub fn Freezer.discard(edit self, day: Day, discarded: [Meals], excluded: [Int])
   for at, (line, count) in misjudged {
     invariant (old self).size() - @size() + misjudged[at..].sum(each => each.1)
       <= discarded.sum(each => each.count)
+    invariant @eaten.size() == max(
+      (old self).at_most()
+        - discarded.sum(each => each.count)
+        + misjudged[at..].sum(each => each.1)
+        - @size(),
+      0,
+    )
 
     _ = @eat(line.purpose, count, lot => lot.since < day and not excluded.has(lot.dish_id))
     @eaten.account_for(line.dish_id, line.purpose, count)
@@ -328,6 +350,8 @@ pub fn Freezer.eat_one(edit self, shunned: [Int], excluded: [Int]) {
       and count_of(@reserve.lots, dish_id) == count_of(old @reserve.lots, dish_id)
   }
 
+  claim @at_most() == (old self).at_most()
+
   // The reserve is left alone while there's a daily meal to eat.
   claim if (old self).daily.food(excluded) > 0 { @reserve == old @reserve }
 
@@ -349,7 +373,31 @@ fn Freezer.eat(edit self, purpose: Purpose, count: Size, matches: fn(Lot) -> Boo
 
 // Puts back up to this many of the meals that were taken to be eaten, the last eaten first.
 pub fn Freezer.bring_back(edit self, count: Size) {
-  for helping in @eaten.take_last(count) {
+  claim @size() == (old self).size() + min(count, (old @eaten).size())
+  claim @at_most() == (old self).at_most()
+
+  // Each was taken to be eaten, and has the dish, shelf and age that it had.
+  claim every dish_id: Int {
+    every purpose: Purpose {
+      every since: Day {
+        @at_most_alike(dish_id, purpose, since) == (old self).at_most_alike(dish_id, purpose, since)
+      }
+    }
+  }
+
+  uneaten = @eaten.take_last(count)
+  for at, helping in uneaten {
+    invariant @size() == (old self).size() + uneaten[..at].sum(each => each.lot.count)
+    invariant every dish_id: Int {
+      every purpose: Purpose {
+        every since: Day {
+          @at_most_alike(dish_id, purpose, since)
+              + eaten.alike(uneaten[at..], dish_id, purpose, since)
+            == (old self).at_most_alike(dish_id, purpose, since)
+        }
+      }
+    }
+
     edit shelf = if helping.purpose is :daily { @daily } else { @reserve }
     shelf.put_back(helping.lot)
   }
@@ -359,7 +407,7 @@ pub fn Freezer.bring_back(edit self, count: Size) {
 // may have been there since the previous check. Such a reserve meal could be any age, so it's
 // aging.
 pub fn Freezer.recounted(self, day: Day, counted: [Meals], previous_check: Day) -> Freezer {
-  claim result.size() == counted.sum(line => line.count)
+  claim result.size() == counted.sum(line => line.count) and result.eaten.size() == 0
 
   Freezer {
     daily: @daily.recounted(counted.filter(line => line.purpose is :daily), previous_check),
