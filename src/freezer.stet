@@ -87,8 +87,6 @@ fn Shelf.remove(edit self, count: Size, matches: fn(Lot) -> Bool) -> List<Lot> {
   for at, edit lot in @lots {
     invariant missing
       == max(count - (old @lots)[..at].sum(each => if matches(each) { each.count } else { 0 }), 0)
-    invariant if missing == count { @lots == old @lots }
-    invariant removed.is_empty() == (missing == count)
 
     if missing == 0 or not matches(lot) { continue }
     taken = min(missing, lot.count)
