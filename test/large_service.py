@@ -175,6 +175,32 @@ def send_largest_requests():
     assert call("GET", "/households/1/freezer")["total"] == 0
 
 
+def send_largest_door_reports():
+    """The largest freezer, which has had two years of drops and no check."""
+    path = "/households/5"
+    call("PATCH", path, {"freezer_capacity": 500, "meals_per_week": 21, "excludes": []})
+    for visit in every(f"{path}/visits"):
+        if visit["kind"] == "check":
+            call("DELETE", f"/visits/{visit['id']}")
+    call("POST", f"{path}/door-reports", {"kind": "full"})
+    assert call("GET", f"{path}/freezer")["total"] == 500
+
+    call("POST", f"{path}/discards", {"meals": [{"dish_id": 1 + n % DISHES, "count": 500} for n in range(500)]})
+    call("POST", f"{path}/door-reports", {"kind": "full"})
+    assert call("GET", f"{path}/freezer")["total"] == 0
+
+    days = [str(datetime.date.today() - datetime.timedelta(days=n)) for n in range(400, 1, -1)]
+    note = "\N{SNOWMAN}" * 1000
+    call("POST", f"{path}/absences", {"first_day": days[0]})
+    for day in days:
+        call("POST", f"{path}/door-reports", {"kind": "no_answer", "day": day})
+        call("POST", f"{path}/door-reports", {"kind": "worry", "day": day, "note": note})
+    assert not call("GET", "/calls?reason=no_answer")["items"]
+    call("DELETE", f"/absences/{every(f'{path}/absences')[0]['id']}")
+    assert [each["days"] for each in call("GET", "/calls?reason=no_answer")["items"]] == [days]
+    assert [each["notes"] for each in call("GET", "/calls?reason=worry")["items"]] == [[note] * len(days)]
+
+
 server = subprocess.Popen([os.environ["PROGRAM"]], env={**os.environ, "ADMIN_TOKEN": TOKEN})
 try:
     wait_until_listening(server)
@@ -188,6 +214,7 @@ try:
     timed("delivering during a run", deliver_during_a_run)
     pack_before_a_restock(4)
     timed("the largest requests", send_largest_requests)
+    timed("the largest door reports", send_largest_door_reports)
 finally:
     server.terminate()
     server.wait()
