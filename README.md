@@ -1,6 +1,6 @@
 # Meals in the Home Freezer
 
-An HTTP service, on Postgres, for a meal service that delivers frozen dinners to older people. It estimates what's left in each freezer, fills the next boxes for variety, space and a storm reserve, and asks a coordinator to call when someone seems to be eating much less.
+An HTTP service, on Postgres, for a meal service that delivers frozen dinners to older people. It estimates what's left in each freezer, fills the next boxes for variety, space and a storm reserve, and asks a coordinator to call when someone seems to be eating much less, runs out or doesn't come to the door.
 
 ## Running it
 
@@ -12,7 +12,7 @@ It needs Postgres 14 or later, and creates its own tables. With that database's 
 
 `ADMIN_TOKEN` is the only token of account 1, the first coordinator. To replace or revoke it, change the setting. `TIME_ZONE` (UTC by default) says when a day begins. It listens on `HOST` and `PORT` (127.0.0.1 and 8080), and `HOSTS` lists the names that it answers to.
 
-To upgrade, stop the old build first. One from before calls had a `reason` can't raise them in the new tables.
+To upgrade, stop the old build first. One from before calls had a `reason` can't raise them in the new tables, and one from before door reports can't read those or their calls.
 
 ## A first delivery
 
@@ -45,7 +45,19 @@ A box's **slip** is worked out afresh each time, so read it at the door. It's fo
 
 A household that gets no meals still has an **empty box** if there's something to take away, or a check is due. The driver records the discard or the check, and no drop. Sealing it gets 409 `empty_box`.
 
-A **call** has a `reason`. One for `eating_less` says how many meals were `eaten` of those `expected`, from `since` to `until`. One for an `excluded_meal` has the `dish_ids` that a driver left though the client excludes them.
+A **call** has a `reason`. One for `eating_less` says how many meals were `eaten` of those `expected`, from `since` to `until`. One for an `excluded_meal` has the `dish_ids` that a driver left though the client excludes them. One for `no_answer`, `worry` or `ran_out` has the `days` of its reports, and a `worry` also has their `notes`, which appear nowhere else.
+
+A driver who finds trouble makes a **door report**, which is listed with the visits.
+
+| `kind` | When | What follows |
+|-|-|-|
+| `full` | The freezer has no room left. | Meals that were taken to be eaten since the last check come back, up to the capacity, which may raise an `eating_less` call. A check is asked for. |
+| `no_answer` | Nobody comes to the door. | A call, unless the client is away that day. A check is asked for. |
+| `worry` | Anything else, told in a `note` of up to 1,000 characters. | A call. |
+
+The service can't tell its own meals from a family's groceries, so a `full` may bring back meals that really were eaten. A check corrects that.
+
+**Drivers: record a check whenever you find a freezer bare.** If the client was thought to have something to eat, that raises a `ran_out` call, and the next check is asked for in a week.
 
 Record things in the order that they were done, which is best as discard, check, drop. A freezer is taken to be empty at enrollment, so record a check then if it isn't.
 
@@ -67,10 +79,11 @@ Every route but `/healthz` takes a bearer token. A coordinator may use them all.
 | | `POST /packing-runs`, `POST /boxes/:id/seal`, `DELETE /boxes/:id` | |
 | Driver | `POST /boxes/:id/drop`, `/households/:id/discards`, `/households/:id/checks` | A report |
 | | `POST /households/:id/drops`, for meals that weren't in a box | A report, and an `Idempotency-Key` |
+| | `POST /households/:id/door-reports` | `kind`, `day` (today), and a `note` just for a `worry` |
 | Coordinator | `POST /households`, `PATCH /households/:id` | A profile |
 | | `GET` and `POST /households/:id/absences`, `PUT` and `DELETE /absences/:id` | `first_day`, `last_day` (until further notice) |
 | | `DELETE /visits/:id`, for a mistaken report | |
-| | `GET /calls`, `POST /calls/:id/close` | `?closed=true`; `outcome` |
+| | `GET /calls`, `POST /calls/:id/close` | `?closed=true`, `?reason=REASON`; `outcome` |
 | | `GET` and `POST /accounts` | `name`, `role`: `driver`, `kitchen` or `coordinator` |
 | | `POST` and `DELETE /accounts/:id/token`. Account 1 gets 409 `admin_token` | |
 
@@ -93,7 +106,9 @@ Each proof is about one function, for any values that it's given, whenever it re
 | Sealing a reserve (src/reserves.stet) | If it's allowed, everyone who could eat one of the box's dishes can get the daily meals that they lack from stock that's in no box. It's only refused if sharing out that stock leaves someone short. | Working out what each household lacks is only tested. So are that a refusal is never needless, that a reserve can't help anyone by a trade, and which sealed boxes a run asks to have unpacked. |
 | A slip (src/boxes.stet, src/inspection.stet) | The meals to leave have no excluded ingredient, and fit beside the estimate and the household's earlier boxes. When a box is sorted out, every meal is either left or held back, a safe one is only held back for want of room, and daily meals get the room first. | The room is for the day that the box is due, or today if it's late. That the slip shows both lists just as they were sorted is only tested. A drop isn't refused for being early, or for ignoring its slip. |
 | The estimate (src/estimate.stet, src/freezer.stet) | Every meal that was dropped and not discarded is in the freezer, or counted as eaten or cleared out. None is counted as cleared out for a client who has never had a dish excluded, and a check misses no more excluded meals than were estimated. Just after a check, it has as many meals as the driver counted. Between visits, meals never go faster than the plan has them on the days at home. A dinner takes one meal if there's any food, never an excluded one, and from the reserve only if there's no daily one. A discard lowers an excluded dish by just what was taken away, or to none. | That meals go no slower than they should, which days were at home and under which plan and exclusions, what a discard of another dish removes, that every missing excluded meal counts as cleared out, which of the other dishes go first, and how old they are, are only tested. |
-| Judging an appetite (src/intake.stet) | When a visit is judged, there's a reading if five meals have been expected since a check. Eating none of a reading's meals is much less, and so is leaving a week's plan uneaten, if that plan is five meals or more. Eating them all isn't. | Which visits are judged, counting the expected meals, the thresholds in between, when the next check is due, and raising the call are only tested. |
+| A full freezer (src/estimate.stet, src/freezer.stet) | Meals come back until the report's capacity is reached or none that were taken to be eaten are left, and none do if the estimate is already there. Each has the dish, shelf and age that it's remembered with. A discard of meals that were thought eaten leaves that many fewer to come back, and a check leaves none. The pace, the day of the last check and the piles that it found stay as they were. Whatever is reported, the estimate never has more than the last check found plus the drops since. | A later drop can still take the estimate over the capacity, even if the `full` was recorded after it. That a meal is remembered as it was, that the last eaten come first, which ones a discard accounts for, and saving the capacity are only tested. So is that `no_answer` and `worry` leave each meal as it is. |
+| Running out, and unanswered doors (src/estimate.stet) | A check is found to have run out just if it lists no meal that the client can eat, and the estimate from the visits before it has one. The unanswered days are just those with a `no_answer` that aren't days away. | Which dishes were excluded at the check, which days were away, and raising both calls are only tested. |
+| Judging an appetite (src/intake.stet) | When a visit is judged, there's a reading if five meals have been expected since a check. Eating none of a reading's meals is much less, and so is leaving a week's plan uneaten, if that plan is five meals or more. Eating them all isn't. | Which visits are judged, which plan is the week's, counting the expected meals, the thresholds in between, when the next check is due, and raising the call are only tested. |
 
 ### Checked at run time
 
@@ -102,16 +117,17 @@ The database refuses any commit that would:
 - plan or seal a box that has an excluded ingredient, or more meals than its freezer's whole capacity
 - record the same driver's key for a second drop
 - give a household two open calls for one reason
+- record a `full` without a capacity, or keep notes on a call that isn't for a `worry`
 - store a token for account 1.
 
 Each trade of dishes between two boxes is checked as it's made, and a bad one would fail the run.
 
 ### Only tested
 
-- **Against a real home** (src/plain.tests), with generated plans, trips, exclusions, reserves and sealed boxes: the estimate and the next box's need are exact for a client who keeps to the plan. Served for months, such a client never runs out, overflows or is thought to eat too little, and one with at least five meals a week, who eats 45% of them or fewer, is noticed by the second check. One who stops eating is noticed by a check that finds a week's meals, or a week after one that finds over half of that. From the day after a short box, no meal is missed. Those have ample stock. Old meals may be thrown out before or after a drop. Excluded meals that go missing are judged just as discarded ones are.
-- **Against three real homes** (src/plain_service.tests), with generated steps on a running server: loading and saving, delivery days, the restock day, empty boxes, dishes that pile up, calls about excluded meals, and rules 1 to 5 of the saved boxes. Rules 3 and 5 are checked after each run, since news can put an unsealed box out of date until the next.
+- **Against a real home** (src/plain.tests), with generated plans, trips, exclusions, reserves and sealed boxes: the estimate and the next box's need are exact for a client who keeps to the plan. Served for months, such a client never runs out, overflows or is thought to eat too little, and one with at least five meals a week, who eats 45% of them or fewer, is noticed by the second check. One who stops eating is noticed by a check that finds a week's meals, or a week after one that finds over half of that. From the day after a short box, no meal is missed. Those have ample stock. Old meals may be thrown out before or after a drop. Excluded meals that go missing are judged just as discarded ones are. A `full` brings back just the last meals eaten, and if nothing was really eaten, it brings back the dishes that are there and no others.
+- **Against three real homes** (src/plain_service.tests), with generated steps on a running server: loading and saving, delivery days, the restock day, empty boxes, dishes that pile up, calls about excluded meals, unanswered doors and running out, that a check corrects a `full` of groceries, and rules 1 to 5 of the saved boxes. Rules 3 and 5 are checked after each run, since news can put an unsealed box out of date until the next.
 - **With generated requests to every route:** none gets a 500 or is let in with the wrong role, and each sequence ends with an audit of rules 1 to 5 (src/audit.tests).
-- **By examples:** variety and even shares, raising and closing calls, even from late reports, opening an older database, that a drop counts once, callers who act at the same time, and that a slow run finishes during deliveries.
+- **By examples:** variety and even shares, raising and closing calls, even from late reports, that notes stay private, opening an older database, that a drop counts once, callers who act at the same time, and that a slow run finishes during deliveries.
 
 ## Speed
 
@@ -119,4 +135,4 @@ Each estimate replays its household's whole history. With 3,000 households and t
 
 A run that keeps conflicting with drops makes other writes wait for it. At that size, with two drops a second, it took 15 to 30 seconds, and the slowest drop 6. A run that needs over 15 seconds by itself can get 503 until the drops stop.
 
-Nothing limits a household's reports, and thousands of the largest checks on one household can make its routes fail. With 5,000 checks of 500 lines, removing a visit there got 500, and with 10,000 so did reading its freezer.
+Nothing limits a household's reports or a call's notes, and thousands of the largest checks on one household can make its routes fail. With 5,000 checks of 500 lines, removing a visit there got 500, and with 10,000 so did reading its freezer.
