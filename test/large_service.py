@@ -183,11 +183,14 @@ def send_largest_door_reports():
         if visit["kind"] == "check":
             call("DELETE", f"/visits/{visit['id']}")
     call("POST", f"{path}/door-reports", {"kind": "full"})
-    assert call("GET", f"{path}/freezer")["total"] == 500
+    filled = call("GET", f"{path}/freezer")
+    assert filled["total"] == 500
 
     call("POST", f"{path}/discards", {"meals": [{"dish_id": 1 + n % DISHES, "count": 500} for n in range(500)]})
     call("POST", f"{path}/door-reports", {"kind": "full"})
-    assert call("GET", f"{path}/freezer")["total"] == 0
+    emptied = call("GET", f"{path}/freezer")
+    assert not emptied["daily"] and emptied["reserve"] == filled["reserve"], emptied
+    assert emptied["total"] == sum(line["count"] for line in filled["reserve"])
 
     days = [str(datetime.date.today() - datetime.timedelta(days=n)) for n in range(400, 1, -1)]
     note = "\N{SNOWMAN}" * 1000
