@@ -1,9 +1,8 @@
 # Notes
 
 ## Open questions
-- **Should a `full` that's recorded late give way to the drops after it?** It doesn't. It stops at the capacity on its own day, and a later drop is added to that, as it is to any estimate. So the two together can be over the capacity.
-- **Is the check after running out asked for by what was known then?** It is, like the call. So an old check, or one that only a late drop makes surprising, doesn't bring the next one forward.
-- **Should the days that only a `full` shows to have had meals count toward an appetite?** Only if the next check finds a daily meal that was there on them, as for a slow eater. Otherwise a family's groceries could make an empty freezer look like a poor appetite.
+- **May a swap of daily meals take stock that someone else's daily meals need?** It may, unless that breaks rule 3. So one client's taste can leave another short. The next run lists them as `short`, and if the swapped box has a reserve, it asks to have that box unpacked.
+- **Should a swap of excluded meals be refused once a second box has made up for them?** It isn't. The second box keeps its meals, but the first now takes room, so the second's slip holds back any that no longer fit.
 
 ## Rules that must always hold
 1. My box never has an ingredient that I've excluded.
@@ -15,9 +14,11 @@
 7. If I seem to be eating much less, a coordinator is asked to call me.
 8. If a check shows a week of my meals uneaten, five or more, a coordinator is asked to call me.
 9. If an excluded meal is left in my home, a coordinator is asked to call me.
-10. A door report never makes up a meal, or takes my estimate over my freezer's capacity.
+10. A door report never makes up a meal, or takes my estimate over my freezer's capacity at its own place among the reports.
 11. If nobody answers my door on a day when I'm meant to be home, a coordinator is asked to call me.
 12. If a check finds that I have nothing to eat when you thought I had, a coordinator is asked to call me.
+13. A swap never changes how many daily meals, or how many reserve meals, my box has.
+14. A swap that's refused changes nothing.
 
 ## Other rules
 Ingredients and dishes
@@ -29,7 +30,7 @@ The estimate
 - The oldest daily meal goes first, then dishes that the last check found piling up, and then the reserve. From the day that a dish is excluded until the day that it's allowed again, it takes room and isn't eaten.
 - A check replaces the estimate, even if it finds more than the capacity. The meals that it finds are taken to be the newest that could be there. A reserve meal that nobody recorded is taken to be aging.
 - A discard that follows a drop on the same day is taken to be of older meals, if they could all have been there. A door report between them doesn't change that, unless it's a `full` that could bring back an aging reserve. To throw out what has just come, record a check first. An excluded dish is discarded whatever its age, and from either the daily meals or the reserve.
-- A `full` brings back the meals that were taken to be eaten since the last check or enrollment, the last eaten first, each with its dish, shelf and age. It stops at the capacity, as that was when it was recorded, or when none are left. It doesn't change `checked_on`, the pace or the piles.
+- A `full` brings back the meals that were taken to be eaten since the last check or enrollment, the last eaten first, each with its dish, shelf and age. It stops at the capacity, as that was when it was recorded, or when none are left. A drop that follows it is added on top, even if the `full` was recorded later. It doesn't change `checked_on`, the pace or the piles.
 - A meal that was thought eaten doesn't come back once a discard has accounted for it. That's the last eaten of the discarded dish, from the same shelf if possible, or else the last eaten of any dish. One that's then taken to have been eaten in its place can come back.
 - If a check finds that a client eats more slowly than planned, that pace is assumed for 28 days. It's never under half of the plan, or over all of it.
 - A check is asked for after 28 days, or after 7 if the client seems to be eating much less, or the last check showed more than half a week's plan uneaten, or found that they had run out. After a `full` or a `no_answer`, even on a day away, it's asked for until one follows that report.
@@ -53,15 +54,21 @@ Boxes
 - A box may be dropped early. Its slip is still for its own day, so it may overfill the freezer.
 - A lower count, or a drop with no box, plans the unsealed boxes again if they no longer fit the count. It's refused if the sealed ones wouldn't.
 
+Swaps
+- A swap to a dish that the client excludes is refused, by rule 1.
+- By rule 3, a swap of reserve meals is refused if the new dish could then feed someone whose daily meals aren't covered by their own boxes and the unpacked stock, even by a trade. The box's other dishes don't matter.
+- By the same rule, a swap of daily meals is refused if more sealed reserve meals, in any box, would then be needed as daily meals than before.
+- A client's being away or paused doesn't stop a swap.
+
 Calls
 - A client is eating much less if, out of at least five planned meals, half or fewer were eaten, or more than a week's plan weren't. Exactly a week's plan is enough if that's five meals or more.
 - Wherever an appetite is judged, a week's plan is the smallest that was in force on the report's day or the seven before. A plan that was replaced on the day that it began never was.
-- A check is judged against an earlier check, and a discard of meals that were thought eaten, or a `full` that brings any back, against about the last two weeks. Days away and days with no daily meals don't count. Once a slow eater would have run out by keeping to the plan, a day only counts if the next check finds a daily meal that was there on it.
+- A check is judged against an earlier check, and a discard of meals that were thought eaten, or a `full` that brings any back, against about the last two weeks. Days away and days with no daily meals don't count. Once a slow eater would have run out by keeping to the plan, a day only counts if the next check finds a daily meal that was there on it. The same goes for a day that only a `full` shows to have had meals.
 - If a check finds fewer of an excluded dish than were estimated, on both shelves together, the missing ones are judged as discarded and not as eaten. That goes by what was excluded when the check was recorded, or at the end of its day if it was recorded later.
 - An `eating_less` call goes by the latest report that was judged. But if a late report or absence leaves a check from its day on showing a week's meals uneaten, that raises one too, unless there has been a call about that check's day or a later one.
 - A drop that leaves a dish which the client excludes when it's recorded, whatever its day, succeeds and opens an `excluded_meal` call. A later one adds its dishes to that call, or opens another if it was closed. Excluding a dish that's already in the freezer opens none, and nor does a late drop of a dish that's no longer excluded.
 - A `no_answer` opens a call unless the client is away that day. If a change to their absences makes it a day at home, the call opens then, unless a `no_answer` call of theirs, open or closed, has that day.
 - A `worry` opens a call. Its note is kept only on that call, and stays there if the report is removed.
-- A check opens a `ran_out` call if it finds no meal that the client can eat, on either shelf, and the estimate just before it had one. That's decided once, by what's known when it's recorded, whatever its day. Exclusions are timed as for a check's missing meals.
+- A check opens a `ran_out` call if it finds no meal that the client can eat, on either shelf, and the estimate just before it had one. That's decided once, by what's known when it's recorded, whatever its day, and so is the early check that follows. Exclusions are timed as for a check's missing meals.
 - A later `no_answer`, `worry` or running out adds its day to the open call for that reason, or opens another if it was closed.
 - A household has at most one open call for each reason. Only a coordinator closes it, even if its report is removed. A report whose `eating_less` call was closed raises no other. Removing that report can raise one for an earlier report.
