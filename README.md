@@ -57,9 +57,11 @@ A driver who finds trouble makes a **door report**, which is listed with the vis
 
 The service can't tell its own meals from a family's groceries, so a `full` may bring back meals that really were eaten. A check corrects that.
 
+**Drivers: record a `full` after that day's drop.** A drop that follows it is added on top, which can take the estimate over the capacity.
+
 **Drivers: record a check whenever you find a freezer bare.** If the client was thought to have something to eat, that raises a `ran_out` call, and the next check is asked for in a week.
 
-Record things in the order that they were done, which is best as discard, check, drop. A freezer is taken to be empty at enrollment, so record a check then if it isn't.
+Record things in the order that they were done, which is best as discard, check, drop, and then any `full`. A freezer is taken to be empty at enrollment, so record a check then if it isn't.
 
 ## Routes
 

@@ -1342,6 +1342,16 @@ test "a full freezer that's reported late was full on its own day" {
   })
 }
 
+test "a drop that follows a full freezer is added on top, even if it was recorded first" {
+  with_server(() => {
+    ada = serve_the_usual()
+    pass_days(7)
+    leave(ada, [daily(1, 6)])
+    at_door(ada, `{"kind":"full","day":"2027-03-07"}`)
+    expect freezer_of(ada).int_at("total") == 10 - 1 + 6
+  })
+}
+
 test "the last meals eaten come back first, and no more than were eaten" {
   (capacity, shelves, room) = each((6, "3 Stew; 3 Satay", 0), (20, "5 Stew; 3 Satay", 12))
   with_server(() => {
