@@ -4,7 +4,7 @@
 import ./calendar { Day }
 import ./freezer { Freezer }
 import ./homes { Home }
-import ./meals { Meals, Purpose, count_for }
+import ./meals { Meals, Purpose, count_for, count_of }
 import ./menu { Menu, is_safe }
 
 // A box that hasn't been delivered yet.
@@ -16,14 +16,6 @@ pub fn MealBox.arrives_on(self, today: Day) -> Day { max(@due_on, today) }
 pub fn MealBox.has_reserve(self) -> Bool { @meals.any(line => line.purpose is :reserve) }
 
 pub data Verdict { deliver: List<Meals> = [], hold_back: List<Meals> = [] }
-
-spec fn count_of(lines: [Meals], dish_id: Int, purpose: Purpose) -> Int {
-  lines.sum(line => if line.dish_id == dish_id and line.purpose == purpose {
-    line.count
-  } else {
-    0
-  })
-}
 
 spec fn can_eat(dish_id: Int, menu: Menu, excludes: [Text]) -> Bool {
   menu.dishes.first_where(dish => dish.id == dish_id) is some(dish) and is_safe(dish, excludes)

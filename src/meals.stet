@@ -20,3 +20,11 @@ pub fn total_of(lines: [Meals], dish_id: Int) -> Int {
 pub spec fn count_for(lines: [Meals], purpose: Purpose) -> Int {
   lines.sum(line => if line.purpose == purpose { line.count } else { 0 })
 }
+
+pub spec fn count_of(lines: [Meals], dish_id: Int, purpose: Purpose) -> Int {
+  lines.sum(line => if line.dish_id == dish_id and line.purpose == purpose {
+    line.count
+  } else {
+    0
+  })
+}
