@@ -10,4 +10,5 @@ limits src/main.stet
   only src/calls may use src/access.calls_to_raise
   only src/excluded_dishes may use src/access.clashes_to_end
   only src/packing_runs may use src/access.sealed_boxes, src/access.unsealed_boxes, src/access.lines_to_pack
+  only src/swaps may use src/access.lines_to_swap
   nobody may use db.unchecked

@@ -201,3 +201,6 @@ pub fn editable_boxes(_: Kitchen) -> Editable<Boxes> { Boxes.rows() }
 pub fn sealed_boxes() -> Editable<Boxes> { Boxes.rows().where("is_sealed") }
 pub fn unsealed_boxes() -> Editable<Boxes> { Boxes.rows().where("not is_sealed") }
 pub fn lines_to_pack() -> Editable<BoxLines> { BoxLines.rows() }
+
+// Only a swap changes a sealed box's meals. package.stet lets only swaps.stet use this.
+pub fn lines_to_swap(_: Kitchen) -> Editable<BoxLines> { BoxLines.rows() }

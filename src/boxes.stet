@@ -63,7 +63,7 @@ pub fn find(edit tx: Tx, id: Int) -> MealBox {
 // ## Showing
 
 // All that the packer and the driver need to know.
-data Slip is Json {
+pub data Slip is Json {
   id: Int,
   household_id: Id<Households>,
   name: Text,
@@ -138,7 +138,7 @@ fn list_boxes(_: Worker, edit tx: Tx, filter: Filter, paging: Paging) -> Page<Sl
 
 fn show_box(_: Worker, edit tx: Tx, id: Int) -> Slip { find_slip(edit tx, id) }
 
-fn find_slip(edit tx: Tx, id: Int) -> Slip { slips(edit tx, [find_row(edit tx, id)])[0] }
+pub fn find_slip(edit tx: Tx, id: Int) -> Slip { slips(edit tx, [find_row(edit tx, id)])[0] }
 
 // ## Sealing
 

@@ -25,6 +25,7 @@ import ./households
 import ./dishes
 import ./ingredients
 import ./restock
+import ./swaps
 
 fn add_routes(edit router: http.Router<Text>) {
   accounts.add_routes(edit router)
@@ -39,6 +40,7 @@ fn add_routes(edit router: http.Router<Text>) {
   calls.add_routes(edit router)
   packing_runs.add_routes(edit router)
   boxes.add_routes(edit router)
+  swaps.add_routes(edit router)
   drops.add_routes(edit router)
   router.health("/healthz", () => true)
 }

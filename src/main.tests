@@ -1074,6 +1074,228 @@ test "over fifteen weeks a small freezer stays stocked, and its reserve is repla
   })
 }
 
+// ## Swaps
+// Here Stew is dish 1 and Risotto is dish 2. Ada is household 1, and has box 1.
+
+fn set_count(dish: Int, count: Int) {
+  body = json.object().put("count", count).finish()
+  expect admin().put("/dishes/{dish}/count", body).status() == 200
+}
+
+// Her box has 7 daily and 3 reserve Stew, and the Risotto comes in afterward.
+fn pack_stew_for_ada(risottos: Int = 20, is_sealed: Bool = true) -> ignorable Int {
+  _ = (add_dish("Stew", ["beef"], 100), add_dish("Risotto", ["rice"], 0))
+  ada = enroll("Ada", capacity: 12, reserve: 3)
+  run_packing()
+  if is_sealed { seal_box_of(ada) }
+  set_count(2, risottos)
+  ada
+}
+
+fn swap_of(count: Int, purpose: meals.Purpose = :daily, from: Int = 1, to: Int = 2) -> Text {
+  json.object()
+    .put("from_dish_id", from)
+    .put("to_dish_id", to)
+    .put("count", count)
+    .put("purpose", purpose)
+    .finish()
+}
+
+fn try_to_swap(body: Str, box: Int = 1) -> Reply { admin().post("/boxes/{box}/swaps", body) }
+
+// Returns the new slip's meals.
+fn swapped(body: Str) -> ignorable List<Meals> {
+  reply = try_to_swap(body)
+  expect reply.status() == 200 and reply.body == admin().get("/boxes/1").body
+  json.decode<List<Meals>>(reply.json_at("meals"))
+}
+
+fn boxes_and_dishes() -> Text { admin().get("/boxes").body + admin().get("/dishes").body }
+
+fn expect_refused(body: Str, code: Str) {
+  before = boxes_and_dishes()
+  reply = try_to_swap(body)
+  expect reply.status() == 409 and reply.text_at("code") == code
+  expect boxes_and_dishes() == before
+}
+
+// A dish's `count`, `packed` and `sealed`.
+fn stock_of(dish: Int) -> List<Int> {
+  shown = admin().get("/dishes/{dish}")
+  ["count", "packed", "sealed"].map(field => shown.int_at(field))
+}
+
+test "a swap moves meals between a box and the stock, whatever the client likes, and a run keeps it" {
+  tastes = each(`{}`, `{"dislikes":[2]}`)
+  with_server(() => {
+    ada = pack_stew_for_ada()
+    amend(ada, tastes)
+    slip =
+      hire("kim", "kitchen").post("/boxes/1/swaps", `{"from_dish_id":1,"to_dish_id":2,"count":2}`)
+    expect slip.status() == 200 and slip.int_at("id") == 1
+    expect slip.text_at("due_on") == "2027-03-01" and slip.json_at("is_sealed") == "true"
+    expect json.decode<List<Meals>>(slip.json_at("meals"))
+      == [daily(1, 5), daily(2, 2), reserve(1, 3)]
+    expect stock_of(1) == [100, 8, 8] and stock_of(2) == [20, 2, 2]
+    expect run_packing().int_at("boxes") == 0 and box_of(ada).body == slip.body
+  })
+}
+
+test "neither a pile, a pause nor a trip stops a swap" {
+  with_server(() => {
+    ada = pack_stew_for_ada()
+    pass_days(7)
+    check_freezer(ada, [daily(2, 3)])
+    amend(ada, `{"is_active":false}`)
+    _ = note_away(ada, "2027-03-08", "2027-03-09")
+    expect dishes_at(freezer_of(ada), "piling_up") == "3 Risotto"
+    expect swapped(swap_of(2)).has(daily(2, 2))
+  })
+}
+
+test "swaps leave a box with one line for each dish and purpose that it has" {
+  with_server(() => {
+    pack_stew_for_ada()
+    expect swapped(swap_of(7)) == [daily(2, 7), reserve(1, 3)]
+    swapped(swap_of(3, from: 2, to: 1))
+    expect swapped(swap_of(1)) == [daily(1, 2), daily(2, 5), reserve(1, 3)]
+  })
+}
+
+test "a swap only takes the meals that are for its purpose" {
+  with_server(() => {
+    pack_stew_for_ada()
+    expect_refused(swap_of(4, :reserve), "not_in_box")
+    expect swapped(swap_of(1, :reserve)) == [daily(1, 7), reserve(1, 2), reserve(2, 1)]
+  })
+}
+
+test "a swapped box is dropped with its new meals, and is then gone" {
+  with_server(() => {
+    ada = pack_stew_for_ada()
+    lines = swapped(swap_of(2))
+    as_packed = drop_box(admin(), 1, [daily(1, 7), reserve(1, 3)])
+    expect as_packed.status() == 409 and as_packed.text_at("code") == "not_in_box"
+    expect drop_box(admin(), 1, lines).status() == 201
+    expect shelves_of(ada) == "5 Stew, 2 Risotto; 3 Stew"
+    expect kitchen_count(1) == 92 and kitchen_count(2) == 18
+    expect try_to_swap(swap_of(2)).status() == 404
+  })
+}
+
+test "a swap needs enough of the new dish" {
+  with_server(() => {
+    pack_stew_for_ada(risottos: 1)
+    expect_refused(swap_of(2), "not_in_stock")
+    swapped(swap_of(1))
+  })
+}
+
+test "a swap takes nothing from another box, even an unsealed one" {
+  with_server(() => {
+    pack_stew_for_ada(risottos: 8)
+    ben = enroll("Ben", excludes: ["beef"])
+    run_packing()
+    before = box_of(ben).body
+    expect_refused(swap_of(2), "not_in_stock")
+    swapped(swap_of(1))
+    expect box_of(ben).body == before and stock_of(2) == [8, 8, 1]
+  })
+}
+
+test "a swap that's sent twice with one key is made once" {
+  with_server(() => {
+    ada = pack_stew_for_ada()
+    keyed = admin().with_header("idempotency-key", "a")
+    for _ in 0..2 {
+      expect keyed.post("/boxes/1/swaps", swap_of(2)).status() == 200
+    }
+
+    expect dishes_at(box_of(ada), "meals") == "5 Stew, 2 Risotto, 3 Stew"
+  })
+}
+
+test "a swap needs a count and two real dishes, and isn't for a driver" {
+  with_server(() => {
+    pack_stew_for_ada()
+    before = boxes_and_dishes()
+    for body in [swap_of(0), swap_of(2, to: 1), swap_of(2, to: 99), swap_of(2, from: 99)] {
+      expect try_to_swap(body).status() == 400
+    }
+
+    expect hire("dev", "driver").post("/boxes/1/swaps", swap_of(2)).status() == 403
+    expect boxes_and_dishes() == before
+    expect_refused(swap_of(Int.max_value()), "not_in_box")
+  })
+}
+
+test "a swap needs a sealed box" {
+  with_server(() => {
+    pack_stew_for_ada(is_sealed: false)
+    expect_refused(swap_of(2), "not_sealed")
+  })
+}
+
+test "a swap never puts an excluded dish in a box" {
+  with_server(() => {
+    amend(pack_stew_for_ada(), `{"excludes":["rice"]}`)
+    for purpose in meals.Purpose.all { expect_refused(swap_of(1, purpose), "excluded") }
+  })
+}
+
+test "meals that are held back can be swapped out, and the new ones are only left if they fit" {
+  (patch, left, held_back) = each(
+    (`{"excludes":["beef"]}`, "6 Risotto", "1 Stew, 3 Stew"),
+    (`{"freezer_capacity":4}`, "1 Stew, 3 Risotto", "3 Risotto, 3 Stew"),
+  )
+  with_server(() => {
+    amend(pack_stew_for_ada(), patch)
+    slip = try_to_swap(swap_of(6))
+    expect dishes_at(slip, "meals") == left and dishes_at(slip, "hold_back") == held_back
+  })
+}
+
+test "swapping out excluded meals doesn't overfill a freezer whose second box made up for them" {
+  with_server(() => {
+    amend(pack_stew_for_ada(), `{"excludes":["beef"]}`)
+    expect run_packing().int_at("meals") == 10 and try_to_seal(2).status() == 200
+    expect swapped(swap_of(4)) == [daily(2, 4)]
+    second = admin().get("/boxes/2")
+    expect dishes_at(second, "meals") == "7 Risotto, 1 Risotto"
+    expect dishes_at(second, "hold_back") == "2 Risotto"
+  })
+}
+
+test "swaps that are made at once share neither the box's meals nor the stock" {
+  (risottos, count) = each((20, 3), (5, 2))
+  with_server(() => {
+    ada = pack_stew_for_ada(risottos)
+    statuses = tasks.map_index(3, _ => try_to_swap(swap_of(count)).status())
+    expect statuses.sorted() == [200, 200, 409]
+    expect stock_of(2) == [risottos, 2 * count, 2 * count] and daily_and_reserve_for(ada) == [7, 3]
+  })
+}
+
+test "of a swap and a run that want the same meals at once, just one gets them" {
+  with_server(() => {
+    pack_stew_for_ada(risottos: 7)
+    ben = enroll("Ben", excludes: ["beef"])
+    (reply, _) = tasks.all(() => try_to_swap(swap_of(2)), () => run_packing())
+    expect (reply.status(), box_of(ben).int_at("meals.0.count")) is (200, 5) | (409, 7)
+  })
+}
+
+test "of a swap and a drop of the old meals at once, just one is made" {
+  with_server(() => {
+    pack_stew_for_ada()
+    (swap, drop) = tasks.all(
+      () => try_to_swap(swap_of(2)),
+      () => drop_box(admin(), 1, [daily(1, 7), reserve(1, 3)]),
+    )
+    expect (swap.status(), drop.status(), kitchen_count(1)) is (200, 409, 100) | (404, 201, 90)
+  })
+}
+
 // ## Door reports
 
 fn try_at_door(household: Int, body: Str) -> Reply {
@@ -1766,7 +1988,7 @@ fn set_up_service(name: Str) -> Customer {
   (coordinator, cook, driver) =
     (hire(name, "coordinator"), hire("{name} cook", "kitchen"), hire("{name} driver", "driver"))
   dish = add_dish("{name} stew", ["{name} beef"], 35)
-  (ada, ben) = (enroll("{name} Ada", reserve: 2), enroll("{name} Ben"))
+  (ada, ben) = (enroll("{name} Ada", reserve: 2), enroll("{name} Ben", reserve: 1))
   _ = coordinator.put(
     "/dishes/{dish}/ingredients",
     json.object().put("ingredients", ["{name} beef"]).finish(),
@@ -1795,7 +2017,15 @@ fn set_up_service(name: Str) -> Customer {
   _ = cook.delete("/boxes/{box_of(ben).int_at("id")}")
   _ = enroll("{name} Cy", capacity: 9, reserve: 2)
   run_packing()
-  seal_box_of(ben)
+  box = seal_box_of(ben)
+  risotto = add_dish("{name} risotto", ["{name} rice"], 5)
+  slip = box_of(ben)
+  for purpose in meals.Purpose.all {
+    at = if purpose is :daily { 0 } else { slip.int_at("meals.size") - 1 }
+    swap = swap_of(1, purpose, from: slip.int_at("meals.{at}.dish_id"), to: risotto)
+    expect cook.post("/boxes/{box}/swaps", swap).status() == 200
+  }
+
   _ = coordinator.get("/boxes")
 
   Customer {
@@ -1807,7 +2037,7 @@ fn set_up_service(name: Str) -> Customer {
       ),
       (
         cook,
-        "POST PUT PATCH DELETE /* except /ingredients /dishes/* /restock /packing-runs /boxes/:id /boxes/:id/seal",
+        "POST PUT PATCH DELETE /* except /ingredients /dishes/* /restock /packing-runs /boxes/:id /boxes/:id/seal /boxes/:id/swaps",
       ),
       (driver, "GET /accounts"),
       (driver, "GET /calls"),

@@ -1,0 +1,59 @@
+// The kitchen swaps some of a sealed box's meals for another dish.
+import error
+import server/db { Tx }
+import server/http
+import server/verbs { Verbs }
+import ./access { Kitchen }
+import ./boxes { LineRow, Slip }
+import ./dishes
+import ./homes
+import ./households
+import ./inspection { MealBox }
+import ./meals { Meals }
+import ./menu { Menu }
+import ./swapping { Refusal, Swap }
+
+pub fn add_routes(edit router: http.Router<Text>) {
+  router.with(homes.long_request, group => group.change("POST /boxes/:id/swaps", swap_meals))
+}
+
+fn swap_meals(kitchen: Kitchen, edit tx: Tx, id: Int, swap: Swap) -> Slip {
+  box = boxes.find(edit tx, id)
+  dishes.require_known(edit tx, [swap.from_dish_id, swap.to_dish_id])
+  excludes = households.find(edit tx, box.household_id).profile.excludes
+  unpacked = Menu { dishes: dishes.load_unpacked(edit tx) }
+  lines = swap.applied_to(box, excludes, unpacked) catch refusal { fail conflict_for(refusal) }
+
+  save(kitchen, edit tx, box, lines)
+  boxes.find_slip(edit tx, id)
+}
+
+fn conflict_for(refusal: Refusal) -> error.Error {
+  match refusal {
+    :not_sealed => error.conflict("only a sealed box can have a swap", code: "not_sealed")
+    :not_in_box => error.conflict("the box has too few of those meals", code: "not_in_box")
+    :not_in_stock => error.conflict("too few of the new dish are in no box", code: "not_in_stock")
+    :excluded => error.conflict("the new dish has an excluded ingredient", code: "excluded")
+  }
+}
+
+fn save(kitchen: Kitchen, edit tx: Tx, box: MealBox, lines: [Meals]) {
+  rows = access.lines_to_swap(kitchen)
+  for before in box.meals {
+    if lines.any(line => line.dish_id == before.dish_id and line.purpose == before.purpose) {
+      continue
+    }
+
+    tx.must_change("""
+      delete from {rows}
+      where box_id = {box.id} and dish_id = {before.dish_id} and purpose = {before.purpose}
+      """)
+  }
+
+  changed = lines.filter(line => not box.meals.has(line))
+  _ = tx.insert_all(
+    rows,
+    changed.map(line => LineRow { box_id: box.id, meals: line }),
+    on_conflict: "(box_id, dish_id, purpose) do update set count = excluded.count",
+  )
+}
