@@ -56,8 +56,8 @@ Boxes
 
 Swaps
 - A swap to a dish that the client excludes is refused, by rule 1.
-- By rule 3, a swap of reserve meals is refused if the new dish could then feed someone whose daily meals aren't covered by their own boxes and the unpacked stock, even by a trade. The box's other dishes don't matter.
-- By the same rule, a swap of daily meals is refused if more sealed reserve meals, in any box, would then be needed as daily meals than before.
+- By rule 3, a swap of reserve meals is refused if any of the new ones would be needed: a run would pack more daily meals if it could use them. Unlike at a seal, the box's other dishes don't matter, and nor do unsealed boxes.
+- By the same rule, a swap of daily meals is refused if more sealed reserve meals, in any box, would then be needed than before.
 - A client's being away or paused doesn't stop a swap.
 
 Calls

@@ -60,6 +60,14 @@ pub fn find(edit tx: Tx, id: Int) -> MealBox {
   load(edit tx, [household_id]).filter(box => box.id == id)[0]
 }
 
+// The reserve lines of every sealed box.
+pub fn sealed_reserves(edit tx: Tx) -> List<Meals> {
+  tx.all<Meals>("""
+    select line.* from {access.box_lines()} line join {access.boxes()} box on box.id = line.box_id
+    where is_sealed and purpose = 'reserve'
+    """)
+}
+
 // ## Showing
 
 // All that the packer and the driver need to know.

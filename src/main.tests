@@ -1266,6 +1266,79 @@ test "swapping out excluded meals doesn't overfill a freezer whose second box ma
   })
 }
 
+test "a reserve can only be swapped for meals that nobody needs as daily ones" {
+  on = each("monday", "friday")
+  with_server(() => {
+    pack_stew_for_ada(risottos: 8)
+    ben = enroll("Ben", excludes: ["beef"], on: on)
+    restock_on("2027-03-03")
+    expect_refused(swap_of(2, :reserve), "reserve_needed")
+    swapped(swap_of(1, :reserve))
+    expect run_packing().json_at("unpack") == "[]"
+      and dishes_at(box_of(ben), "meals") == "7 Risotto"
+  })
+}
+
+test "a client's own daily meals come before their reserve, when both have been excluded" {
+  with_server(() => {
+    amend(pack_stew_for_ada(risottos: 8), `{"excludes":["beef"]}`)
+    expect_refused(swap_of(3, :reserve), "reserve_needed")
+    swapped(swap_of(7))
+    expect swapped(swap_of(1, :reserve)) == [daily(2, 7), reserve(2, 1)]
+  })
+}
+
+test "a reserve that's needed can be swapped out, though the shortage goes on" {
+  with_server(() => {
+    pack_stew_for_ada()
+    set_count(1, 10)
+    ben = enroll("Ben", excludes: ["rice"])
+    swapped(swap_of(2, :reserve))
+    run_packing()
+    expect dishes_at(box_of(ben), "meals") == "2 Stew"
+  })
+}
+
+test "a swap of daily meals may leave someone short, if no reserve could have fed them" {
+  with_server(() => {
+    pack_stew_for_ada(risottos: 7)
+    _ = enroll("Ben", excludes: ["beef"])
+    swapped(swap_of(2))
+    summary = run_packing()
+    expect summary.int_at("short.0.daily") == 2 and summary.json_at("unpack") == "[1]"
+  })
+}
+
+test "a swap of daily meals can't add to the sealed reserve meals that are needed" {
+  with_server(() => {
+    pack_stew_for_ada(risottos: 18)
+    cy = enroll("Cy", reserve: 3, excludes: ["beef"])
+    run_packing()
+    seal_box_of(cy)
+    _ = enroll("Ben", excludes: ["beef"])
+    expect_refused(swap_of(2), "reserve_needed")
+    swapped(swap_of(1))
+
+    // One of Cy's is now needed anyway, which only stops a swap that makes that worse.
+    set_count(2, 17)
+    expect_refused(swap_of(1), "reserve_needed")
+    swapped(swap_of(1, to: add_dish("Pie", ["beef"], 1)))
+  })
+}
+
+test "of two reserve swaps at once, only one gets the last meal that can be spared" {
+  with_server(() => {
+    pack_stew_for_ada(risottos: 0)
+    cy = enroll("Cy", reserve: 3)
+    run_packing()
+    boxes = [1, seal_box_of(cy)]
+    set_count(2, 8)
+    _ = enroll("Ben", excludes: ["beef"])
+    statuses = tasks.map_index(2, at => try_to_swap(swap_of(1, :reserve), boxes[at]).status())
+    expect statuses.sorted() == [200, 409]
+  })
+}
+
 test "swaps that are made at once share neither the box's meals nor the stock" {
   (risottos, count) = each((20, 3), (5, 2))
   with_server(() => {

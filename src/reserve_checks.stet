@@ -4,6 +4,8 @@ import ./boxes
 import ./dishes
 import ./households { Household }
 import ./inspection { MealBox }
+import ./meals { Meals }
+import ./menu { Menu }
 import ./packing_runs
 import ./reserves { Demand }
 
@@ -11,17 +13,37 @@ import ./reserves { Demand }
 pub fn is_spare(edit tx: Tx, box: MealBox) -> Bool {
   if not box.has_reserve() { return true }
 
-  (menu, unpacked) = (dishes.load_menu(edit tx), dishes.load_unpacked(edit tx))
+  unpacked = Menu { dishes: dishes.load_unpacked(edit tx) }
+  demands = demands_if_tight(edit tx, box.meals, unpacked, _ => true) else return true
+  reserves.can_spare(box.meals, demands, unpacked.dishes)
+}
+
+// How many more daily meals a run would pack, if it could use these sealed meals.
+pub fn count_needed(edit tx: Tx, lines: [Meals]) -> Int {
+  unsealed = dishes.load_menu(edit tx)
+  demands = demands_if_tight(edit tx, lines, unsealed, box => box.is_sealed) else return 0
+  reserves.count_needed(lines, demands, unsealed.dishes)
+}
+
+// Returns what the households need besides the boxes that are kept, or none if these lines can be
+// spared whatever that is. The menu's `available` meals are those in no kept box.
+fn demands_if_tight(
+  edit tx: Tx,
+  lines: [Meals],
+  menu: Menu,
+  is_kept: fn(MealBox) -> Bool,
+) -> List<Demand>? {
   active = households.active(edit tx)
-  waiting =
-    boxes.load(edit tx, active.map(household => household.id)).group_by(other => other.household_id)
+  waiting = boxes.load(edit tx, active.map(household => household.id))
+    .filter(is_kept)
+    .group_by(box => box.household_id)
 
   // Replaying histories is slow, and isn't needed if the stock would do with every freezer bare.
   at_most = active.map(household => {
     reserves.greatest_demand(household.profile, waiting.get(household.id) else [], menu)
   })
 
-  if reserves.can_spare(box.meals, at_most, unpacked) { return true }
+  if reserves.can_spare(lines, at_most, menu.dishes) { return none }
 
   // A household that would lack nothing even then needs no replay either.
   var demands = List<Demand>(), in_doubt = List<Household>()
@@ -34,5 +56,5 @@ pub fn is_spare(edit tx: Tx, box: MealBox) -> Bool {
     demands.push(Demand(next.need.excludes, needed, waiting.get(next.household_id) else [], menu))
   }
 
-  reserves.can_spare(box.meals, demands, unpacked)
+  demands
 }

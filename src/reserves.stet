@@ -61,6 +61,19 @@ pub fn needed_back(sealed: [MealBox], demands: [Demand], unpacked: [MenuDish]) -
     .map(box => box.id)
 }
 
+// How many more daily meals could be shared out, if these lines were back in the stock.
+pub fn count_needed(lines: [Meals], demands: [Demand], stock: [MenuDish]) -> Int {
+  with_lines = stock.map(dish => {
+    MenuDish { ..dish, available: dish.available + meals.total_of(lines, dish.id) }
+  })
+
+  count_served(demands, with_lines) - count_served(demands, stock)
+}
+
+fn count_served(demands: [Demand], stock: [MenuDish]) -> Int {
+  top_up(demands, stock).given.sum(share => share.sum())
+}
+
 // Its daily dishes count too, since its client could give one up and eat a reserve meal instead.
 fn has_scarce(box: [Meals], dishes: [MenuDish], is_scarce: [Bool]) -> Bool {
   for at, dish in dishes {

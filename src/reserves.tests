@@ -28,6 +28,15 @@ test "a reserve can't be spared if it would free a daily meal by a trade" {
   )
 }
 
+test "a reserve meal is needed for each daily meal that it would add, even by a trade" {
+  fishes: List<Meals> = [reserve(fish, 2), reserve(fish, 1)]
+  (only_stew, stock) = (Demand { excludes: ["rice"], lacks: 7 }, menu_with(7, 0, 0).dishes)
+  expect count_needed(fishes, [], stock) == 0
+  expect count_needed(fishes, [only_stew, only_stew], stock) == 0
+  expect count_needed(fishes, [Demand { lacks: 2 }, only_stew], stock) == 2
+  expect count_needed(fishes, [Demand { lacks: 7 }, only_stew], stock) == 3
+}
+
 type Few = Int where 0 <= it <= 9
 data Sample { room: Few, daily: Few, reserve: Few, is_excluded: [Bool; 3] }
 

@@ -11,6 +11,7 @@ import ./households
 import ./inspection { MealBox }
 import ./meals { Meals }
 import ./menu { Menu }
+import ./reserve_checks
 import ./swapping { Refusal, Swap }
 
 pub fn add_routes(edit router: http.Router<Text>) {
@@ -24,7 +25,25 @@ fn swap_meals(kitchen: Kitchen, edit tx: Tx, id: Int, swap: Swap) -> Slip {
   unpacked = Menu { dishes: dishes.load_unpacked(edit tx) }
   lines = swap.applied_to(box, excludes, unpacked) catch refusal { fail conflict_for(refusal) }
 
+  // Daily meals come before reserves. So no new reserve meal may be needed as a daily one, and new
+  // daily meals mustn't take the stock that let a sealed reserve be spared.
+  (at_stake, most_needed) = match swap.purpose {
+    :reserve =>
+      (lines.filter(line => line.dish_id == swap.to_dish_id and line.purpose is :reserve), 0)
+    :daily => {
+      sealed = boxes.sealed_reserves(edit tx)
+      (sealed, reserve_checks.count_needed(edit tx, sealed))
+    }
+  }
+
   save(kitchen, edit tx, box, lines)
+  if reserve_checks.count_needed(edit tx, at_stake) > most_needed {
+    fail error.conflict(
+      "that would leave meals in a reserve that are needed for someone's daily meals",
+      code: "reserve_needed",
+    )
+  }
+
   boxes.find_slip(edit tx, id)
 }
 
