@@ -2025,6 +2025,32 @@ test "whatever happens after a seal, the next run leaves no reserve ahead of a d
   })
 }
 
+data SwapNews { is_first: Bool, pick: plain_service.Many, dish: plain_service.Id, is_pair: Bool }
+type Modest = Int where 6 <= it <= 11
+
+// Long sequences seldom swap in a sealed box, with a newcomer who needs some of the stock.
+test "a swap is made just if it breaks no rule, and changes only its own meals" (
+  counts: [Modest; 3],
+  news: plain_service.Step,
+  excluded: [plain_service.Id?; 2],
+  swaps: [SwapNews; 5],
+) {
+  set_time_limit(120s)
+  with_server(() => {
+    var service = plain_service.open(admin(), [counts[0], counts[1], counts[2]])
+    for id in 1..=2 { service.take_step(:seal(id)) }
+    for id in 2..=3 { service.take_step(:replace_exclusions(id, excluded[id - 2])) }
+    service.take_step(:pause_or_resume(3))
+    service.take_step(news)
+    for swap in swaps {
+      (id, count) = (if swap.is_first { 1 } else { 2 }, if swap.is_pair { 2 } else { 1 })
+      service.take_step(:swap(id, swap.pick, swap.dish, count))
+    }
+
+    service.take_step(:run)
+  })
+}
+
 // ## Every route
 
 // A call takes days to raise, so these servers start with clients who enrolled a month ago.

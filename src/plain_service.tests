@@ -21,6 +21,7 @@ pub type Step =
   | leave_one(Id, Id, Purpose)
   | close_call(Id)
   | unpack(Id)
+  | swap(Id, Many, Id, Few)
   | recount(Id, Many)
   | restock_in(Soon)
   | days_pass(Few)
@@ -165,6 +166,11 @@ pub fn Service.take_step(edit self, step: Step) {
     }
     :unpack(id) => if slips.first_where(slip => slip.household_id == id) is some(slip) {
       expect @admin.delete("/boxes/{slip.id}").status() == 204
+    }
+    :swap(id, pick, dish_id, count) => {
+      slip = slips.first_where(slip => slip.household_id == id and not slip.is_empty()) else return
+      lines = slip.meals + slip.hold_back
+      @swap(slips, slip, Meals { ..lines[pick % lines.size], count }, dish_id)
     }
     :recount(id, count) => {
       is_allowed = count >= audit.packed_in(slips.filter(slip => slip.is_sealed), id)
@@ -349,6 +355,101 @@ fn Service.hand_over(edit self, id: Int, lines: [Meals]) {
     @dishes[line.dish_id].count -= line.count
     if client.home.excluded.has(line.dish_id) { client.wrongly_left.add(line.dish_id) }
   }
+}
+
+// A box's meals, one by one.
+fn contents(slip: Slip) -> List<Meals> {
+  (slip.meals + slip.hold_back)
+    .flat_map(line => List.filled(line.count, Meals { ..line, count: 1 }))
+    .sorted_by(meal => (meal.dish_id, Int(meal.purpose)))
+}
+
+fn as_packed(slips: [Slip]) -> List<Slip> {
+  slips.map(slip => Slip { ..slip, meals: contents(slip), hold_back: [] })
+}
+
+// Rules 13 and 14, and rules 1, 3 and 4 where they stop a swap.
+fn Service.swap(self, slips: [Slip], slip: Slip, taken: Meals, dish_id: Int) {
+  var meals = contents(slip), missing: Int = taken.count
+  for edit meal in meals {
+    if missing > 0 and meal.dish_id == taken.dish_id and meal.purpose == taken.purpose {
+      meal.dish_id = dish_id
+      missing -= 1
+    }
+  }
+
+  after = slips.map(other => if other.id == slip.id {
+    Slip { ..slip, meals, hold_back: [] }
+  } else {
+    other
+  })
+
+  is_reserve_needed = match taken.purpose {
+    :reserve => @count_needed([Meals { ..taken, dish_id }], after) > 0
+    :daily =>
+      @count_needed(sealed_reserves(after), after) > @count_needed(sealed_reserves(slips), slips)
+  }
+
+  reasons: List<(Text, Bool)> = [
+    ("not_sealed", not slip.is_sealed),
+    ("not_in_box", missing > 0),
+    ("not_in_stock", audit.packed_in(after, dish_id) > @dishes[dish_id].count),
+    ("excluded", @clients[slip.household_id].home.excluded.has(dish_id)),
+    ("reserve_needed", is_reserve_needed),
+  ]
+
+  body = json.object()
+    .put("from_dish_id", taken.dish_id)
+    .put("to_dish_id", dish_id)
+    .put("count", taken.count)
+    .put("purpose", taken.purpose)
+  reply = @admin.post("/boxes/{slip.id}/swaps", body.finish())
+  if dish_id == taken.dish_id {
+    expect reply.status() == 400
+  } else if reasons.first_where(reason => reason.1) is some(reason) {
+    expect reply.status() == 409 and reply.text_at("code") == reason.0
+  } else {
+    expect reply.status() == 200
+  }
+
+  expect as_packed(audit.look_at(@admin).slips)
+    == if reply.status() == 200 { as_packed(after) } else { as_packed(slips) }
+}
+
+fn sealed_reserves(slips: [Slip]) -> List<Meals> {
+  slips.filter(slip => slip.is_sealed).flat_map(contents).filter(meal => meal.purpose is :reserve)
+}
+
+// How many of these sealed meals could have been somebody's daily meals.
+fn Service.count_needed(self, lines: [Meals], slips: [Slip]) -> Int {
+  sealed = slips.filter(slip => slip.is_sealed)
+  @most_daily_meals(sealed, lines) - @most_daily_meals(sealed, [])
+}
+
+// For any set of dishes, no more can go out than their stock, plus the needs of those who can eat
+// another. The tightest of those limits can be reached.
+fn Service.most_daily_meals(self, sealed: [Slip], extra: [Meals]) -> Int {
+  sets: List<List<Int>> = [[], [1], [2], [3], [1, 2], [1, 3], [2, 3], [1, 2, 3]]
+  limits = sets.map(set => {
+    stock = set.sum(id => @dishes[id].count - audit.packed_in(sealed, id))
+      + extra.filter(line => set.has(line.dish_id)).sum(line => line.count)
+    others = @clients.values().filter(client => {
+      @dishes.keys().any(id => not set.has(id) and not client.home.excluded.has(id))
+    })
+
+    stock + others.sum(client => client.daily_need(sealed))
+  })
+
+  limits.sorted()[0]
+}
+
+fn Client.daily_need(self, sealed: [Slip]) -> Int {
+  own = sealed.filter(slip => slip.household_id == @id)
+  due_on = @next_box(own) else return 0
+  var home = @home_on(due_on)
+  home.receive(own.flat_map(contents).filter(meal => not @home.excluded.has(meal.dish_id)))
+  needed = (@days_to_cover(due_on) * home.meals_per_week).ceil_div(7)
+  max(min(needed - home.food(:daily), @capacity - home.meals.size), 0)
 }
 
 fn Service.open_calls(self) -> List<Call> {
