@@ -31,14 +31,17 @@ def wait_until_listening(server):
     raise AssertionError("the server didn't start")
 
 
-def call(method, path, body=None):
+def call(method, path, body=None, refusal=None):
     headers = {"Content-Type": "application/json", "Authorization": f"Bearer {TOKEN}"}
     connection = http.client.HTTPConnection("127.0.0.1", PORT, timeout=150)
     connection.request(method, path, None if body is None else json.dumps(body), headers)
     response = connection.getresponse()
     text = response.read()
     connection.close()
-    assert response.status < 300, (method, path, response.status, text)
+    if refusal:
+        assert (response.status, json.loads(text).get("code")) == (409, refusal), (path, text)
+    else:
+        assert response.status < 300, (method, path, response.status, text)
     return json.loads(text or "null")
 
 
@@ -204,6 +207,36 @@ def send_largest_door_reports():
     assert [each["notes"] for each in call("GET", "/calls?reason=worry")["items"]] == [[note] * len(days)]
 
 
+def swap_the_largest_box():
+    """In a shortage, a swap has to replay the histories of those who are short."""
+    call("PATCH", "/households/3", {"excludes": []})
+    for dish in range(1, DISHES + 1):
+        call("PUT", f"/dishes/{dish}/count", {"count": 1_000_000})
+    call("POST", "/packing-runs")
+    [box] = seal(call("GET", "/boxes?household_id=3")["items"])
+    for other in every("/boxes"):
+        if not other["is_sealed"]:
+            call("DELETE", f"/boxes/{other['id']}")
+    for dish in every("/dishes"):
+        call("PUT", f"/dishes/{dish['id']}/count", {"count": dish["sealed"]})
+    new = call("POST", "/dishes", {"name": "New", "ingredients": INGREDIENTS[-1:], "count": HOUSEHOLDS})["id"]
+
+    def swap(line, refusal=None):
+        body = {"from_dish_id": line["dish_id"], "to_dish_id": new, "count": line["count"], "purpose": line["purpose"]}
+        return call("POST", f"/boxes/{box['id']}/swaps", body, refusal)
+
+    first, *rest = box["meals"]
+    timed("a daily swap in a shortage", lambda: swap(first))
+    timed("a reserve swap in a shortage", lambda: swap(rest[-1], "reserve_needed"))
+    swap({**rest[-1], "count": 2**63 - 1}, "not_in_box")
+
+    call("PUT", f"/dishes/{new}/count", {"count": 1_000_000})
+    slips = timed(f"{len(rest)} swaps with ample stock", lambda: [swap(line) for line in rest])
+    assert [(line["dish_id"], line["purpose"], line["count"]) for line in slips[-1]["meals"]] == [
+        (new, purpose, sum(line["count"] for line in box["meals"] if line["purpose"] == purpose))
+        for purpose in ("daily", "reserve")]
+
+
 server = subprocess.Popen([os.environ["PROGRAM"]], env={**os.environ, "ADMIN_TOKEN": TOKEN})
 try:
     wait_until_listening(server)
@@ -218,6 +251,7 @@ try:
     pack_before_a_restock(4)
     timed("the largest requests", send_largest_requests)
     timed("the largest door reports", send_largest_door_reports)
+    swap_the_largest_box()
 finally:
     server.terminate()
     server.wait()
