@@ -30,6 +30,16 @@ To upgrade, stop the old build first. One from before calls had a `reason` can't
 
 A **packing run** plans the next box of every household, and replaces all unsealed boxes. Run it each morning, and when stock comes in. Its reply lists who is `short`, and whether of `stock` or of `space`. It also lists the sealed boxes to `unpack`, whose reserve is needed for daily meals: open each, `DELETE` it, and run the packing again. The kitchen **seals** a box once it has filled it, and the driver then **drops** it, saying what they really left. A seal gets 409 `out_of_date` if the box no longer suits its household, or its reserve is now needed for someone's daily meals. Run the packing again then. A drop of an unsealed box gets the same answer if it leaves such a reserve.
 
+The kitchen can **swap** some of a sealed box's meals for another dish, even ones that its slip holds back, and whatever the client dislikes or has piling up. The new meals come from stock that's in no box, and the old ones go back there. The box keeps its id and day, and stays sealed, and the reply is its new slip. An unknown dish, or the same one twice, gets 400. Otherwise a swap that can't be made gets 409, with the first of these that applies.
+
+| `code` | Why |
+|-|-|
+| `not_sealed` | The box isn't sealed. |
+| `not_in_box` | It has too few of the old dish for that purpose. |
+| `not_in_stock` | Too few of the new dish are in no box, sealed or not. |
+| `excluded` | The new dish has an ingredient that the client excludes. |
+| `reserve_needed` | The new reserve meals are needed for someone's daily meals. Or the new daily meals would leave someone short whom a sealed reserve could feed. |
+
 The kitchen can say when stock next comes, by `PUT /restock`. Until that **restock day**, the boxes that are due before it get their daily meals first. `GET /restock` has no `day` if none was given, or it has come.
 
 A box's **slip** is worked out afresh each time, so read it at the door. It's for the day that the box is due, so before then, leave no more than the freezer's `room`.
@@ -79,6 +89,7 @@ Every route but `/healthz` takes a bearer token. A coordinator may use them all.
 | | `PUT /dishes/:id/count` | `count`, which includes meals in boxes that haven't been dropped |
 | | `PUT /restock` | `day`, after today, on which stock next comes |
 | | `POST /packing-runs`, `POST /boxes/:id/seal`, `DELETE /boxes/:id` | |
+| | `POST /boxes/:id/swaps` | `from_dish_id`, `to_dish_id`, a `count` of at least 1, `purpose` (`daily`) |
 | Driver | `POST /boxes/:id/drop`, `/households/:id/discards`, `/households/:id/checks` | A report |
 | | `POST /households/:id/drops`, for meals that weren't in a box | A report, and an `Idempotency-Key` |
 | | `POST /households/:id/door-reports` | `kind`, `day` (today), and a `note` just for a `worry` |
@@ -106,6 +117,7 @@ Each proof is about one function, for any values that it's given, whenever it re
 | Filling the boxes (src/packing.stet) | No box has an ingredient that its household excludes, or more meals than it has room for or is missing. No more of a dish is packed than is available. If a household with room is short of daily meals, every meal that it could eat has gone out as someone's daily meal, and none as a reserve. A reserve is only left short if the freezer is full, or nothing that its client can eat is left. All of that holds whichever boxes are due before the restock. | It's one run, and the stock leaves out the sealed boxes. That trades hand out as many daily meals as possible is only tested. So are that the boxes before the restock come first, and that a box's saved lines list each dish once. |
 | What a next box has to make up (src/next_box.stet) | It has the household's own exclusions. Its room is exactly what the estimate and the safe meals in sealed boxes leave. The daily meals counted as in hand are the estimate's edible ones, with the aging reserve, plus no more than the sealed boxes' safe daily meals. Its target is the plan's meals for the days to be covered, rounded up. With sealed boxes, it's due no later than it would be without them. | Otherwise, whether a box is due and when, how many days it covers, which dishes in the freezer are excluded or piling up, the missing reserve, and when an empty box goes are only tested. |
 | Sealing a reserve (src/reserves.stet) | If it's allowed, everyone who could eat one of the box's dishes can get the daily meals that they lack from stock that's in no box. It's only refused if sharing out that stock leaves someone short. | Working out what each household lacks is only tested. So are that a refusal is never needless, that a reserve can't help anyone by a trade, and which sealed boxes a run asks to have unpacked. |
+| A swap (src/swapping.stet) | The box keeps its number of daily meals, and of reserve meals. Just the two dishes change, for the one purpose, by just the count. What the box gains has no excluded ingredient, and is no more than the stock. This step only refuses an unsealed box, too few of either dish, or an excluded one. | Refusing it for a needed reserve is a later step, which is only tested. So are that the stock leaves out every box, saving the lines, and that a refused swap changes nothing. |
 | A slip (src/boxes.stet, src/inspection.stet) | The meals to leave have no excluded ingredient, and fit beside the estimate and the household's earlier boxes. When a box is sorted out, every meal is either left or held back, a safe one is only held back for want of room, and daily meals get the room first. | The room is for the day that the box is due, or today if it's late. That the slip shows both lists just as they were sorted is only tested. A drop isn't refused for being early, or for ignoring its slip. |
 | The estimate (src/estimate.stet, src/freezer.stet) | Every meal that was dropped and not discarded is in the freezer, or counted as eaten or cleared out. None is counted as cleared out for a client who has never had a dish excluded, and a check misses no more excluded meals than were estimated. Just after a check, it has as many meals as the driver counted. Between visits, meals never go faster than the plan has them on the days at home. A dinner takes one meal if there's any food, never an excluded one, and from the reserve only if there's no daily one. A discard lowers an excluded dish by just what was taken away, or to none. | That meals go no slower than they should, which days were at home and under which plan and exclusions, what a discard of another dish removes, that every missing excluded meal counts as cleared out, which of the other dishes go first, and how old they are, are only tested. |
 | A full freezer (src/estimate.stet, src/freezer.stet) | Meals come back until the report's capacity is reached or none that were taken to be eaten are left, and none do if the estimate is already there. Each has the dish, shelf and age that it's remembered with. A discard of meals that were thought eaten leaves that many fewer to come back, and a check leaves none. The pace, the day of the last check and the piles that it found stay as they were. Whatever is reported, the estimate never has more than the last check found plus the drops since. | A later drop can still take the estimate over the capacity, even if the `full` was recorded after it. That a meal is remembered as it was, that the last eaten come first, which ones a discard accounts for, and saving the capacity are only tested. So is that `no_answer` and `worry` leave each meal as it is. |
@@ -116,7 +128,7 @@ Each proof is about one function, for any values that it's given, whenever it re
 
 The database refuses any commit that would:
 - leave more of a dish in boxes than the kitchen's count
-- plan or seal a box that has an excluded ingredient, or more meals than its freezer's whole capacity
+- plan or seal a box that has an excluded ingredient, or more meals than its freezer's whole capacity (this doesn't cover a swap)
 - record the same driver's key for a second drop
 - give a household two open calls for one reason
 - record a `full` without a capacity, or keep notes on a call that isn't for a `worry`
@@ -127,13 +139,15 @@ Each trade of dishes between two boxes is checked as it's made, and a bad one wo
 ### Only tested
 
 - **Against a real home** (src/plain.tests), with generated plans, trips, exclusions, reserves and sealed boxes: the estimate and the next box's need are exact for a client who keeps to the plan. Served for months, such a client never runs out, overflows or is thought to eat too little, and one with at least five meals a week, who eats 45% of them or fewer, is noticed by the second check. One who stops eating is noticed by a check that finds a week's meals, or a week after one that finds over half of that. From the day after a short box, no meal is missed. Those have ample stock. Old meals may be thrown out before or after a drop. Excluded meals that go missing are judged just as discarded ones are. A `full` brings back just the last meals eaten, and if nothing was really eaten, it brings back the dishes that are there and no others.
-- **Against three real homes** (src/plain_service.tests), with generated steps on a running server: loading and saving, delivery days, the restock day, empty boxes, dishes that pile up, calls about excluded meals, unanswered doors and running out, that a check corrects a `full` of groceries, and rules 1 to 5 of the saved boxes. Rules 3 and 5 are checked after each run, since news can put an unsealed box out of date until the next.
+- **Against three real homes** (src/plain_service.tests), with generated steps on a running server: loading and saving, delivery days, the restock day, empty boxes, dishes that pile up, calls about excluded meals, unanswered doors and running out, that a check corrects a `full` of groceries, which swaps are refused and what the others change, and rules 1 to 5 of the saved boxes. Rules 3 and 5 are checked after each run, since news can put an unsealed box out of date until the next.
 - **With generated requests to every route:** none gets a 500 or is let in with the wrong role, and each sequence ends with an audit of rules 1 to 5 (src/audit.tests).
 - **By examples:** variety and even shares, raising and closing calls, even from late reports, that notes stay private, opening an older database, that a drop counts once, callers who act at the same time, and that a slow run finishes during deliveries.
 
 ## Speed
 
 Each estimate replays its household's whole history. With 3,000 households and three years of weekly visits, a packing run took about 8 seconds. Sealing a box that has a reserve looks at everyone's boxes, which took about 0.1 seconds. When stock is tight it replays histories too, and took about 6 seconds.
+
+A swap looks at everyone's boxes too. When stock is tight, a swap of reserve meals replays the histories once, as a seal does, and one of daily meals does it twice. That took 5 to 6 seconds, on a machine where a run took 4 to 5.
 
 A run that keeps conflicting with drops makes other writes wait for it. At that size, with two drops a second, it took 15 to 30 seconds, and the slowest drop 6. A run that needs over 15 seconds by itself can get 503 until the drops stop.
 
