@@ -108,28 +108,82 @@ NOTES.md has the finer rules, and the guesses that the owner should confirm.
 
 ## What's proved, and what's tested
 
-Each proof is about one function, for any values that it's given, whenever it returns. None covers the SQL that loads those values or saves the answer.
+Each proof is about one step of the work, for any values that it's given, whenever it finishes. Loading those values from the database, saving the answer and raising calls are only tested. So is working out which days a client was at home, and which plan and exclusions applied on each.
 
 ### Proved
 
-| Of | That | Where it stops |
-|-|-|-|
-| Filling the boxes (src/packing.stet) | No box has an ingredient that its household excludes, or more meals than it has room for or is missing. No more of a dish is packed than is available. If a household with room is short of daily meals, every meal that it could eat has gone out as someone's daily meal, and none as a reserve. A reserve is only left short if the freezer is full, or nothing that its client can eat is left. All of that holds whichever boxes are due before the restock. | It's one run, and the stock leaves out the sealed boxes. That trades hand out as many daily meals as possible is only tested. So are that the boxes before the restock come first, and that a box's saved lines list each dish once. |
-| What a next box has to make up (src/next_box.stet) | It has the household's own exclusions. Its room is exactly what the estimate and the safe meals in sealed boxes leave. The daily meals counted as in hand are the estimate's edible ones, with the aging reserve, plus no more than the sealed boxes' safe daily meals. Its target is the plan's meals for the days to be covered, rounded up. With sealed boxes, it's due no later than it would be without them. | Otherwise, whether a box is due and when, how many days it covers, which dishes in the freezer are excluded or piling up, the missing reserve, and when an empty box goes are only tested. |
-| Sealing a reserve (src/reserves.stet) | If it's allowed, everyone who could eat one of the box's dishes can get the daily meals that they lack from stock that's in no box. It's only refused if sharing out that stock leaves someone short. | Working out what each household lacks is only tested. So are that a refusal is never needless, that a reserve can't help anyone by a trade, and which sealed boxes a run asks to have unpacked. |
-| A swap (src/swapping.stet) | The box keeps its number of daily meals, and of reserve meals. Just the two dishes change, for the one purpose, by just the count. What the box gains has no excluded ingredient, and is no more than the stock. This step only refuses an unsealed box, too few of either dish, or an excluded one. | Refusing it for a needed reserve is a later step, which is only tested. So are that the stock leaves out every box, saving the lines, and that a refused swap changes nothing. |
-| A slip (src/boxes.stet, src/inspection.stet) | The meals to leave have no excluded ingredient, and fit beside the estimate and the household's earlier boxes. When a box is sorted out, every meal is either left or held back, a safe one is only held back for want of room, and daily meals get the room first. | The room is for the day that the box is due, or today if it's late. That the slip shows both lists just as they were sorted is only tested. A drop isn't refused for being early, or for ignoring its slip. |
-| The estimate (src/estimate.stet, src/freezer.stet) | Every meal that was dropped and not discarded is in the freezer, or counted as eaten or cleared out. None is counted as cleared out for a client who has never had a dish excluded, and a check misses no more excluded meals than were estimated. Just after a check, it has as many meals as the driver counted. Between visits, meals never go faster than the plan has them on the days at home. A dinner takes one meal if there's any food, never an excluded one, and from the reserve only if there's no daily one. A discard lowers an excluded dish by just what was taken away, or to none. | That meals go no slower than they should, which days were at home and under which plan and exclusions, what a discard of another dish removes, that every missing excluded meal counts as cleared out, which of the other dishes go first, and how old they are, are only tested. |
-| A full freezer (src/estimate.stet, src/freezer.stet) | Meals come back until the report's capacity is reached or none that were taken to be eaten are left, and none do if the estimate is already there. Each has the dish, shelf and age that it's remembered with. A discard of meals that were thought eaten leaves that many fewer to come back, and a check leaves none. The pace, the day of the last check and the piles that it found stay as they were. Whatever is reported, the estimate never has more than the last check found plus the drops since. | A later drop can still take the estimate over the capacity, even if the `full` was recorded after it. That a meal is remembered as it was, that the last eaten come first, which ones a discard accounts for, and saving the capacity are only tested. So is that `no_answer` and `worry` leave each meal as it is. |
-| Running out, and unanswered doors (src/estimate.stet) | A check is found to have run out just if it lists no meal that the client can eat, and the estimate from the visits before it has one. The unanswered days are just those with a `no_answer` that aren't days away. | Which dishes were excluded at the check, which days were away, and raising both calls are only tested. |
-| Judging an appetite (src/intake.stet) | When a visit is judged, there's a reading if five meals have been expected since a check. Eating none of a reading's meals is much less, and so is leaving a week's plan uneaten, if that plan is five meals or more. Eating them all isn't. | Which visits are judged, which plan is the week's, counting the expected meals, the thresholds in between, when the next check is due, and raising the call are only tested. |
+**Filling the boxes** (src/packing.stet). In one run, whatever the restock day:
+- No box has an ingredient that its client excludes, or more meals than they have room for or are missing.
+- No more of a dish is packed than there is outside the sealed boxes.
+- If a client with room is short of daily meals, all of that stock that they could eat has gone to daily meals, and none to a reserve.
+- A reserve is only left short if the freezer is full, or nothing that its client can eat is left.
+
+It's only tested that trading dishes between boxes feeds as many as possible, that boxes due before the restock come first, and that a saved box lists each dish once.
+
+**What a client's next box needs** (src/next_box.stet)
+- It goes by that client's own exclusions.
+- Its room is just what's left by the estimate and by the meals that they can eat in their sealed boxes.
+- It tops the daily meals up to the plan for the days that it covers, rounded up. The daily meals that they can eat count toward that, and so does their aging reserve. A sealed box counts for no more than the daily meals in it that they can eat.
+- A sealed box never makes it due later.
+
+Otherwise, whether a box is due, when, and for how many days are only tested. So are the reserve that it needs, which dishes are piling up, and when an empty box goes. A run only counts each client's next box, so daily meals that they'll need after that don't come before anyone's reserve. A sealed box that's due counts as the next one even if it's all held back, so delete such a box (see REVIEWS.md).
+
+**Sealing a reserve** (src/reserves.stet)
+- A reserve is only judged spare if everyone who could eat one of the box's dishes can get the daily meals that they lack from stock that's in no box.
+- It's only judged to be needed if sharing out that stock leaves someone short.
+
+Working out what each client lacks is only tested. So are that no seal is refused needlessly, that a spare reserve couldn't help anyone by a trade, and which boxes a run asks to have unpacked.
+
+**A swap** (src/swapping.stet)
+- The box keeps its number of daily meals, and of reserve meals.
+- Just the meals that were named change, and just as many as were asked for.
+- The new meals have no excluded ingredient, and are no more than the stock.
+- A swap in a sealed box goes through if there's enough of both dishes and the new one isn't excluded, unless it gets `reserve_needed`.
+
+When it gets `reserve_needed` is only tested. So are that an unsealed box is refused, that the stock leaves out every box, and that a refused swap changes nothing.
+
+**A slip** (src/boxes.stet, src/inspection.stet)
+- The meals to leave have no excluded ingredient.
+- They fit beside the estimate and the client's earlier boxes, on the day that the box is due, or today if it's late.
+- In sorting a box, every meal is either left or held back. One that the client can eat is only held back for want of room, and daily meals get the room first.
+
+It's only tested that a slip uses all of the room, and shows both lists as they were sorted. A drop isn't refused for being early, or for ignoring its slip.
+
+**The estimate** (src/estimate.stet, src/freezer.stet)
+- Every meal that was dropped and not discarded is in the freezer, or is counted as eaten or as cleared out.
+- Meals only count as cleared out for a client who has had a dish excluded. A check counts no more that way than the excluded meals that were thought to be there.
+- Just after a check, the estimate has as many meals as the driver counted. It never has more than that plus the drops since.
+- Between visits, meals never go faster than the plan has them on the days at home.
+- A dinner takes one meal if there's any food. It's never an excluded one, and is only from the reserve if there's no daily one.
+- A discard lowers an excluded dish by just what was taken away, or to none.
+
+Those are mostly about totals. It's only tested that the meals of a drop or a check are put down as the right dishes, on the right shelf and with the right age. So are which dishes are eaten first, that meals go no slower than they should, what a discard of a dish that isn't excluded removes, and that every missing excluded meal counts as cleared out.
+
+**A full freezer** (src/estimate.stet, src/freezer.stet)
+- Meals that were taken to be eaten come back until the freezer is at its capacity, or none are left. None do if it's there already.
+- Each has the dish, shelf and age that it's remembered with.
+- A discard of meals that were thought eaten leaves that many fewer to come back, and a check leaves none.
+- The pace of eating, the day of the last check and the piles that it found stay as they were.
+
+A later drop can still take the estimate over the capacity, even if the `full` was recorded after it. It's only tested that a meal is remembered as it was, that the last eaten come back first, which ones a discard accounts for, and that `no_answer` and `worry` change no meal.
+
+**Running out, and unanswered doors** (src/estimate.stet)
+- A check counts as running out exactly when it lists no meal that the client can eat, and the estimate just before it had one.
+- When absences change, the days that are looked at for a call are exactly those with a `no_answer` on which the client was at home.
+
+**Judging an appetite** (src/intake.stet)
+- A visit that's judged gets a count of meals eaten and expected, once five have been expected since a check.
+- By that count, eating none is "much less", and eating them all isn't.
+- Leaving a week's plan uneaten is "much less" too, if the plan is five meals or more.
+
+So it isn't proved that a client who eats much less is noticed. The count itself is only tested: the meals eaten, the meals expected and the visit that they're counted from. So are which visits are judged, the thresholds in between, and when the next check is due.
 
 ### Checked at run time
 
 The database refuses any commit that would:
 - leave more of a dish in boxes than the kitchen's count
 - plan or seal a box that has an excluded ingredient, or more meals than its freezer's whole capacity (this doesn't cover a swap)
-- record the same driver's key for a second drop
+- record the same driver's key for a second drop with no box
 - give a household two open calls for one reason
 - record a `full` without a capacity, or keep notes on a call that isn't for a `worry`
 - store a token for account 1.
