@@ -1779,6 +1779,69 @@ test "an old check raises no call for running out" {
   })
 }
 
+// ## Meals in the home that become excluded
+
+// The kitchen has 100 Stew, which is dish 1, and no Satay, which is dish 2.
+fn open_with_stew(capacity: Int = 12, reserve_target: Int = 3, excludes: List<Text> = []) -> Int {
+  _ = (add_dish("Stew", ["beef"], 100), add_dish("Satay", ["peanut"], 0))
+  enroll("Ada", capacity, reserve_target, excludes)
+}
+
+// Runs the packing, seals the household's new box and drops it whole. Returns its meals.
+fn serve(household: Int) -> ignorable List<Meals> {
+  run_packing()
+  listed = admin().get("/boxes?household_id={household}")
+  box = listed.int_at("items.{listed.int_at("items.size") - 1}.id")
+  lines = json.decode<List<Meals>>(try_to_seal(box).json_at("meals"))
+  expect drop_box(admin(), box, lines).status() == 201
+  lines
+}
+
+fn set_recipe(dish: Int, recipe: List<Text>) {
+  body = json.object().put("ingredients", recipe).finish()
+  expect admin().put("/dishes/{dish}/ingredients", body).status() == 200
+}
+
+// The open calls for an excluded meal, as in "Ada [1,2]".
+fn dishes_to_call_about() -> List<Text> {
+  listed = admin().get("/calls?reason=excluded_meal")
+  List.filled_by(listed.int_at("items.size"), at => {
+    "{listed.text_at("items.{at}.name")} {listed.json_at("items.{at}.dish_ids")}"
+  })
+}
+
+test "a corrected recipe raises one call for each client who may have it and now can't eat it" {
+  (is_paused, is_away) = each((false, false), (true, false), (false, true))
+  with_server(() => {
+    ada = open_with_stew(excludes: ["peanut"])
+    serve(ada)
+    _ = enroll("Ben", capacity: 12, reserve: 3, excludes: ["peanut"])
+    if is_paused { amend(ada, `{"is_active":false}`) }
+    if is_away { _ = note_away(ada, "2027-03-01", "2027-03-09") }
+    set_recipe(1, ["beef", "peanut"])
+    expect open_calls() == 1 and dishes_to_call_about() == ["Ada [1]"]
+
+    close_call(1)
+    set_recipe(1, ["beef", "peanut"])
+    amend(ada, `{"excludes":["peanut","beef"]}`)
+    expect open_calls() == 0
+  })
+}
+
+test "a new exclusion raises a call for a dish that's thought eaten, unless a check found it gone" {
+  is_checked = each(false, true)
+  with_server(() => {
+    ada = open_with_stew(reserve_target: 0)
+    set_count(2, 100)
+    leave(ada, [daily(2, 4), daily(1, 3)])
+    pass_days(4)
+    expect shelves_of(ada) == "3 Stew; "
+    if is_checked { check_freezer(ada, [daily(1, 3)]) }
+    amend(ada, `{"excludes":["peanut"]}`)
+    expect dishes_to_call_about().join("") == if is_checked { "" } else { "Ada [2]" }
+  })
+}
+
 // ## The restock day
 
 fn restock_on(day: Str) {
