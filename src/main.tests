@@ -1981,7 +1981,7 @@ test "however exclusions and recipes come and go, a freezer agrees with its real
 }
 
 // Long sequences seldom have a driver leave what's excluded.
-test "a call lists just the excluded dishes that were left since the last was closed" (
+test "a call lists just the dishes that were wrongly left or newly excluded since the last was closed" (
   rounds: [(DietNews, plain_service.Id, meals.Purpose, Bool); 3],
 ) {
   set_time_limit(120s)
@@ -1993,6 +1993,35 @@ test "a call lists just the excluded dishes that were left since the last was cl
       service.take_step(:ignore_slip(1))
       if is_closed { service.take_step(:close_call(1)) }
       service.take_step(:leave_one(1, dish, purpose))
+    }
+  })
+}
+
+type Pantry = days_pass | check | eat_everything | discard | leave_one(meals.Purpose) | close_call
+
+// Long sequences seldom exclude a dish that has been in a home, and may have gone.
+test "a dish that becomes excluded raises a call just where it was last counted or since left" (
+  rounds: [(DietNews, [Pantry; 2]); 3],
+) {
+  set_time_limit(120s)
+  with_server(() => {
+    var service = plain_service.open(admin(), [21, 21, 21])
+    for id in 1..=2 { service.take_step(:deliver(id)) }
+    service.take_step(:exclude(2, 1))
+    for (news, changes) in rounds {
+      for change in changes {
+        service.take_step(match change {
+          :days_pass => :days_pass(4)
+          :check => :check(1)
+          :eat_everything => :eat_everything(1)
+          :discard => :discard(1, news.dish, 21)
+          :leave_one(purpose) => :leave_one(1, news.dish, purpose)
+          :close_call => :close_call(1)
+        })
+      }
+
+      service.take_step(:replace_exclusions(1, news.excluded))
+      service.take_step(:replace_recipe(news.dish, news.ingredient))
     }
   })
 }

@@ -54,9 +54,10 @@ data Client {
   excludes: List<Int> = [],
   last_drop: Int = -1,
   last_check: Int = 0,
-  wrongly_left: Set<Int> = Set(),  // The excluded dishes that nobody has called about yet.
-  found_bare: Set<Int> = Set(),    // Likewise, the days on which they had run out.
-  unanswered: Set<Int> = Set(),    // And those at home on which they didn't come to the door.
+  may_have: Set<Int> = Set(),  // The dishes that the last check listed, or that were left since.
+  unsafe_dishes: Set<Int> = Set(),  // The excluded dishes that nobody has called about yet.
+  found_bare: Set<Int> = Set(),  // Likewise, the days on which they had run out.
+  unanswered: Set<Int> = Set(),  // And those at home on which they didn't come to the door.
   unanswered_while_away: Set<Int> = Set(),
   ever_called_for: Set<Int> = Set(),
   check_life: Int = 28,
@@ -160,7 +161,7 @@ pub fn Service.take_step(edit self, step: Step) {
     }
     :close_call(id) => for call in @open_calls().filter(call => call.household_id == id) {
       _ = @send("POST", "/calls/{call.id}/close", json.object().put("outcome", "Warned."))
-      @clients[id].wrongly_left = Set()
+      @clients[id].unsafe_dishes = Set()
       @clients[id].found_bare = Set()
       @clients[id].unanswered = Set()
     }
@@ -230,13 +231,23 @@ pub fn Service.take_step(edit self, step: Step) {
 
   for id in 1..=3 {
     excludes = copy @clients[id].excludes
-    @clients[id].home.excluded = @dishes.keys().filter(dish_id => {
+    excluded = @dishes.keys().filter(dish_id => {
       @dishes[dish_id].recipe.any(ingredient => excludes.has(ingredient))
     })
+
+    @clients[id].avoid(excluded)
   }
 
   @compare()
   @compare_calls()
+}
+
+fn Client.avoid(edit self, take excluded: List<Int>) {
+  for dish_id in excluded {
+    if @may_have.has(dish_id) and not @home.excluded.has(dish_id) { @unsafe_dishes.add(dish_id) }
+  }
+
+  @home.excluded = excluded
 }
 
 fn Service.set_exclusions(edit self, id: Int, take excludes: List<Int>) {
@@ -252,6 +263,7 @@ fn Service.set_recipe(edit self, id: Int, take recipe: List<Int>) {
 fn Service.check(edit self, id: Int) {
   @report("/households/{id}/checks", @clients[id].home.count())
   @clients[id].home.tidy()
+  @clients[id].may_have = Set.of(@clients[id].home.meals.map(meal => meal.dish_id))
   @clients[id].last_check = @clients[id].home.day
   @clients[id].check_life = 28
 }
@@ -353,7 +365,8 @@ fn Service.hand_over(edit self, id: Int, lines: [Meals]) {
   client.last_drop = client.home.day
   for line in lines {
     @dishes[line.dish_id].count -= line.count
-    if client.home.excluded.has(line.dish_id) { client.wrongly_left.add(line.dish_id) }
+    client.may_have.add(line.dish_id)
+    if client.home.excluded.has(line.dish_id) { client.unsafe_dishes.add(line.dish_id) }
   }
 }
 
@@ -456,7 +469,7 @@ fn Service.open_calls(self) -> List<Call> {
   json.decode<List<Call>>(@admin.get("/calls").json_at("items"))
 }
 
-// Rules 7 to 9, 11 and 12.
+// Rules 7 to 9, 11, 12 and 15.
 fn Service.compare_calls(self) {
   calls = @open_calls().map(call => Call { ..call, id: 0 })
   expect calls.sorted_by(call => (call.household_id, call.reason[..]))
@@ -466,7 +479,7 @@ fn Service.compare_calls(self) {
 fn Client.calls_due(self) -> List<Call> {
   call = Call { id: 0, household_id: @id, reason: "" }
   calls: List<Call> = [
-    Call { ..call, reason: "excluded_meal", dish_ids: @wrongly_left.keys().sorted() },
+    Call { ..call, reason: "excluded_meal", dish_ids: @unsafe_dishes.keys().sorted() },
     Call { ..call, reason: "no_answer", days: @unanswered.keys().sorted().map(date) },
     Call { ..call, reason: "ran_out", days: @found_bare.keys().sorted().map(date) },
   ]
