@@ -19,6 +19,7 @@
 12. If a check finds that I have nothing to eat when you thought I had, a coordinator is asked to call me.
 13. A swap never changes how many daily meals, or how many reserve meals, my box has.
 14. A swap that's refused changes nothing.
+15. If a dish that may be in my home becomes excluded for me, a coordinator is asked to call me.
 
 ## Other rules
 Ingredients and dishes
@@ -66,7 +67,8 @@ Calls
 - A check is judged against an earlier check, and a discard of meals that were thought eaten, or a `full` that brings any back, against about the last two weeks. Days away and days with no daily meals don't count. Once a slow eater would have run out by keeping to the plan, a day only counts if the next check finds a daily meal that was there on it. The same goes for a day that only a `full` shows to have had meals.
 - If a check finds fewer of an excluded dish than were estimated, on both shelves together, the missing ones are judged as discarded and not as eaten. That goes by what was excluded when the check was recorded, or at the end of its day if it was recorded later.
 - An `eating_less` call goes by the latest report that was judged. But if a late report or absence leaves a check from its day on showing a week's meals uneaten, that raises one too, unless there has been a call about that check's day or a later one.
-- A drop that leaves a dish which the client excludes when it's recorded, whatever its day, succeeds and opens an `excluded_meal` call. A later one adds its dishes to that call, or opens another if it was closed. Excluding a dish that's already in the freezer opens none, and nor does a late drop of a dish that's no longer excluded.
+- A drop that leaves a dish which the client excludes when it's recorded, whatever its day, succeeds and opens an `excluded_meal` call. A later one adds its dishes to that call, or opens another if it was closed. A late drop of a dish that's no longer excluded opens none.
+- A change of recipe or exclusions does the same for each dish that the client could eat just before it and now can't, if it may be in their home. That's if their last check lists it, or a drop after that check left it, or any drop did if there's no check. Reports go by their day, and then by the order in which they were recorded. Both shelves count. Discards don't matter, nor does being paused or away. It's decided at the change, so a check that's recorded or removed afterward opens none.
 - A `no_answer` opens a call unless the client is away that day. If a change to their absences makes it a day at home, the call opens then, unless a `no_answer` call of theirs, open or closed, has that day.
 - A `worry` opens a call. Its note is kept only on that call, and stays there if the report is removed.
 - A check opens a `ran_out` call if it finds no meal that the client can eat, on either shelf, and the estimate just before it had one. That's decided once, by what's known when it's recorded, whatever its day, and so is the early check that follows. Exclusions are timed as for a check's missing meals.

@@ -1,6 +1,6 @@
 # Meals in the Home Freezer
 
-An HTTP service, on Postgres, for a meal service that delivers frozen dinners to older people. It estimates what's left in each freezer, fills the next boxes for variety, space and a storm reserve, and asks a coordinator to call when someone seems to be eating much less, runs out or doesn't come to the door.
+An HTTP service, on Postgres, for a meal service that delivers frozen dinners to older people. It estimates what's left in each freezer, fills the next boxes for variety, space and a storm reserve, and asks a coordinator to call when someone seems to be eating much less, may have an excluded meal, runs out or doesn't come to the door.
 
 ## Running it
 
@@ -55,7 +55,7 @@ A box's **slip** is worked out afresh each time, so read it at the door. It's fo
 
 A household that gets no meals still has an **empty box** if there's something to take away, or a check is due. The driver records the discard or the check, and no drop. Sealing it gets 409 `empty_box`.
 
-A **call** has a `reason`. One for `eating_less` says how many meals were `eaten` of those `expected`, from `since` to `until`. One for an `excluded_meal` has the `dish_ids` that a driver left though the client excludes them. One for `no_answer`, `worry` or `ran_out` has the `days` of its reports, and a `worry` also has their `notes`, which appear nowhere else.
+A **call** has a `reason`. One for `eating_less` says how many meals were `eaten` of those `expected`, from `since` to `until`. One for an `excluded_meal` has the `dish_ids` that a driver left though the client excludes them, or that a change of recipe or exclusions ruled out while they may be in the home. That goes by the last check and the drops since, and not by the estimate, so the meal may be long gone. One for `no_answer`, `worry` or `ran_out` has the `days` of its reports, and a `worry` also has their `notes`, which appear nowhere else.
 
 A driver who finds trouble makes a **door report**, which is listed with the visits.
 

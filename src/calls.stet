@@ -1,5 +1,5 @@
-// Asks a coordinator to call a client who seems to be eating much less, was left an excluded meal,
-// or was found in trouble by a driver.
+// Asks a coordinator to call a client who seems to be eating much less, may have an excluded
+// meal, or was found in trouble by a driver.
 import error
 import json { Json }
 import sql { Row }
@@ -72,8 +72,37 @@ fn raise_eating_less(edit tx: Tx, household_id: Int, finding: Finding) {
 // Call this as a drop is recorded. The call isn't tied to the visit, so it outlasts its removal.
 pub fn raise_if_excluded(edit tx: Tx, household_id: Int, left: [Meals]) {
   dish_ids = excluded_dishes.among(edit tx, household_id, left.map(line => line.dish_id))
-  if dish_ids.is_empty() { return }
+  if not dish_ids.is_empty() { raise_for_dishes(edit tx, household_id, dish_ids) }
+}
 
+data DishesInHome is Row { household_id: Int, dish_ids: List<Int> }
+
+// Call this when these dishes become excluded for these households. The estimate only guesses which
+// dishes were eaten, so this goes by the last check and the drops after it.
+pub fn raise_if_in_home(edit tx: Tx, household_ids: [Int], dish_ids: [Int]) {
+  if household_ids.is_empty() or dish_ids.is_empty() { return }
+
+  found = tx.all<DishesInHome>("""
+    select visit.household_id, array_agg(distinct line.dish_id order by line.dish_id) as dish_ids
+    from {access.households()} household
+    left join lateral (
+      select latest.day, latest.id from {access.visits()} latest
+      where latest.household_id = household.id and latest.kind = 'check'
+      order by latest.day desc, latest.id desc limit 1
+    ) last_check on true
+    join {access.visits()} visit on visit.household_id = household.id
+      and (last_check.id is null or (visit.day, visit.id) >= (last_check.day, last_check.id))
+    cross join jsonb_to_recordset(visit.meals) line (dish_id bigint)
+    where household.id = any({household_ids}) and visit.kind in ('check', 'drop')
+      and line.dish_id = any({dish_ids})
+    group by visit.household_id order by visit.household_id
+    """)
+  for home in found { raise_for_dishes(edit tx, home.household_id, home.dish_ids) }
+}
+
+// If the household already has such a call open, these are added to it. They have to be ascending,
+// with each once.
+fn raise_for_dishes(edit tx: Tx, household_id: Int, dish_ids: [Int]) {
   today = calendar.date_of(calendar.today())
   tx.execute("""
     insert into {access.calls_to_raise()} (household_id, reason, raised_on, dish_ids)

@@ -7,6 +7,7 @@ import server/http { Created }
 import server/row_ids { Id }
 import server/verbs { Verbs }
 import ./access { Dishes, Driver, Kitchen, Worker }
+import ./calls
 import ./excluded_dishes
 import ./homes
 import ./ingredients { Names }
@@ -85,7 +86,10 @@ data Correction is Json { ingredients: Recipe }
 // This also applies to meals that are already in boxes and freezers. A new recipe is a new dish.
 fn correct_recipe(kitchen: Kitchen, edit tx: Tx, id: Int, correction: Correction) -> Dish {
   _ = find(edit tx, id)
+  excluding_before = excluded_dishes.households_excluding(edit tx, id)
   save_recipe(kitchen, edit tx, id, correction.ingredients)
+  newly_excluding = excluded_dishes.households_excluding(edit tx, id).difference(excluding_before)
+  calls.raise_if_in_home(edit tx, household_ids: newly_excluding.keys(), dish_ids: [id])
   find(edit tx, id)
 }
 

@@ -22,6 +22,16 @@ pub fn among(edit tx: Tx, household_id: Int, dish_ids: [Int]) -> List<Int> {
     """)
 }
 
+// The ids of the dishes that the household excludes now.
+pub fn of_household(edit tx: Tx, id: Int) -> Set<Int> {
+  Set.of(tx.all<Int>("select distinct dish_id from {clashes()} clash where household_id = {id}"))
+}
+
+// The ids of the households that exclude the dish now.
+pub fn households_excluding(edit tx: Tx, id: Int) -> Set<Int> {
+  Set.of(tx.all<Int>("select distinct household_id from {clashes()} clash where dish_id = {id}"))
+}
+
 // Call this before removing the household's other exclusions.
 pub fn end_for_household(edit tx: Tx, id: Int, kept: [Text]) {
   end(edit tx, clashes().where("household_id = {id} and ingredient <> all({kept})"))

@@ -10,6 +10,7 @@ import server/row_ids { Id }
 import server/verbs { Verbs }
 import ./access { Coordinator, Households, Worker }
 import ./calendar { Weekday }
+import ./calls
 import ./dishes
 import ./excluded_dishes
 import ./ingredients
@@ -108,7 +109,11 @@ fn change_profile(
       is_active = {new.is_active}, likes = {new.likes}::bigint[], dislikes = {new.dislikes}::bigint[]
     where id = {id}
     """)
+
+  excluded_before = excluded_dishes.of_household(edit tx, id)
   save_exclusions(coordinator, edit tx, id, new.excludes)
+  newly_excluded = excluded_dishes.of_household(edit tx, id).difference(excluded_before)
+  calls.raise_if_in_home(edit tx, household_ids: [id], dish_ids: newly_excluded.keys())
   find(edit tx, id).view()
 }
 

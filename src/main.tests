@@ -480,6 +480,8 @@ test "excluded meals that were cleared out don't hide a poor appetite" {
     ada = enroll("Ada", reserve: 3)
     leave(ada, [daily(stew, 7), daily(satay, 7)])
     amend(ada, `{"excludes":["peanut"]}`)
+    expect dishes_to_call_about() == ["Ada [2]"]
+    close_call(1)
     pass_days(7)
     check_freezer(ada, [daily(stew, 7)])
     expect open_calls() == 1
@@ -495,7 +497,12 @@ test "an exclusion that's noted just after a check doesn't change what the check
     ada = enroll("Ada")
     leave(ada, [daily(stew, 7), daily(satay, 7)])
     pass_days(7)
-    if is_excluded_first { amend(ada, `{"excludes":["peanut"]}`) }
+    if is_excluded_first {
+      amend(ada, `{"excludes":["peanut"]}`)
+      expect dishes_to_call_about() == ["Ada [2]"]
+      close_call(1)
+    }
+
     check_freezer(ada, [daily(stew, 7)])
     amend(ada, `{"excludes":["peanut"]}`)
     leave(ada, [daily(stew, 1)])
@@ -685,7 +692,7 @@ test "a freezer that's full of excluded meals gets an empty box, so that a drive
     ada = enroll("Ada", capacity: 12, reserve: 3)
     leave(ada, [daily(satay, 12)])
     amend(ada, `{"excludes":["peanut"]}`)
-    expect open_calls() == 0
+    expect open_calls() == 1 and dishes_to_call_about() == ["Ada [2]"]
     pass_days(1)
     summary = run_packing()
     expect summary.int_at("boxes") == 0
@@ -1718,6 +1725,8 @@ test "running out takes an estimate with a meal that the client can eat, and a c
     leave(cy, [daily(1, 7), reserve(1, 3), daily(2, 2)])
     leave(di, [daily(1, 7), daily(2, 2)])
     for household in [cy, di] { amend(household, `{"excludes":["peanut"]}`) }
+    expect dishes_to_call_about() == ["Cy [2]", "Di [2]"]
+    for call in 1..=2 { close_call(call) }
     pass_days(7)
     check_freezer(ada, [reserve(1, 1)])
     for household in [ben, di] { check_freezer(household, []) }
@@ -1839,6 +1848,32 @@ test "a new exclusion raises a call for a dish that's thought eaten, unless a ch
     if is_checked { check_freezer(ada, [daily(1, 3)]) }
     amend(ada, `{"excludes":["peanut"]}`)
     expect dishes_to_call_about().join("") == if is_checked { "" } else { "Ada [2]" }
+  })
+}
+
+test "what may be in a home goes by the days of its reports, and not by when they were recorded" {
+  with_server(() => {
+    (ada, path) = (open_with_ada(), "/households/1")
+    pass_days(2)
+    check_freezer(ada, [reserve(1, 1)])
+    _ = admin().post("{path}/checks", report_for("2027-03-01", []))
+    late = report_for("2027-03-02", [daily(2, 1)])
+    expect admin().with_header("idempotency-key", "a").post("{path}/drops", late).status() == 201
+    amend(ada, `{"excludes":["beef","peanut"]}`)
+    expect dishes_to_call_about() == ["Ada [1]"]
+  })
+}
+
+test "a drop, an exclusion and a corrected recipe that come at once still raise a call" {
+  with_server(() => {
+    ada = open_with_ada()
+    _ = tasks.map_index(3, at => match at {
+      0 => _ = leave(ada, [daily(1, 1)])
+      1 => amend(ada, `{"excludes":["peanut"]}`)
+      else => set_recipe(1, ["beef", "peanut"])
+    })
+
+    expect dishes_to_call_about() == ["Ada [1]"]
   })
 }
 
