@@ -1877,6 +1877,54 @@ test "a drop, an exclusion and a corrected recipe that come at once still raise 
   })
 }
 
+// ## Uneaten meals after a gap
+
+// Starts on day 0, and ends on day 28.
+fn serve_for_a_month(household: Int, days: [Int]) {
+  for at, day in days {
+    serve(household)
+    pass_days((days.get(at + 1) else 28) - day)
+  }
+}
+
+test "a reserve that was eaten in a storm doesn't hide a later week of uneaten meals" {
+  has_stopped = each(true, false)
+  with_server(() => {
+    ada = open_with_stew()
+    serve_for_a_month(ada, [0, 10, 14, 21])
+    check_freezer(ada, [daily(1, if has_stopped { 7 } else { 0 }), reserve(1, 3)])
+    expect open_calls() == if has_stopped { 1 } else { 0 }
+    if has_stopped { expect appetite_to_call_about() == (18, 25) }
+  })
+}
+
+test "a whole week's reserve doesn't hide a later week, or put off the next check" {
+  with_server(() => {
+    ada = open_with_stew(capacity: 20, reserve_target: 7)
+    serve_for_a_month(ada, [0, 14, 21])
+    check_freezer(ada, [daily(1, 7), reserve(1, 7)])
+    expect open_calls() == 1 and appetite_to_call_about() == (14, 21)
+    pass_days(6)
+    expect not is_check_due(ada)
+    pass_days(1)
+    expect is_check_due(ada)
+  })
+}
+
+test "a reserve that was eaten after a short box doesn't hide a later week either" {
+  with_server(() => {
+    ada = open_with_stew()
+    for count in [100, 4, 100, 100] {
+      set_count(1, count)
+      serve(ada)
+      pass_days(7)
+    }
+
+    check_freezer(ada, [daily(1, 7), reserve(1, 3)])
+    expect open_calls() == 1 and appetite_to_call_about() == (18, 25)
+  })
+}
+
 // ## The restock day
 
 fn restock_on(day: Str) {
