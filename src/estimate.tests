@@ -175,6 +175,13 @@ test "today's meals are the ones thrown out if no older could be there, or if th
   expect history.left(7) == 0 and not history.worries(7)
 }
 
+test "an excluded reserve meal that's discarded just after a drop is the aging one" {
+  var history = enrolled().then(0, :drop, [reserve(fish, 1)]).then(85, :drop, [reserve(fish, 1)])
+  history.excluded_dishes = [ExcludedDish { dish_id: fish, since: 0 }]
+  history = history.then(170, :drop, [reserve(stew, 1)]).then(170, :discard, [reserve(fish, 1)])
+  expect history.estimate(170).freezer.reserve.lots.map(lot => lot.since) == [85, 170]
+}
+
 test "running out, a spoiled freezer and a trip aren't a poor appetite" {
   var history = enrolled().then(0, :drop, [daily(stew, 7), reserve(fish, 3)])
   expect not history.then(30, :check, [reserve(fish, 3)]).worries(30)

@@ -94,9 +94,14 @@ pub fn PlainHome.discard(edit self, dish_id: Int, most: Int) -> List<Meals> {
 }
 
 // A discard of this dish wouldn't say if today's meals went or older ones, unless a check came
-// first.
+// first. For an excluded dish, that only matters if today's may be part of an aging reserve.
 pub fn PlainHome.needs_check_to_discard(self, dish_id: Int) -> Bool {
-  not @excluded.has(dish_id) and @meals.any(meal => meal.dish_id == dish_id and meal.since == @day)
+  held = @meals.filter(meal => meal.dish_id == dish_id)
+  if not @excluded.has(dish_id) { return held.any(meal => meal.since == @day) }
+
+  @day >= 90
+    and held.any(meal => meal.purpose is :daily and meal.since == @day)
+    and held.any(meal => meal.purpose is :reserve and meal.since < @day)
 }
 
 pub fn PlainHome.count(self) -> List<Meals> {
