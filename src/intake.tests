@@ -24,6 +24,7 @@ test "a discard is judged over two weeks, and a check since the last one" {
 
 test "much less is half of the plan, or a week's meals uneaten" {
   expect ate(7, of: 14).is_much_less(7) and not ate(8, of: 14).is_much_less(7)
+  expect ate(4, of: 9).is_much_less(9) and not ate(5, of: 9).is_much_less(9)
   expect ate(173, of: 180).is_much_less(7) and not ate(174, of: 180).is_much_less(7)
 }
 

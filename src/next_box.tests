@@ -488,14 +488,20 @@ test "a client whose appetite falls below half is noticed by the second check" (
 ) {
   var world = World(meals_per_week, meals_per_week + 3 + spare_room, :thursday)
   world.real.appetite = before
-  var checks = 0
+  var checks = 0, at_last_check = copy world.real
   loop {
     day = world.real.day
     if day == falls_on { world.real.appetite = after }
+    morning = copy world.real
     world.serve_day(day < falls_on and check_days.any(check_day => check_day / 7 == day / 7))
     if day >= falls_on and world.estimate().checked_on == day {
       if world.is_worrying() { return }
-      checks += 1
+
+      // Meals are eaten whole, so 45% of a week's nine can come to five.
+      ate_over_half =
+        2 * (morning.eaten - at_last_check.eaten) > morning.offered - at_last_check.offered
+      if checks == 0 or not ate_over_half { checks += 1 }
+      at_last_check = morning
     }
 
     expect checks < 2 and day <= falls_on + 56
@@ -520,6 +526,49 @@ test "a client who stops eating is noticed by a week's uneaten meals, and soon a
   expect world.is_worrying() == (2 * uneaten > meals_per_week)
 }
 
+// No event excludes it.
+const pie = 4
+
+// The client is left a week's meals, and eats nothing at that many mealtimes.
+fn World.skip_a_week(edit self, meals_per_week: MostDays) {
+  @happen(:new_plan(meals_per_week))
+  @drop([daily(pie, meals_per_week)])
+  @real.appetite = 0
+  offered = @real.offered
+  while @real.offered < offered + meals_per_week { @real.pass_day() }
+}
+
+// Rules 8 and 16. A slow start has the estimate lag, so that the reserve goes before it's thought
+// to.
+test "however much of the reserve was needed, a later week of uneaten meals is noticed" (
+  meals_per_week: MostDays,
+  starts_slowly: Bool,
+  boxes: [(Dish, Few, Few, Few, Event); 5],
+) {
+  var world = World(meals_per_week, 40, :thursday)
+  if starts_slowly {
+    world.skip_a_week(meals_per_week)
+    world.report(:discard, world.real.discard(pie, meals_per_week))
+    world.check()
+    world.real.appetite = 100
+  }
+
+  for (dish_id, daily_count, reserve_count, days, event) in boxes {
+    world.drop([daily(dish_id, daily_count), reserve(stew, reserve_count)])
+    world.happen(:days_pass(days))
+    world.happen(event)
+
+    var counted = copy world
+    counted.skip_a_week(meals_per_week)
+    var thrown_out = copy counted
+    counted.check()
+    expect counted.is_worrying()
+
+    thrown_out.report(:discard, thrown_out.real.count().filter(line => line.purpose is :daily))
+    expect starts_slowly or thrown_out.is_worrying()
+  }
+}
+
 test "whatever the appetite, a check says what was eaten, and expects no meal that wasn't there" (
   meals_per_week: Weekly,
   appetites: [Appetite; 4],
@@ -535,11 +584,18 @@ test "whatever the appetite, a check says what was eaten, and expects no meal th
     world.serve_day(check_days.any(check_day => check_day / 7 == day / 7))
     reading = world.estimate().finding?.reading else continue
     (first, last) = (mornings[reading.since], mornings[reading.until])
-    expect reading.eaten == last.eaten - first.eaten
+    reserves_eaten = last.reserves_eaten - first.reserves_eaten
+    daily_eaten = last.eaten - first.eaten - reserves_eaten
+
+    // No report says if a slow eater's aging reserve was moved, or had been needed before then.
+    is_slow = last.eaten - last.reserves_eaten < last.offered
+    in_doubt = if reading.until > 90 and is_slow { world.home.profile.reserve_target } else { 0 }
+    expect reading.eaten >= daily_eaten - in_doubt
 
     // A reserve meal that was eaten unnoticed is expected as a daily one once it's thought to be
-    // aging.
-    unnoticed = if reading.until > 90 { last.reserves_eaten - first.reserves_eaten } else { 0 }
-    expect reading.expected <= last.offered - first.offered + unnoticed
+    // aging. Only then does it count as eaten.
+    unnoticed = if reading.until > 90 { reserves_eaten } else { 0 }
+    overexpected = max(reading.expected - (last.offered - first.offered), 0)
+    expect overexpected <= unnoticed and reading.eaten <= daily_eaten + overexpected
   }
 }
