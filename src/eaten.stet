@@ -24,6 +24,10 @@ pub spec fn alike(helpings: [Helping], dish_id: Int, purpose: Purpose, since: Da
   })
 }
 
+pub fn Eaten.from_reserve(self) -> Size {
+  @helpings.sum(helping => if helping.purpose is :reserve { helping.lot.count } else { 0 })
+}
+
 pub fn Eaten.has_aging_reserve(self, day: Day) -> Bool {
   @helpings.any(helping => helping.purpose is :reserve and helping.lot.is_aging(day))
 }

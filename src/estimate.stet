@@ -138,6 +138,13 @@ pub type Estimate {
   // This has the day of each such mealtime since the last check.
   doubtful_mealtimes: List<Day> = [],
 
+  // The mealtimes since the last check at which there was only the reserve to eat.
+  reserve_mealtimes: Size = 0,
+
+  // Aging reserve meals that were taken to be moved since the last check, but may have been eaten
+  // first at one of those two kinds of mealtime.
+  doubtfully_rotated: Size = 0,
+
   // The excluded meals that checks have found to be gone.
   cleared_out: Int = 0,
   totals: Totals = Totals {},
@@ -337,6 +344,8 @@ fn Estimate.pass_mealtime(edit self, excluded: [Int]) {
     @totals.expected += 1
   } else if edible > 0 {
     @doubtful_mealtimes.push(@day)
+  } else if @freezer.reserve.edible(excluded) > 0 {
+    @reserve_mealtimes += 1
   }
 
   @pace_carry += @pace
@@ -364,6 +373,9 @@ fn Estimate.shelve(edit self) {
   if @unshelved.is_empty() { return }
 
   dropped = replace(edit @unshelved, [])
+  aging = @freezer.reserve.count(lot => lot.is_aging(@day))
+  @doubtfully_rotated = min(@doubtfully_rotated + aging, @unexpected_mealtimes())
+
   daily_before = @freezer.daily.total()
   @freezer.receive(@day, dropped)
   @untouched.receive(@day, dropped)
@@ -415,7 +427,9 @@ fn Estimate.note_full(edit self, history: History, visit: Visit) {
 fn Estimate.note_check(edit self, history: History, visit: Visit) {
   claim if history.excluded_dishes.is_empty() { @cleared_out == old @cleared_out }
 
-  cleared_out = @freezer.missing_from(visit.meals, history.excluded_at(visit))
+  excluded = history.excluded_at(visit)
+  cleared_out = @freezer.missing_from(visit.meals, excluded)
+  reserve_eaten = @freezer.reserve_eaten(visit.meals, excluded)
   @cleared_out += cleared_out
   @totals.eaten += @freezer.total() - cleared_out - meals.total(visit.meals)
   @freezer = @untouched.recounted(@day, visit.meals, @checked_on else history.enrolled_on)
@@ -423,7 +437,7 @@ fn Estimate.note_check(edit self, history: History, visit: Visit) {
   @left_on_plan = @freezer.daily.total()
   @checked_on = @day
   @is_in_doubt = false
-  @settle_doubts(history.excluded_on(@day))
+  @settle_doubts(history.excluded_on(@day), reserve_eaten)
 
   @piles_found = @freezer.daily.by_dish(lot => @day - lot.since >= pile_age)
   @piles_found.retain((_, count) => count >= pile_size)
@@ -440,17 +454,31 @@ fn Estimate.judge_check(edit self, history: History, visit: Visit) {
   if reading?.has_uneaten_week(meals_per_week) == true { @uneaten_week = @finding }
 }
 
-// A daily meal that a check finds was there to be eaten at every mealtime since it came.
-fn Estimate.settle_doubts(edit self, excluded: [Int]) {
+fn Estimate.unexpected_mealtimes(self) -> Size { @doubtful_mealtimes.size + @reserve_mealtimes }
+
+// A daily meal that a check finds was there to be eaten at every mealtime since it came. The
+// reserve meals that have gone are put down to the other mealtimes first.
+fn Estimate.settle_doubts(edit self, excluded: [Int], reserve_eaten: Int) {
+  var confirmed = 0
   if @freezer.daily.lots.first_where(lot => not excluded.has(lot.dish_id)) is some(oldest) {
-    @totals.expected += @doubtful_mealtimes.count(day => day >= oldest.since)
+    confirmed = @doubtful_mealtimes.count(day => day >= oldest.since)
   }
 
+  @totals.expected += confirmed
+  @totals.stopgaps += min(
+    max(reserve_eaten + @doubtfully_rotated, 0),
+    @unexpected_mealtimes() - confirmed,
+  )
   @doubtful_mealtimes.clear()
+  @reserve_mealtimes = 0
+  @doubtfully_rotated = 0
 }
 
 fn Estimate.mark(edit self, is_check: Bool) {
-  @marks.push(Mark { day: @day, totals: @totals, is_check })
+  // Until a check settles them, the stopgaps are the reserve meals that are thought to be eaten.
+  var totals = @totals
+  if @reserve_mealtimes > 0 { totals.stopgaps += @freezer.eaten.from_reserve() }
+  @marks.push(Mark { day: @day, totals, is_check })
 }
 
 fn Estimate.take_reading(edit self, history: History, visit: Visit) -> Reading? {

@@ -235,3 +235,49 @@ test "sending less to a slow eater doesn't hide it when they eat much less" {
   expect history.then(35, :check, [daily(stew, 6)]).worries(35)
   expect not history.then(35, :check, []).worries(35)
 }
+
+test "a reserve that wasn't touched in a storm counts neither way, however that comes out" {
+  stormy = enrolled().then(0, :drop, [daily(stew, 7), reserve(fish, 7)])
+  excluding = History { ..stormy, excluded_dishes: [ExcludedDish { dish_id: fish, since: 14 }] }
+  history = each(
+    stormy.then(14, :check, [reserve(fish, 7)]),
+    stormy.then(14, :check, [reserve(fish, 4)]),
+    excluding.then(14, :check, [reserve(fish, 7)]),
+    stormy.then(14, :discard, [reserve(fish, 7)]),
+    stormy.then(14, :discard, [reserve(fish, 7)]).then(14, :check, []),
+    stormy.then_full(14, 7),
+  )
+  expect history.estimate(14).finding?.reading
+    == Reading { since: 0, until: 14, eaten: 7, expected: 7 }
+}
+
+test "reserve meals that no gap accounts for were eaten in place of daily ones" {
+  history = enrolled()
+    .then(3, :drop, [daily(stew, 7), reserve(fish, 7)])
+    .then(12, :drop, [daily(stew, 7)])
+    .then(19, :check, [daily(stew, 5)])
+  expect history.estimate(19).finding?.reading
+    == Reading { since: 0, until: 19, eaten: 14, expected: 14 }
+}
+
+test "a slow eater's reserve doesn't hide a week, if it went while daily meals were thought left" {
+  history = enrolled()
+    .then(0, :drop, [daily(stew, 7), reserve(fish, 3)])
+    .then(7, :check, [daily(stew, 4), reserve(fish, 3)])
+    .then(14, :drop, [daily(stew, 7)])
+    .then(21, :check, [daily(stew, 7)])
+  expect history.estimate(21).finding?.reading
+    == Reading { since: 7, until: 21, eaten: 4, expected: 11 }
+}
+
+test "nor does it hide one if it was then thought to have aged, and joined the daily meals" {
+  history = enrolled()
+    .then(0, :drop, [daily(stew, 77), reserve(fish, 3)])
+    .then(70, :check, [daily(stew, 7), reserve(fish, 3)])
+    .then(77, :check, [daily(stew, 4), reserve(fish, 3)])
+    .then(77, :drop, [daily(stew, 7)])
+    .then(91, :drop, [daily(stew, 7), reserve(fish, 3)])
+    .then(98, :check, [daily(stew, 7), reserve(fish, 3)])
+  expect history.estimate(98).finding?.reading
+    == Reading { since: 77, until: 98, eaten: 11, expected: 18 }
+}

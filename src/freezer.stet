@@ -219,6 +219,14 @@ pub fn Freezer.missing_from(self, counted: [Meals], excluded: [Int]) -> Int {
   missing
 }
 
+// How many reserve meals were eaten since the last count, going by this one. Excluded ones that are
+// missing weren't. It's negative if a driver finds more than was recorded.
+pub fn Freezer.reserve_eaten(self, counted: [Meals], excluded: [Int]) -> Int {
+  found = counted.filter(line => line.purpose is :reserve)
+  cleared_out = Freezer { daily: Shelf {}, reserve: @reserve }.missing_from(found, excluded)
+  @eaten.from_reserve() + @reserve.total() - cleared_out - meals.total(found)
+}
+
 pub fn Freezer.aging_reserve(self, day: Day, excluded: [Int]) -> Map<Int, Size> {
   @reserve.by_dish(lot => lot.is_aging(day) and not excluded.has(lot.dish_id))
 }

@@ -8,8 +8,9 @@ const min_expected_meals = 5
 const discard_window = 14
 
 // Running totals since enrollment. A meal is only expected when the client is at home and has a
-// daily meal to eat, so a bare freezer is never taken for a poor appetite.
-pub data Totals { eaten: Int = 0, expected: Int = 0 }
+// daily meal to eat, so a bare freezer is never taken for a poor appetite. `stopgaps` are those of
+// the eaten meals that came from the reserve when none was expected.
+pub data Totals { eaten: Int = 0, stopgaps: Int = 0, expected: Int = 0 }
 
 // The totals just after a visit. Unless that was a check, `eaten` is only an estimate.
 pub data Mark { day: Day, totals: Totals, is_check: Bool }
@@ -34,8 +35,12 @@ pub fn latest_reading(marks: [Mark]) -> Reading? {
     is_baseline and end.totals.expected - mark.totals.expected >= min_expected_meals
   })
 
+  // Stopgaps can't make up for a meal that was expected. Their total falls if some from before the
+  // start turn up uneaten, and those count like any other meals that were thought eaten.
+  stopgaps = max(end.totals.stopgaps - start.totals.stopgaps, 0)
+
   // A driver can find more than was ever recorded, and then there's no sign that any was eaten.
-  eaten = max(end.totals.eaten - start.totals.eaten, 0)
+  eaten = max(end.totals.eaten - start.totals.eaten - stopgaps, 0)
   Reading {
     since: start.day,
     until: end.day,
