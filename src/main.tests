@@ -1925,6 +1925,88 @@ test "a reserve that was eaten after a short box doesn't hide a later week eithe
   })
 }
 
+// ## Sealed boxes that are all held back
+
+// Ada's box 1 has 10 Satay, which she now excludes. She has had 10 Stew instead, which leaves 14.
+fn replace_adas_box() -> ignorable Int {
+  ada = open_with_stew()
+  set_count(1, 0)
+  set_count(2, 10)
+  run_packing()
+  seal_box_of(ada)
+  amend(ada, `{"excludes":["peanut"]}`)
+  set_count(1, 24)
+  expect serve(ada) == [daily(1, 7), reserve(1, 3)]
+  ada
+}
+
+fn enroll_ben() -> Int {
+  enroll("Ben", capacity: 12, reserve: 3, excludes: ["peanut"])
+}
+
+// Each slip's day and the meals to leave, as in "2027-03-08: 7 Stew".
+fn slips_of(household: Int) -> List<Text> {
+  listed = admin().get("/boxes?household_id={household}")
+  List.filled_by(listed.int_at("items.size"), at => {
+    "{listed.text_at("items.{at}.due_on")}: {dishes_at(listed, "items.{at}.meals")}"
+  })
+}
+
+test "a box that's all held back doesn't keep a run from planning its client's next week" {
+  with_server(() => {
+    (ada, ben) = (replace_adas_box(), enroll_ben())
+    summary = run_packing()
+    expect slips_of(ben) == ["2027-03-01: 7 Stew"]
+    expect slips_of(ada) == ["2027-03-01: ", "2027-03-08: 7 Stew"]
+    expect summary.int_at("short.size") == 1
+    expect shortfall_at(summary, 0) == "{ben} on 2027-03-01: 0 daily, 3 reserve, stock"
+    expect stock_of(2) == [10, 10, 10]
+  })
+}
+
+test "a box that's all held back doesn't let a reserve be sealed ahead of its client's next week" {
+  with_server(() => {
+    (ada, ben) = (replace_adas_box(), enroll_ben())
+    amend(ada, `{"is_active":false}`)
+    run_packing()
+    amend(ada, `{"is_active":true}`)
+    reply = try_to_seal(box_of(ben).int_at("id"))
+    expect reply.status() == 409 and reply.text_at("code") == "out_of_date"
+  })
+}
+
+test "a box that's all held back doesn't let that week's meals be swapped into any reserve" {
+  is_her_own = each(false, true)
+  with_server(() => {
+    (ada, ben) = (replace_adas_box(), enroll("Ben", reserve: 3))
+    set_count(1, 0)
+    set_count(2, 20)
+    run_packing()
+    boxes = [seal_box_of(ben), box_of(ada).int_at("id")]
+    box = boxes[if is_her_own { 1 } else { 0 }]
+    set_count(1, 8)
+    reply = try_to_swap(swap_of(2, :reserve, from: 2, to: 1), box)
+    expect reply.status() == 409 and reply.text_at("code") == "reserve_needed"
+    expect try_to_swap(swap_of(1, :reserve, from: 2, to: 1), box).status() == 200
+  })
+}
+
+test "a box that's all held back for want of room counts toward the next week, when it will fit" {
+  with_server(() => {
+    ada = open_with_stew()
+    set_count(1, 2)
+    run_packing()
+    seal_box_of(ada)
+    check_freezer(ada, [daily(1, 8), reserve(1, 3)])
+    set_count(1, 13)
+    leave(ada, [daily(1, 1)])
+    ben = enroll_ben()
+    run_packing()
+    expect slips_of(ada) == ["2027-03-01: ", "2027-03-08: 3 Stew"]
+    expect slips_of(ben) == ["2027-03-01: 7 Stew"]
+  })
+}
+
 // ## The restock day
 
 fn restock_on(day: Str) {
