@@ -17,7 +17,7 @@ pub fn MealBox.has_reserve(self) -> Bool { @meals.any(line => line.purpose is :r
 
 pub data Verdict { deliver: List<Meals> = [], hold_back: List<Meals> = [] }
 
-spec fn can_eat(dish_id: Int, menu: Menu, excludes: [Text]) -> Bool {
+pub spec fn can_eat(dish_id: Int, menu: Menu, excludes: [Text]) -> Bool {
   menu.dishes.first_where(dish => dish.id == dish_id) is some(dish) and is_safe(dish, excludes)
 }
 

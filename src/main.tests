@@ -2282,6 +2282,32 @@ test "whatever happens after a seal, the next run leaves no reserve ahead of a d
   })
 }
 
+// Long sequences seldom hold back all of a sealed box, and then feed its client some other way.
+test "whatever holds back all of a sealed box, its client's next box comes before any reserve" (
+  counts: [Tight; 3],
+  is_for_room: Bool,
+  restocked: plain_service.Many,
+  news: [plain_service.Step; 2],
+  pick: plain_service.Many,
+) {
+  set_time_limit(120s)
+  with_server(() => {
+    var service = plain_service.open(admin(), [counts[0], counts[1], counts[2]])
+    setback: List<plain_service.Step> = if is_for_room {
+      [:replace_exclusions(1, none), :resize(1, 1)]
+    } else {
+      [:replace_exclusions(1, 1), :exclude(1, 2)]
+    }
+
+    sealing: List<plain_service.Step> = [:exclude(1, 3), :run, :seal(1)]
+    feeding: List<plain_service.Step> = [:leave_one(1, 3, :daily), :recount(3, restocked)]
+    packing: List<plain_service.Step> = [:seal_and_run(2), :run, :swap(1, pick, 3, 1), :run]
+    for step in sealing + setback + feeding { service.take_step(step) }
+    for step in news { service.take_step(step) }
+    for step in packing { service.take_step(step) }
+  })
+}
+
 data SwapNews { is_first: Bool, pick: plain_service.Many, dish: plain_service.Id, is_pair: Bool }
 type Modest = Int where 6 <= it <= 11
 

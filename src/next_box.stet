@@ -2,7 +2,7 @@
 import ./calendar { Day }
 import ./estimate { Estimate }
 import ./homes { Home }
-import ./inspection { MealBox, room_after, safe_in }
+import ./inspection { MealBox, can_eat, room_after, safe_in }
 import ./menu { Menu }
 import ./packing { Need, Want }
 
@@ -59,6 +59,24 @@ pub proof fn sealing_delays_nobody(home: Home, sealed: [MealBox], menu: Menu, to
   claim if for_home(home, [], menu, today) returns some(usual) {
     if for_home(home, sealed, menu, today) returns box {
       box is some(next) and next.due_on <= usual.due_on
+    }
+  }
+}
+
+// Sealed boxes with nothing that their client can eat leave the next box as it would be without
+// them.
+pub proof fn excluded_boxes_hide_no_need(home: Home, sealed: [MealBox], menu: Menu, today: Day) {
+  require every box in sealed {
+    every line in box.meals { not can_eat(line.dish_id, menu, home.profile.excludes) }
+  }
+
+  claim if for_home(home, [], menu, today) returns some(usual) {
+    if for_home(home, sealed, menu, today) returns box {
+      box is some(next)
+        and next.due_on == usual.due_on
+        and next.need.room == usual.need.room
+        and next.need.daily.target == usual.need.daily.target
+        and next.need.daily.held.values().sum() == usual.need.daily.held.values().sum()
     }
   }
 }

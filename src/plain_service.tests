@@ -377,6 +377,13 @@ fn contents(slip: Slip) -> List<Meals> {
     .sorted_by(meal => (meal.dish_id, Int(meal.purpose)))
 }
 
+// Those that the client can eat, with the daily ones first.
+fn Client.food_in(self, slip: Slip) -> List<Meals> {
+  contents(slip)
+    .filter(meal => not @home.excluded.has(meal.dish_id))
+    .sorted_by(meal => meal.purpose is :reserve)
+}
+
 fn as_packed(slips: [Slip]) -> List<Slip> {
   slips.map(slip => Slip { ..slip, meals: contents(slip), hold_back: [] })
 }
@@ -397,8 +404,16 @@ fn Service.swap(self, slips: [Slip], slip: Slip, taken: Meals, dish_id: Int) {
     other
   })
 
+  // A useless box is as good as nobody's, though it keeps its meals.
+  was_useless = @clients[slip.household_id].food_in(slip).is_empty()
+  useless_as_before = after.map(other => {
+    if was_useless and other.id == slip.id { Slip { ..other, household_id: 0 } } else { other }
+  })
+
   is_reserve_needed = match taken.purpose {
-    :reserve => @count_needed([Meals { ..taken, dish_id }], after) > 0
+    :reserve => [after, useless_as_before].any(boxes => {
+      @count_needed([Meals { ..taken, dish_id }], boxes) > 0
+    })
     :daily =>
       @count_needed(sealed_reserves(after), after) > @count_needed(sealed_reserves(slips), slips)
   }
@@ -460,7 +475,7 @@ fn Client.daily_need(self, sealed: [Slip]) -> Int {
   own = sealed.filter(slip => slip.household_id == @id)
   due_on = @next_box(own) else return 0
   var home = @home_on(due_on)
-  home.receive(own.flat_map(contents).filter(meal => not @home.excluded.has(meal.dish_id)))
+  home.receive(own.flat_map(slip => @food_in(slip)))
   needed = (@days_to_cover(due_on) * home.meals_per_week).ceil_div(7)
   max(min(needed - home.food(:daily), @capacity - home.meals.size), 0)
 }
@@ -500,12 +515,13 @@ fn Service.compare(self) {
     expect json.decode<List<Meals>>(freezer.json_at("piling_up"))
       == piles.filter(pile => pile.count > 0)
 
-    slips = seen.slips.filter(slip => slip.household_id == id)
-    home = client.home_on(client.arrival(slips.first() else continue))
-    packed = slips.flat_map(slip => slip.meals + slip.hold_back)
-    safe = packed.filter(line => not home.excluded.has(line.dish_id)).sum(line => line.count)
-    expect slips.sum(slip => slip.meals.sum(line => line.count))
-      == min(safe, max(client.capacity - home.meals.size, 0))
+    var ahead = 0
+    for slip in seen.slips.filter(slip => slip.household_id == id) {
+      safe = client.food_in(slip).size
+      expect slip.meals.sum(line => line.count)
+        == min(safe, max(client.room_on(client.arrival(slip)) - ahead, 0))
+      ahead += safe
+    }
   }
 }
 
@@ -527,15 +543,17 @@ fn Service.run(edit self) -> List<Int> {
     // A driver with a job to do there has a slip, and an empty box is only ever for that.
     has_job =
       client.needs_check_on(due_on) or home.meals.any(meal => home.excluded.has(meal.dish_id))
-    needs_empty_box = has_job and slips.all(slip => slip.is_empty())
+    needs_empty_box = has_job and slips.all(slip => client.food_in(slip).is_empty())
     expect slips.count(slip => slip.is_empty()) == if needs_empty_box { 1 } else { 0 }
 
     for slip in slips {
-      // A sealed box keeps its date while it waits for its client to come home.
+      // A sealed box keeps its date while it's all held back, or waits for its client to come home.
       arrival = client.arrival(slip)
-      is_waiting = slip.is_sealed and arrival < due_on and client.days_at_home(arrival, due_on) == 0
+      is_waiting = slip.is_sealed
+        and arrival < due_on
+        and (slip.meals.is_empty() or client.days_at_home(arrival, due_on) == 0)
       expect arrival == due_on or is_waiting
-      home.receive(slip.meals)
+      home.receive(client.food_in(slip).first_items(max(client.capacity - home.meals.size, 0)))
     }
 
     needed = (client.days_to_cover(due_on) * home.meals_per_week).ceil_div(7)
@@ -568,6 +586,8 @@ fn Client.home_on(self, day: Int) -> PlainHome {
   home
 }
 
+fn Client.room_on(self, day: Int) -> Int { max(@capacity - @home_on(day).meals.size, 0) }
+
 fn Client.arrival(self, slip: Slip) -> Int {
   var day = @home.day
   while date(day) < slip.due_on { day += 1 }
@@ -585,7 +605,10 @@ fn Client.days_to_cover(self, day: Int) -> Int { @days_at_home(day, @week_start(
 fn Client.next_box(self, slips: [Slip]) -> Int? {
   if not @is_active { return none }
   usual = @usual_day()
-  sealed = slips.first_where(slip => slip.is_sealed) else return usual
+  sealed = slips.first_where(slip => {
+    slip.is_sealed and not @food_in(slip).is_empty() and @room_on(@arrival(slip)) > 0
+  }) else return usual
+
   for day in @arrival(sealed)..=(usual else (@home.day + 7)) {
     if not @home.away.has(day) { return day }
   }
