@@ -49,8 +49,9 @@ Boxes
 - A box favors the dishes that the freezer has fewest of, and a liked one comes about twice as often. One that's disliked or piling up is only picked when no other that the client can eat is left in stock.
 - A dish is piling up from a check that finds three or more daily meals of it that have been there a week, until the next check. Its meals still count as food in the home until they're discarded.
 - A dish is also piling up while daily meals of it were discarded on two or more days, among today and the 27 before, even for a box that's due later. A discard that was made while it was excluded doesn't count. Its count is the number discarded, unless the last check found it piling up. A check doesn't clear it.
-- A household that's due a box, has none sealed and gets no meals has an empty box, if that day's slip would have something to `take_away` or `needs_check`. A run's `boxes` doesn't count it. It can't be sealed or dropped, so it stays until it's deleted or the next run replaces it.
+- A household that's due a box, has none sealed with a meal that they can eat, and gets no meals has an empty box, if that day's slip would have something to `take_away` or `needs_check`. A run's `boxes` doesn't count it. It can't be sealed or dropped, so it stays until it's deleted or the next run replaces it.
 - A run brings a sealed box forward if its household is due a box sooner, and never puts one off. If it falls short, the household gets a second box for the same day, or for their first day back.
+- A sealed box that's all held back doesn't set the day of its client's next box, at a run, a seal or a swap. Those of its meals that they can eat, and that will fit by then, count toward that one. It keeps its meals until it's deleted or swapped.
 - A box can't be sealed if its slip holds anything back, or its client isn't expecting it. One with a reserve also can't be if any of its dishes could feed someone whose daily meals aren't covered by their own boxes and the unpacked stock. Running the packing again clears each of those.
 - Any of a box's meals can be dropped, even held-back ones, since a drop records what happened. The exception is an unsealed box's reserve, which gets the same test as at a seal. If that was left anyway, record it as a drop with no box.
 - A box may be dropped early. Its slip is still for its own day, so it may overfill the freezer.
@@ -58,7 +59,7 @@ Boxes
 
 Swaps
 - A swap to a dish that the client excludes is refused, by rule 1.
-- By rule 3, a swap of reserve meals is refused if any of the new ones would be needed: a run would pack more daily meals if it could use them. Unlike at a seal, the box's other dishes don't matter, and nor do unsealed boxes.
+- By rule 3, a swap of reserve meals is refused if any of the new ones would be needed: a run would pack more daily meals if it could use them. Unlike at a seal, the box's other dishes don't matter, and nor do unsealed boxes. If the box had nothing that its client can eat, their own next box counts as it did before the swap.
 - By the same rule, a swap of daily meals is refused if more sealed reserve meals, in any box, would then be needed than before.
 - A client's being away or paused doesn't stop a swap.
 

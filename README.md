@@ -125,8 +125,9 @@ It's only tested that trading dishes between boxes feeds as many as possible, th
 - Its room is just what's left by the estimate and by the meals that they can eat in their sealed boxes.
 - It tops the daily meals up to the plan for the days that it covers, rounded up. The daily meals that they can eat count toward that, and so does their aging reserve. A sealed box counts for no more than the daily meals in it that they can eat.
 - A sealed box never makes it due later.
+- If their sealed boxes have nothing that they can eat, it has the same day, room and need of daily meals as it would without them.
 
-Otherwise, whether a box is due, when, and for how many days are only tested. So are the reserve that it needs, which dishes are piling up, and when an empty box goes. A run only counts each client's next box, so daily meals that they'll need after that don't come before anyone's reserve. A sealed box that's due counts as the next one even if it's all held back, so delete such a box (see REVIEWS.md).
+Otherwise, whether a box is due, when, and for how many days are only tested. So are the reserve that it needs, which dishes are piling up, and when an empty box goes. A run only counts each client's next box, so daily meals that they'll need after that don't come before anyone's reserve. A sealed box that's due counts as the next one if it has even one meal to leave.
 
 **Sealing a reserve** (src/reserves.stet)
 - A reserve is only judged spare if everyone who could eat one of the box's dishes can get the daily meals that they lack from stock that's in no box.

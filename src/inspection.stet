@@ -15,6 +15,13 @@ pub fn MealBox.arrives_on(self, today: Day) -> Day { max(@due_on, today) }
 
 pub fn MealBox.has_reserve(self) -> Bool { @meals.any(line => line.purpose is :reserve) }
 
+// Whether it has a meal that its client can eat.
+pub fn MealBox.has_food(self, menu: Menu, excludes: [Text]) -> Bool {
+  claim result == any line in @meals { can_eat(line.dish_id, menu, excludes) }
+
+  @meals.any(line => menu.dish(line.dish_id).is_free_of(excludes))
+}
+
 pub data Verdict { deliver: List<Meals> = [], hold_back: List<Meals> = [] }
 
 pub spec fn can_eat(dish_id: Int, menu: Menu, excludes: [Text]) -> Bool {

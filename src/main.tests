@@ -1997,9 +1997,8 @@ test "a box that's all held back for want of room counts toward the next week, w
     set_count(1, 2)
     run_packing()
     seal_box_of(ada)
-    check_freezer(ada, [daily(1, 8), reserve(1, 3)])
-    set_count(1, 13)
-    leave(ada, [daily(1, 1)])
+    set_count(1, 24)
+    leave(ada, [daily(1, 9), reserve(1, 3)])
     ben = enroll_ben()
     run_packing()
     expect slips_of(ada) == ["2027-03-01: ", "2027-03-08: 3 Stew"]

@@ -6,7 +6,8 @@ import ./inspection { MealBox, can_eat, room_after, safe_in }
 import ./menu { Menu }
 import ./packing { Need, Want }
 
-// It `goes_even_if_empty` when there's a job for the driver, and no sealed box's slip will say so.
+// It `goes_even_if_empty` when there's a job for the driver, and no sealed box with food to take
+// there.
 pub data NextBox { household_id: Int, due_on: Day, need: Need, goes_even_if_empty: Bool }
 
 // Returns none if no box is due within a week. If the household has sealed boxes, they go
@@ -40,7 +41,8 @@ pub fn for_home(home: Home, sealed: [MealBox], menu: Menu, today: Day) -> NextBo
       < 7
   }
 
-  due_on = try due_day(home, sealed, today)
+  useful = sealed.filter(box => box.has_food(menu, home.profile.excludes))
+  due_on = try due_day(home, next_delivery(home, today), useful, today)
   if not home.expects_box_on(due_on) { return none }
 
   estimate = home.history.estimate(due_on)
@@ -50,7 +52,7 @@ pub fn for_home(home: Home, sealed: [MealBox], menu: Menu, today: Day) -> NextBo
     household_id: home.id,
     due_on,
     need: need_on(due_on, estimate, home, sealed, menu, today),
-    goes_even_if_empty: has_job and sealed.is_empty(),
+    goes_even_if_empty: has_job and useful.is_empty(),
   }
 }
 
@@ -79,17 +81,38 @@ pub proof fn excluded_boxes_hide_no_need(home: Home, sealed: [MealBox], menu: Me
         and next.need.daily.held.values().sum() == usual.need.daily.held.values().sum()
     }
   }
+
+  prove safe_in(sealed, :daily, home, menu) == 0
+  prove safe_in(sealed, :reserve, home, menu) == 0
 }
 
-// A sealed box waits for its client to be home, and comes early if a box is due before then.
-fn due_day(home: Home, sealed: [MealBox], today: Day) -> Day? {
-  usual = next_delivery(home, today)
-  arrival = sealed.first()?.arrives_on(today) else return usual
-  for day in arrival..=(usual else (today + 7)) {
-    if home.history.schedule.is_home(day) { return day }
+// A sealed box waits for its client to be home, and comes early if a box is due before then. One
+// that would be all held back for want of room doesn't set the day.
+fn due_day(home: Home, usual: Day?, sealed: [MealBox], today: Day) -> Day? {
+  claim result == usual
+    or (result is some(due)
+      and today <= due <= (usual else due)
+      and home.history.schedule.is_home(due))
+  claim if sealed.is_empty() { result == usual }
+
+  for box in sealed {
+    day = first_day_home(home, box.arrives_on(today), usual else (today + 7)) else continue
+    if usual == day or has_room_on(home, day) { return day }
   }
 
   usual
+}
+
+fn first_day_home(home: Home, first: Day, last: Day) -> Day? {
+  for day in first..=last {
+    if home.history.schedule.is_home(day) { return day }
+  }
+
+  none
+}
+
+fn has_room_on(home: Home, day: Day) -> Bool {
+  home.history.estimate(day).freezer.room(home.profile.freezer_capacity) > 0
 }
 
 fn next_delivery(home: Home, today: Day) -> Day? {

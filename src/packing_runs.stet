@@ -96,13 +96,20 @@ fn reserves_needed(edit tx: Tx, demands: [Demand]) -> List<Int> {
 const batch_size = 100
 
 // The soonest is first, which gives it the odd meal in a shortage.
-pub fn boxes_due(edit tx: Tx, active: [Household], menu: Menu) -> List<NextBox> {
+pub fn boxes_due(
+  edit tx: Tx,
+  active: [Household],
+  menu: Menu,
+  ignored_box: Int? = none,
+) -> List<NextBox> {
   today = calendar.today()
   var due = List<NextBox>()
   for batch in active.chunks(batch_size) {
     waiting = boxes.load(edit tx, batch.map(household => household.id))
     for home in homes.load(edit tx, batch) {
-      sealed = waiting.filter(box => box.household_id == home.id and box.is_sealed)
+      sealed = waiting.filter(
+        box => box.household_id == home.id and box.is_sealed and ignored_box != box.id
+      )
       if next_box.for_home(home, sealed, menu, today) is some(next) { due.push(next) }
     }
   }

@@ -18,10 +18,12 @@ pub fn is_spare(edit tx: Tx, box: MealBox) -> Bool {
   reserves.can_spare(box.meals, demands, unpacked.dishes)
 }
 
-// How many more daily meals a run would pack, if it could use these sealed meals.
-pub fn count_needed(edit tx: Tx, lines: [Meals]) -> Int {
+// How many more daily meals a run would pack, if it could use these sealed meals. An ignored box
+// keeps its meals, but has no part in what its client needs, or when.
+pub fn count_needed(edit tx: Tx, lines: [Meals], ignored_box: Int? = none) -> Int {
   unsealed = dishes.load_menu(edit tx)
-  demands = demands_if_tight(edit tx, lines, unsealed, box => box.is_sealed) else return 0
+  demands =
+    demands_if_tight(edit tx, lines, unsealed, box => box.is_sealed, ignored_box) else return 0
   reserves.count_needed(lines, demands, unsealed.dishes)
 }
 
@@ -32,10 +34,11 @@ fn demands_if_tight(
   lines: [Meals],
   menu: Menu,
   is_kept: fn(MealBox) -> Bool,
+  ignored_box: Int? = none,
 ) -> List<Demand>? {
   active = households.active(edit tx)
   waiting = boxes.load(edit tx, active.map(household => household.id))
-    .filter(is_kept)
+    .filter(box => is_kept(box) and ignored_box != box.id)
     .group_by(box => box.household_id)
 
   // Replaying histories is slow, and isn't needed if the stock would do with every freezer bare.
@@ -51,7 +54,7 @@ fn demands_if_tight(
     if demand.lacks == 0 { demands.push(demand) } else { in_doubt.push(active[at]) }
   }
 
-  for next in packing_runs.boxes_due(edit tx, in_doubt, menu) {
+  for next in packing_runs.boxes_due(edit tx, in_doubt, menu, ignored_box) {
     needed = min(next.need.daily.missing(), next.need.room)
     demands.push(Demand(next.need.excludes, needed, waiting.get(next.household_id) else [], menu))
   }

@@ -36,8 +36,13 @@ fn swap_meals(kitchen: Kitchen, edit tx: Tx, id: Int, swap: Swap) -> Slip {
     }
   }
 
+  // A new reserve makes a useless box its client's next one, which would hide the week after it.
+  hides_next_box = swap.purpose is :reserve and not box.has_food(unpacked, excludes)
+
   save(kitchen, edit tx, box, lines)
-  if reserve_checks.count_needed(edit tx, at_stake) > most_needed {
+  if reserve_checks.count_needed(edit tx, at_stake) > most_needed
+      or (hides_next_box
+        and reserve_checks.count_needed(edit tx, at_stake, ignored_box: box.id) > 0) {
     fail error.conflict(
       "that would leave meals in a reserve that are needed for someone's daily meals",
       code: "reserve_needed",
