@@ -2006,6 +2006,52 @@ test "a box that's all held back for want of room counts toward the next week, w
   })
 }
 
+// ## Revisions
+
+fn try_to_close(call: Int, revision: Int? = none) -> Reply {
+  body = json.object().put("outcome", "All is well.")
+  sent = if revision is some(number) { body.put("revision", number) } else { body }
+  admin().post("/calls/{call}/close", sent.finish())
+}
+
+fn revision_of(reason: Str) -> Int {
+  admin().get("/calls?reason={reason}").int_at("items.0.revision")
+}
+
+test "a call isn't closed with a worry that came after it was read" {
+  with_server(() => {
+    ada = open_with_stew()
+    at_door(ada, worry("Seemed confused"))
+    as_read = admin().get("/calls")
+    at_door(ada, worry("Smell of gas"))
+    for revision in [none, some(1), some(3), some(0)] {
+      reply = try_to_close(1, revision)
+      expect reply.status() == 409 and reply.text_at("code") == "out_of_date"
+    }
+
+    listed = admin().get("/calls")
+    expect as_read.int_at("items.0.revision") == 1 and listed.int_at("items.0.revision") == 2
+    expect listed.json_at("items.0.notes") == `["Seemed confused","Smell of gas"]`
+    expect not listed.contains("outcome")
+
+    expect try_to_close(1, 2).status() == 204
+    again = try_to_close(1, 1)
+    expect again.status() == 409 and again.text_at("code") == "already_closed"
+    expect admin().get("/calls?closed=true").int_at("items.0.revision") == 2
+  })
+}
+
+test "an unanswered door only changes a call's revision if it's on another day" {
+  with_server(() => {
+    ada = open_with_stew()
+    for (days, revision) in [(0, 1), (0, 1), (1, 2)] {
+      pass_days(days)
+      at_door(ada, no_answer)
+      expect revision_of("no_answer") == revision
+    }
+  })
+}
+
 // ## The restock day
 
 fn restock_on(day: Str) {
