@@ -250,5 +250,17 @@ pub Migrations is db.Schema {
           add constraint full_has_capacity check ((capacity is not null) = (kind = 'full'))
         """,
     ),
+    db.step("add_call_revision", "alter table call add column revision bigint not null default 1"),
+    db_rules.on_update(
+      "call_revision_counts_news",
+      "call",
+      """
+        new.revision = old.revision + case
+          when (new.days, new.notes, new.dish_ids, new.since, new.until, new.eaten, new.expected)
+            is distinct from
+            (old.days, old.notes, old.dish_ids, old.since, old.until, old.eaten, old.expected)
+          then 1 else 0 end
+        """,
+    ),
   ]
 }

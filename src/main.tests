@@ -2052,6 +2052,17 @@ test "an unanswered door only changes a call's revision if it's on another day" 
   })
 }
 
+test "the database itself refuses news on a call without a new revision, and the reverse" {
+  with_old_rows(saved_call, () => {
+    expect revision_of("eating_less") == 1
+    with db.Pool = db.new_pool(), db.Db = test_db.of_scene() {
+      expect db.execute(db.unchecked("update call set eaten = 1")) fails error.Error { .. }
+      expect db.execute(db.unchecked("update call set revision = 2")) fails error.Error { .. }
+      expect db.execute(db.unchecked("update call set eaten = 1, revision = 2")) == 1
+    }
+  })
+}
+
 // ## The restock day
 
 fn restock_on(day: Str) {

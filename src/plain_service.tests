@@ -73,6 +73,7 @@ data Call is Json {
   reason: Text,
   dish_ids: List<Int> = [],
   days: List<Text> = [],
+  revision: Int = 0,
 }
 
 pub type Service {
@@ -82,6 +83,7 @@ pub type Service {
   is_freshly_packed: Bool = false,
   keys_used: Int = 0,
   restock_day: Int = 0,
+  calls_read: Map<Int, Call> = Map(),  // Each as it was after the last step.
 }
 
 pub fn open(take admin: TestClient, counts: [Many; 3]) -> Service {
@@ -160,7 +162,7 @@ pub fn Service.take_step(edit self, step: Step) {
       @leave(id, Meals { dish_id, purpose, count: 1 }, is_in_stock: @dishes[dish_id].count > sealed)
     }
     :close_call(id) => for call in @open_calls().filter(call => call.household_id == id) {
-      _ = @send("POST", "/calls/{call.id}/close", json.object().put("outcome", "Warned."))
+      @close(call)
       @clients[id].unsafe_dishes = Set()
       @clients[id].found_bare = Set()
       @clients[id].unanswered = Set()
@@ -286,7 +288,7 @@ fn Service.find_groceries(edit self, id: Int) {
   // Only meals that come back can raise a call, which no client here needs.
   for call in @open_calls().filter(call => call.reason == "eating_less") {
     expect thought.size > home.meals.size
-    _ = @send("POST", "/calls/{call.id}/close", json.object().put("outcome", "Groceries."))
+    @close(call)
   }
 
   @check(id)
@@ -484,9 +486,26 @@ fn Service.open_calls(self) -> List<Call> {
   json.decode<List<Call>>(@admin.get("/calls").json_at("items"))
 }
 
-// Rules 7 to 9, 11, 12 and 15.
-fn Service.compare_calls(self) {
-  calls = @open_calls().map(call => Call { ..call, id: 0 })
+// Only the revision that was just read will do.
+fn Service.close(self, call: Call) {
+  for (revision, status) in [(call.revision - 1, 409), (call.revision, 204)] {
+    body = json.object().put("outcome", "Called.").put("revision", revision).finish()
+    expect @admin.post("/calls/{call.id}/close", body).status() == status
+  }
+}
+
+// Rules 7 to 9, 11, 12, 15 and 17.
+fn Service.compare_calls(edit self) {
+  listed = @open_calls()
+  for call in listed {
+    earlier = @calls_read.get(call.id) else Call { ..call, revision: 0 }
+    has_news =
+      earlier.revision == 0 or call.days != earlier.days or call.dish_ids != earlier.dish_ids
+    expect call.revision == earlier.revision + if has_news { 1 } else { 0 }
+    @calls_read[call.id] = call
+  }
+
+  calls = listed.map(call => Call { ..call, id: 0, revision: 0 })
   expect calls.sorted_by(call => (call.household_id, call.reason[..]))
     == @clients.values().flat_map(client => client.calls_due())
 }
