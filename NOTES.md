@@ -21,6 +21,7 @@
 14. A swap that's refused changes nothing.
 15. If a dish that may be in my home becomes excluded for me, a coordinator is asked to call me.
 16. Eating my reserve doesn't hide a later week of my uneaten meals.
+17. A call about me is never closed with news that came after the coordinator read it.
 
 ## Other rules
 Ingredients and dishes
@@ -76,4 +77,5 @@ Calls
 - A `worry` opens a call. Its note is kept only on that call, and stays there if the report is removed.
 - A check opens a `ran_out` call if it finds no meal that the client can eat, on either shelf, and the estimate just before it had one. That's decided once, by what's known when it's recorded, whatever its day, and so is the early check that follows. Exclusions are timed as for a check's missing meals.
 - A later `no_answer`, `worry` or running out adds its day to the open call for that reason, or opens another if it was closed.
+- A report that only repeats what its call has, such as the same day or the same dish, leaves the `revision` as it is. So does closing the call.
 - A household has at most one open call for each reason. Only a coordinator closes it, even if its report is removed. A report whose `eating_less` call was closed raises no other. Removing that report can raise one for an earlier report.

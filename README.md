@@ -12,7 +12,7 @@ It needs Postgres 14 or later, and creates its own tables. With that database's 
 
 `ADMIN_TOKEN` is the only token of account 1, the first coordinator. To replace or revoke it, change the setting. `TIME_ZONE` (UTC by default) says when a day begins. It listens on `HOST` and `PORT` (127.0.0.1 and 8080), and `HOSTS` lists the names that it answers to.
 
-To upgrade, stop the old build first. One from before calls had a `reason` can't raise them in the new tables, and one from before door reports can't read those or their calls.
+To upgrade, stop the old build first. One from before calls had a `reason` can't raise them in the new tables, one from before door reports can't read those or their calls, and one from before revisions can't add to an open call.
 
 ## A first delivery
 
@@ -57,6 +57,8 @@ A household that gets no meals still has an **empty box** if there's something t
 
 A **call** has a `reason`. One for `eating_less` says how many meals were `eaten` of those `expected`, from `since` to `until`. One for an `excluded_meal` has the `dish_ids` that a driver left though the client excludes them, or that a change of recipe or exclusions ruled out while they may be in the home. That goes by the last check and the drops since, and not by the estimate, so the meal may be long gone. One for `no_answer`, `worry` or `ran_out` has the `days` of its reports, and a `worry` also has their `notes`, which appear nowhere else.
 
+Every call has a `revision`, which starts at 1, and rises by one with each request that changes its days, notes, dishes or figures. To close a call, send the `revision` that you read. If that isn't the call's, you get 409 `out_of_date` and nothing changes, so read it again. A call that's closed gets 409 `already_closed` first.
+
 A driver who finds trouble makes a **door report**, which is listed with the visits.
 
 | `kind` | When | What follows |
@@ -96,7 +98,7 @@ Every route but `/healthz` takes a bearer token. A coordinator may use them all.
 | Coordinator | `POST /households`, `PATCH /households/:id` | A profile |
 | | `GET` and `POST /households/:id/absences`, `PUT` and `DELETE /absences/:id` | `first_day`, `last_day` (until further notice) |
 | | `DELETE /visits/:id`, for a mistaken report | |
-| | `GET /calls`, `POST /calls/:id/close` | `?closed=true`, `?reason=REASON`; `outcome` |
+| | `GET /calls`, `POST /calls/:id/close` | `?closed=true`, `?reason=REASON`; `outcome`, `revision` (1) |
 | | `GET` and `POST /accounts` | `name`, `role`: `driver`, `kitchen` or `coordinator` |
 | | `POST` and `DELETE /accounts/:id/token`. Account 1 gets 409 `admin_token` | |
 

@@ -65,7 +65,11 @@ fn raise_eating_less(edit tx: Tx, household_id: Int, finding: Finding) {
       {reading.eaten}, {reading.expected})
     on conflict (household_id, reason) where closed_by is null do update
     set visit_id = excluded.visit_id, since = excluded.since, until = excluded.until,
-      eaten = excluded.eaten, expected = excluded.expected
+      eaten = excluded.eaten, expected = excluded.expected,
+      revision = call.revision + case
+        when (call.since, call.until, call.eaten, call.expected)
+          = (excluded.since, excluded.until, excluded.eaten, excluded.expected)
+        then 0 else 1 end
     """)
 }
 
@@ -108,7 +112,8 @@ fn raise_for_dishes(edit tx: Tx, household_id: Int, dish_ids: [Int]) {
     insert into {access.calls_to_raise()} (household_id, reason, raised_on, dish_ids)
     values ({household_id}, {Reason.excluded_meal}, {today}, {dish_ids}::bigint[])
     on conflict (household_id, reason) where closed_by is null do update
-    set dish_ids = array(select distinct unnest(call.dish_ids || excluded.dish_ids) order by 1)
+    set dish_ids = array(select distinct unnest(call.dish_ids || excluded.dish_ids) order by 1),
+      revision = call.revision + case when call.dish_ids @> excluded.dish_ids then 0 else 1 end
     """)
 }
 
@@ -157,7 +162,9 @@ fn raise_for_days(
       nullif({notes}::text[], array[]::text[]))
     on conflict (household_id, reason) where closed_by is null do update
     set days = array(select distinct unnest(call.days || excluded.days) order by 1),
-      notes = call.notes || excluded.notes
+      notes = call.notes || excluded.notes,
+      revision = call.revision
+        + case when call.days @> excluded.days and excluded.notes is null then 0 else 1 end
     """)
 }
 
@@ -175,6 +182,7 @@ data Call is Json, Row {
   expected: Int?,
   days: List<Date>?,  // This is for the other reasons, and only a worry has notes.
   notes: List<Text>?,
+  revision: Int,
   closed_by: Int?,
   outcome: Text?,
 }
@@ -192,13 +200,22 @@ fn list_calls(coordinator: Coordinator, filter: Filter, paging: Paging) -> Page<
   db.page<Call>(rows, "id", paging.page())
 }
 
-data Closing is Json { outcome: Note }
+// `revision` is the one that the coordinator read.
+data Closing is Json { outcome: Note, revision: Int = 1 }
+data Standing is Row { revision: Int, closed_by: Int? }
 
 fn close_call(coordinator: Coordinator, edit tx: Tx, id: Int, closing: Closing) {
   calls = access.calls(coordinator)
-  is_closed = error.found(tx.one<Bool>("select closed_by is not null from {calls} where id = {id}"))
-  if is_closed {
+  call = error.found(tx.one<Standing>("select revision, closed_by from {calls} where id = {id}"))
+  if call.closed_by is not none {
     fail error.conflict("that call is already closed", code: "already_closed")
+  }
+
+  if closing.revision != call.revision {
+    fail error.conflict(
+      "that isn't the call's latest revision, so read it again",
+      code: "out_of_date",
+    )
   }
 
   closed_by = access.account_id(http.caller_of_staff(coordinator))

@@ -344,7 +344,8 @@ test "eating much less raises one call, and after that's closed only a new repor
     expect listed.int_at("items.0.eaten") == 2 and listed.int_at("items.0.expected") == 7
     expect hire("dev", "driver").get("/calls").status() == 403
 
-    expect admin().post("/calls/1/close", `{"outcome":"She has a cold."}`).status() == 204
+    expect admin().post("/calls/1/close", `{"outcome":"She has a cold.","revision":2}`).status()
+      == 204
     expect admin().post("/calls/1/close", `{"outcome":"No answer."}`).status() == 409
     expect admin().get("/calls?closed=true").text_at("items.0.outcome") == "She has a cold."
     _ = note_away(ada, "2027-06-01", "2027-06-02")
@@ -517,7 +518,7 @@ test "leaving an excluded meal raises a call of its own" {
     leave(ada, [daily(stew, 7), daily(satay, 2)])
     expect admin().get("/calls").json_at("items")
       == `[{"id":1,"household_id":1,"name":"Ada","phone":"555-0100","raised_on":"2027-03-01",`
-        + `"reason":"excluded_meal","dish_ids":[2]}]`
+        + `"reason":"excluded_meal","dish_ids":[2],"revision":1}]`
 
     pass_days(7)
     check_freezer(ada, [daily(stew, 7), daily(satay, 2)])
@@ -1392,8 +1393,8 @@ fn worry(note: Str) -> Text {
   json.object().put("kind", "worry").put("note", note).finish()
 }
 
-fn close_call(call: Int) {
-  expect admin().post("/calls/{call}/close", `{"outcome":"All is well."}`).status() == 204
+fn close_call(call: Int, revision: Int? = none) {
+  expect try_to_close(call, revision).status() == 204
 }
 
 fn is_check_due(household: Int) -> Bool { freezer_of(household).json_at("needs_check") == "true" }
@@ -1410,7 +1411,7 @@ test "worries share a call, which is the only place for their notes" {
     expect admin().get("/calls").json_at("items")
       == `[{"id":1,"household_id":1,"name":"Ada","phone":"555-0100","raised_on":"2027-03-01",`
         + `"reason":"worry","days":["2027-03-01","2027-03-02"],`
-        + `"notes":["Seemed confused","Smell of gas"]}]`
+        + `"notes":["Seemed confused","Smell of gas"],"revision":2}]`
 
     listed = admin().get("/households/{ada}/visits")
     expect listed.int_at("items.size") == 2 and listed.json_at("items.1") == first.body
@@ -1427,7 +1428,7 @@ test "notes stay in the order recorded, outlast their reports, and aren't added 
     at_door(ada, `{"kind":"worry","day":"2027-03-01","note":"A \"fall\", {maybe}"}`)
     at_door(ada, worry("Pale"))
     expect admin().delete("/visits/{mistake}").status() == 204
-    close_call(1)
+    close_call(1, revision: 3)
     at_door(ada, worry("NULL"))
 
     closed = admin().get("/calls?closed=true")
@@ -1514,7 +1515,10 @@ test "only the client's own no_answer calls stand for a day, and a removed repor
       at_door(ben, worry("Curtains drawn"))
     }
 
-    for _ in 0..2 { close_call(admin().get("/calls").int_at("items.0.id")) }
+    for _ in 0..2 {
+      close_call(admin().get("/calls").int_at("items.0.id"), revision: 2)
+    }
+
     expect admin().delete("/visits/{mistake}").status() == 204 and open_calls() == 0
     _ = admin().delete("/absences/1")
     expect days_to_call_about() == ["no_answer 2027-03-02 2027-03-03"]
@@ -2049,6 +2053,49 @@ test "an unanswered door only changes a call's revision if it's on another day" 
       at_door(ada, no_answer)
       expect revision_of("no_answer") == revision
     }
+  })
+}
+
+test "a revision rises once for a request that adds dishes, and not for one that repeats them" {
+  with_server(() => {
+    ada = open_with_ada()
+    fish = add_dish("Fish", ["cod"], 9)
+    leave(ada, [daily(1, 1), daily(2, 1), daily(fish, 1)])
+    amend(ada, `{"excludes":["cod"]}`)
+    leave(ada, [daily(fish, 1)])
+    expect revision_of("excluded_meal") == 1
+    amend(ada, `{"excludes":["beef","cod","peanut"]}`)
+    expect revision_of("excluded_meal") == 2 and dishes_to_call_about() == ["Ada [1,2,3]"]
+  })
+}
+
+test "a revision rises when a call's figures change, and not when a report repeats them" {
+  with_server(() => {
+    ada = serve_the_usual()
+    pass_days(7)
+    for (found, revision) in [(7, 1), (7, 1), (6, 2)] {
+      check_freezer(ada, [daily(1, found), reserve(1, 3)])
+      expect revision_of("eating_less") == revision
+    }
+
+    _ = note_away(ada, "2027-06-01", "2027-06-01")
+    expect revision_of("eating_less") == 2
+    _ = note_away(ada, "2027-03-02", "2027-03-02")
+    expect revision_of("eating_less") == 3 and appetite_to_call_about() == (1, 6)
+  })
+}
+
+test "a worry that comes just as its call is closed is still on an open call" {
+  closer = each(0, 1)
+  with_server(() => {
+    ada = enroll("Ada")
+    at_door(ada, worry("Pale"))
+    statuses = tasks.map_index(2, at => {
+      if at == closer { try_to_close(1).status() } else { try_at_door(ada, worry("Gas")).status() }
+    })
+
+    notes = admin().get("/calls").json_at("items.0.notes")
+    expect (statuses[closer], notes[..]) is (204, `["Gas"]`) | (409, `["Pale","Gas"]`)
   })
 }
 
