@@ -1929,6 +1929,43 @@ test "a reserve that was eaten after a short box doesn't hide a later week eithe
   })
 }
 
+test "throwing out a week's meals raises a call, even if they were excluded for a day of it" {
+  is_by_recipe = each(false, true)
+  with_server(() => {
+    ada = open_with_stew(excludes: if is_by_recipe { ["peanut"] } else { [] })
+    serve(ada)
+    pass_days(1)
+    if is_by_recipe {
+      set_recipe(1, ["beef", "peanut"])
+    } else {
+      amend(ada, `{"excludes":["beef"]}`)
+    }
+
+    pass_days(1)
+    if is_by_recipe { set_recipe(1, ["beef"]) } else { amend(ada, `{"excludes":[]}`) }
+    pass_days(5)
+    discard(ada, [daily(1, 7)])
+    expect open_calls() == 2
+    check_freezer(ada, [reserve(1, 3)])
+    expect open_calls() == 2 and dishes_to_call_about() == ["Ada [1]"]
+    close_call(1)
+    expect appetite_to_call_about() == (0, 6)
+  })
+}
+
+test "throwing out a dish that's still excluded raises no call for eating less" {
+  with_server(() => {
+    ada = open_with_stew()
+    serve(ada)
+    pass_days(1)
+    amend(ada, `{"excludes":["beef"]}`)
+    pass_days(6)
+    discard(ada, [daily(1, 6), reserve(1, 3)])
+    check_freezer(ada, [])
+    expect open_calls() == 1 and dishes_to_call_about() == ["Ada [1]"]
+  })
+}
+
 // ## Sealed boxes that are all held back
 
 // Ada's box 1 has 10 Satay, which she now excludes. She has had 10 Stew instead, which leaves 14.
