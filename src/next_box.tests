@@ -228,6 +228,17 @@ fn World.happen(edit self, event: Event) {
   }
 }
 
+fn World.allow(edit self, dish_id: Dish) {
+  @real.excluded.retain(id => id != dish_id)
+  @home.profile.excludes.retain(name => name != main_ingredients[dish_id - 1])
+  (today, now) = (@real.day, @now())
+  for edit dish in @home.history.excluded_dishes {
+    if dish.dish_id == dish_id and dish.until is none {
+      dish = ExcludedDish { ..dish, until: today, ended_at: now }
+    }
+  }
+}
+
 fn World.expect_freezer(self) {
   freezer = @estimate().freezer
   for dish_id in 1..=3 {
@@ -566,6 +577,35 @@ test "however much of the reserve was needed, a later week of uneaten meals is n
 
     thrown_out.report(:discard, thrown_out.real.count().filter(line => line.purpose is :daily))
     expect starts_slowly or thrown_out.is_worrying()
+  }
+}
+
+// Rules 7 and 16.
+test "however exclusions come and go, uneaten meals are judged the same, counted or thrown out" (
+  meals_per_week: Weekly,
+  appetite: Appetite,
+  steps: [(Dish, Few, [Bool; 3], Few); 6],
+) {
+  var world = World(meals_per_week, 40, :thursday)
+  world.real.appetite = appetite
+  world.drop([reserve(stew, 2), reserve(fish, 1)])
+  for (dish_id, count, is_excluded, days) in steps {
+    world.drop([daily(dish_id, count)])
+    for id in 1..=3 {
+      if is_excluded[id - 1] { world.happen(:exclude(id)) } else { world.allow(id) }
+    }
+
+    world.happen(:days_pass(days))
+
+    var counted = copy world, thrown_out = copy world
+    excluded = world.real.excluded
+    uneaten =
+      world.real.count().filter(line => line.purpose is :daily and not excluded.has(line.dish_id))
+    thrown_out.report(:discard, uneaten)
+    thrown_out.real.meals.retain(meal => meal.purpose is :reserve or excluded.has(meal.dish_id))
+    counted.check()
+    thrown_out.check()
+    expect thrown_out.estimate().finding?.reading == counted.estimate().finding?.reading
   }
 }
 
