@@ -20,7 +20,7 @@
 13. A swap never changes how many daily meals, or how many reserve meals, my box has.
 14. A swap that's refused changes nothing.
 15. If a dish that may be in my home becomes excluded for me, a coordinator is asked to call me.
-16. Eating my reserve doesn't hide a later week of my uneaten meals.
+16. Neither eating my reserve nor a lifted exclusion hides a later week of my uneaten meals.
 17. A call about me is never closed with news that came after the coordinator read it.
 
 ## Other rules

@@ -132,7 +132,9 @@ pub type Estimate {
   unshelved: List<Meals> = [],
 
   // The daily meals that would be left if the client had kept to their plan since the last check.
+  // Those that are excluded at a mealtime are set aside, until they're allowed again.
   left_on_plan: Size = 0,
+  set_aside: Size = 0,
 
   // A slow eater is sent less, and so may or may not have had food once `left_on_plan` ran out.
   // This has the day of each such mealtime since the last check.
@@ -326,7 +328,19 @@ fn Estimate.advance(edit self, history: History, day: Day) {
 
     @day += 1
     if @checked_on == @day - check_life { @pace = 100 }
+    if @set_aside > 0 { @restore_allowed(history) }
   }
+}
+
+// The meals whose exclusion ends today are expected to be eaten again.
+fn Estimate.restore_allowed(edit self, history: History) {
+  (before, now) = (history.excluded_on(@day - 1), history.excluded_on(@day))
+  allowed = @freezer.daily.count(lot => before.has(lot.dish_id) and not now.has(lot.dish_id))
+  restored = min(@set_aside, allowed)
+  @left_on_plan += restored
+
+  // Some may have been taken away.
+  @set_aside = min(@set_aside - restored, @freezer.daily.count(lot => now.has(lot.dish_id)))
 }
 
 fn Estimate.pass_mealtime(edit self, excluded: [Int]) {
@@ -338,6 +352,7 @@ fn Estimate.pass_mealtime(edit self, excluded: [Int]) {
   claim if (old @freezer).daily.food(excluded) == 0 { @totals.expected == old @totals.expected }
 
   edible = @freezer.daily.edible(excluded)
+  @set_aside += max(@left_on_plan - edible, 0)
   @left_on_plan = min(@left_on_plan, edible)
   if @left_on_plan > 0 {
     @left_on_plan -= 1
@@ -435,6 +450,7 @@ fn Estimate.note_check(edit self, history: History, visit: Visit) {
   @freezer = @untouched.recounted(@day, visit.meals, @checked_on else history.enrolled_on)
   @untouched = @freezer
   @left_on_plan = @freezer.daily.total()
+  @set_aside = 0
   @checked_on = @day
   @is_in_doubt = false
   @settle_doubts(history.excluded_on(@day), reserve_eaten)

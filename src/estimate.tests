@@ -281,3 +281,11 @@ test "nor does it hide one if it was then thought to have aged, and joined the d
   expect history.estimate(98).finding?.reading
     == Reading { since: 77, until: 98, eaten: 11, expected: 18 }
 }
+
+test "a lifted exclusion hides nothing from a full freezer, or from a slow eater's discard" {
+  var history = enrolled().then(0, :drop, [daily(stew, 11)]).then(7, :check, [daily(stew, 7)])
+  history.excluded_dishes = [ExcludedDish { dish_id: stew, since: 8, until: 9 }]
+  told = each(history.then_full(14, 7), history.then(14, :discard, [daily(stew, 7)]))
+  expect told.estimate(14).finding?.reading
+    == Reading { since: 7, until: 14, eaten: 0, expected: 6 }
+}
