@@ -237,6 +237,27 @@ def swap_the_largest_box():
         for purpose in ("daily", "reserve")]
 
 
+def exclude_what_is_in_every_home():
+    """With no checks, every drop that a household has had counts."""
+    subprocess.run(["psql", os.environ["DATABASE_URL"], "-qc", "delete from visit where kind = 'check'"], check=True)
+    recipe = set(call("GET", "/dishes/1")["ingredients"])
+    newly = {home["id"] for home in every("/households") if home["excludes"] and not recipe & set(home["excludes"])}
+    for each in every("/calls"):
+        call("POST", f"/calls/{each['id']}/close", {"outcome": "x" * 1000, "revision": 2**63 - 1}, "out_of_date")
+        call("POST", f"/calls/{each['id']}/close", {"outcome": "x" * 1000, "revision": each["revision"]})
+
+    timed(f"a recipe that {len(newly)} clients now exclude",
+          lambda: call("PUT", "/dishes/1/ingredients", {"ingredients": INGREDIENTS}))
+    assert {each["household_id"]: each["dish_ids"] for each in every("/calls")} == {id: [1] for id in newly}
+
+    path = f"/households/{max(newly)}"
+    call("PATCH", path, {"excludes": []})
+    timed("excluding everything", lambda: call("PATCH", path, {"excludes": INGREDIENTS}))
+    left = {line["dish_id"] for visit in every(f"{path}/visits") for line in visit["meals"]}
+    latest = every("/calls")[-1]
+    assert (latest["dish_ids"], latest["revision"]) == (sorted(left), 2), latest
+
+
 server = subprocess.Popen([os.environ["PROGRAM"]], env={**os.environ, "ADMIN_TOKEN": TOKEN})
 try:
     wait_until_listening(server)
@@ -252,6 +273,7 @@ try:
     timed("the largest requests", send_largest_requests)
     timed("the largest door reports", send_largest_door_reports)
     swap_the_largest_box()
+    exclude_what_is_in_every_home()
 finally:
     server.terminate()
     server.wait()
