@@ -1,8 +1,8 @@
 # Notes
 
 ## Open questions
-- **May a swap of daily meals take stock that someone else's daily meals need?** It may, unless that breaks rule 3. So one client's taste can leave another short. The next run lists them as `short`, and if the swapped box has a reserve, it asks to have that box unpacked.
-- **Should a swap of excluded meals be refused once a second box has made up for them?** It isn't. The second box keeps its meals, but the first now takes room, so the second's slip holds back any that no longer fit.
+- **Should a week of uneaten daily meals raise a call if the reserve went while there were daily meals to eat?** It doesn't. Those reserve meals are taken to have been eaten in their place, so 7 daily meals left and 3 of the reserve gone is 4 uneaten. No report can tell that from a reserve that was eaten as well, or went to guests.
+- **Should a client's next week come before other reserves while a sealed box of theirs is due, with only a meal or two to leave?** It doesn't until that box is dropped, since only one that's all held back is passed over.
 
 ## Rules that must always hold
 1. My box never has an ingredient that I've excluded.
@@ -32,7 +32,7 @@ The estimate
 - Meals are eaten at the plan's rate on days at home, after that day's visits. A new plan doesn't change earlier days.
 - The oldest daily meal goes first, then dishes that the last check found piling up, and then the reserve. From the day that a dish is excluded until the day that it's allowed again, it takes room and isn't eaten.
 - A check replaces the estimate, even if it finds more than the capacity. The meals that it finds are taken to be the newest that could be there. A reserve meal that nobody recorded is taken to be aging.
-- A discard that follows a drop on the same day is taken to be of older meals, if they could all have been there. A door report between them doesn't change that, unless it's a `full` that could bring back an aging reserve. To throw out what has just come, record a check first. An excluded dish is discarded whatever its age, and from either the daily meals or the reserve.
+- A discard that follows a drop on the same day is taken to be of older meals, if they could all have been there. A door report between them doesn't change that, unless it's a `full` that could bring back an aging reserve. To throw out what has just come, record a check first. An excluded dish is discarded whatever its age, and from either the daily meals or the reserve, unless it's allowed again that same day.
 - A `full` brings back the meals that were taken to be eaten since the last check or enrollment, the last eaten first, each with its dish, shelf and age. It stops at the capacity, as that was when it was recorded, or when none are left. A drop that follows it is added on top, even if the `full` was recorded later. It doesn't change `checked_on`, the pace or the piles.
 - A meal that was thought eaten doesn't come back once a discard has accounted for it. That's the last eaten of the discarded dish, from the same shelf if possible, or else the last eaten of any dish. One that's then taken to have been eaten in its place can come back.
 - If a check finds that a client eats more slowly than planned, that pace is assumed for 28 days. It's never under half of the plan, or over all of it.
@@ -47,7 +47,7 @@ Boxes
 - A shortage is spread so that each household has about the same fraction of what it needs. The odd meal goes to the box that's due soonest.
 - Until the restock day comes, the boxes that are due before it share the daily meals first, and later boxes share the rest. Dishes are still traded between them. Reserves, seals and `unpack` count everyone's daily meals. Setting the day plans no boxes by itself, and a sealed box that's due after it doesn't give way to an earlier one.
 - While someone is short of daily meals, a reserve is only packed from dishes that can't help them, even by a trade. If a shortage comes after it's sealed, the next run asks the kitchen to unpack it. Until they do, it can still be dropped. No run asks for a paused client's sealed daily meals, or held-back ones.
-- A box favors the dishes that the freezer has fewest of, and a liked one comes about twice as often. One that's disliked or piling up is only picked when no other that the client can eat is left in stock.
+- A box favors the dishes that the freezer has fewest of, and a liked one comes up to twice as often, but hardly more if there are as many dishes as it has meals. One that's disliked or piling up is only picked when no other that the client can eat is left in stock.
 - A dish is piling up from a check that finds three or more daily meals of it that have been there a week, until the next check. Its meals still count as food in the home until they're discarded.
 - A dish is also piling up while daily meals of it were discarded on two or more days, among today and the 27 before, even for a box that's due later. A discard that was made while it was excluded doesn't count. Its count is the number discarded, unless the last check found it piling up. A check doesn't clear it.
 - A household that's due a box, has none sealed with a meal that they can eat, and gets no meals has an empty box, if that day's slip would have something to `take_away` or `needs_check`. A run's `boxes` doesn't count it. It can't be sealed or dropped, so it stays until it's deleted or the next run replaces it.
@@ -62,6 +62,8 @@ Swaps
 - A swap to a dish that the client excludes is refused, by rule 1.
 - By rule 3, a swap of reserve meals is refused if any of the new ones would be needed: a run would pack more daily meals if it could use them. Unlike at a seal, the box's other dishes don't matter, and nor do unsealed boxes. If the box had nothing that its client can eat, their own next box counts as it did before the swap.
 - By the same rule, a swap of daily meals is refused if more sealed reserve meals, in any box, would then be needed than before.
+- Otherwise a swap of daily meals may take stock that someone else needs, unless it's planned in their box. The next run lists them as `short`, and if the swapped box has a reserve, it asks to have that box unpacked.
+- Excluded meals can be swapped even after a second box has made up for them. That box keeps its meals, but its slip holds back any that no longer fit.
 - A client's being away or paused doesn't stop a swap.
 
 Calls

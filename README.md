@@ -40,6 +40,8 @@ The kitchen can **swap** some of a sealed box's meals for another dish, even one
 | `excluded` | The new dish has an ingredient that the client excludes. |
 | `reserve_needed` | The new reserve meals are needed for someone's daily meals. Or the new daily meals would leave someone short whom a sealed reserve could feed. |
 
+**Kitchen: when stock is tight, run the packing before a swap.** A swap can't take what's planned for someone else, but it can take meals that they need and that are in no box yet.
+
 The kitchen can say when stock next comes, by `PUT /restock`. Until that **restock day**, the boxes that are due before it get their daily meals first. `GET /restock` has no `day` if none was given, or it has come.
 
 A box's **slip** is worked out afresh each time, so read it at the door. It's for the day that the box is due, so before then, leave no more than the freezer's `room`.
@@ -77,7 +79,7 @@ Record things in the order that they were done, which is best as discard, check,
 
 ## Routes
 
-Every route but `/healthz` takes a bearer token. A coordinator may use them all. A list has `items` and `next`, and takes `limit` and `after`. A write that's repeated within a day with the same `Idempotency-Key` header is only done once. A drop's key is remembered for good, and a later repeat gets 409.
+Every route but `/healthz` takes a bearer token. A coordinator may use them all. A list has `items` and `next`, and takes `limit` and `after`. A write that's repeated within a day with the same `Idempotency-Key` header is only done once, apart from making a token. The key of a drop with no box is remembered for good, and a later repeat gets 409.
 
 | Who | Route | Body or query |
 |-|-|-|
@@ -179,7 +181,7 @@ A later drop can still take the estimate over the capacity, even if the `full` w
 - By that count, eating none is "much less", and eating them all isn't.
 - Leaving a week's plan uneaten is "much less" too, if the plan is five meals or more.
 
-So it isn't proved that a client who eats much less is noticed. The count itself is only tested: the meals eaten, the meals expected and the visit that they're counted from. So are which visits are judged, the thresholds in between, and when the next check is due.
+So it isn't proved that a client who eats much less is noticed. The count itself is only tested: the meals eaten, the reserve meals that are left out, the meals expected and the visit that they're counted from. So are which visits are judged, the thresholds in between, and when the next check is due.
 
 ### Checked at run time
 
@@ -188,6 +190,7 @@ The database refuses any commit that would:
 - plan or seal a box that has an excluded ingredient, or more meals than its freezer's whole capacity (this doesn't cover a swap)
 - record the same driver's key for a second drop with no box
 - give a household two open calls for one reason
+- change a call's days, notes, dishes or figures without raising its revision by one, or change its revision otherwise
 - record a `full` without a capacity, or keep notes on a call that isn't for a `worry`
 - store a token for account 1.
 
@@ -195,8 +198,8 @@ Each trade of dishes between two boxes is checked as it's made, and a bad one wo
 
 ### Only tested
 
-- **Against a real home** (src/plain.tests), with generated plans, trips, exclusions, reserves and sealed boxes: the estimate and the next box's need are exact for a client who keeps to the plan. Served for months, such a client never runs out, overflows or is thought to eat too little, and one with at least five meals a week, who eats 45% of them or fewer, is noticed by the second check. One who stops eating is noticed by a check that finds a week's meals, or a week after one that finds over half of that. From the day after a short box, no meal is missed. Those have ample stock. Old meals may be thrown out before or after a drop. Excluded meals that go missing are judged just as discarded ones are. A `full` brings back just the last meals eaten, and if nothing was really eaten, it brings back the dishes that are there and no others.
-- **Against three real homes** (src/plain_service.tests), with generated steps on a running server: loading and saving, delivery days, the restock day, empty boxes, dishes that pile up, calls about excluded meals, unanswered doors and running out, that a check corrects a `full` of groceries, which swaps are refused and what the others change, and rules 1 to 5 of the saved boxes. Rules 3 and 5 are checked after each run, since news can put an unsealed box out of date until the next.
+- **Against a real home** (src/plain.tests), with generated plans, trips, exclusions, reserves and sealed boxes: the estimate and the next box's need are exact for a client who keeps to the plan. Served for months, such a client never runs out, overflows or is thought to eat too little, and one with at least five meals a week, who eats 45% of them or fewer, is noticed by the second check, unless that came to over half in whole meals. One who stops eating is noticed by a check that finds a week's meals, or a week after one that finds over half of that. From the day after a short box, no meal is missed. Those have ample stock. A week of uneaten meals is noticed after any gaps that the reserve filled. However exclusions come and go, meals that are allowed again are judged the same whether they're counted or thrown out. Old meals may be thrown out before or after a drop. Excluded meals that go missing are judged just as discarded ones are. A `full` brings back just the last meals eaten, and if nothing was really eaten, it brings back the dishes that are there and no others.
+- **Against three real homes** (src/plain_service.tests), with generated steps on a running server: loading and saving, delivery days, the restock day, empty boxes, dishes that pile up, sealed boxes that are all held back, calls about meals that were wrongly left or newly excluded, unanswered doors and running out, those calls' revisions, that a check corrects a `full` of groceries, which swaps are refused and what the others change, and rules 1 to 5 of the saved boxes. Rules 3 and 5 are checked after each run, since news can put an unsealed box out of date until the next.
 - **With generated requests to every route:** none gets a 500 or is let in with the wrong role, and each sequence ends with an audit of rules 1 to 5 (src/audit.tests).
 - **By examples:** variety and even shares, raising and closing calls, even from late reports, that notes stay private, opening an older database, that a drop counts once, callers who act at the same time, and that a slow run finishes during deliveries.
 
@@ -205,6 +208,8 @@ Each trade of dishes between two boxes is checked as it's made, and a bad one wo
 Each estimate replays its household's whole history. With 3,000 households and three years of weekly visits, a packing run took about 8 seconds. Sealing a box that has a reserve looks at everyone's boxes, which took about 0.1 seconds. When stock is tight it replays histories too, and took about 6 seconds.
 
 A swap looks at everyone's boxes too. When stock is tight, a swap of reserve meals replays the histories once, as a seal does, and one of daily meals does it twice. That took 5 to 6 seconds, on a machine where a run took 4 to 5.
+
+At that size, a corrected recipe that opened 2,600 calls took about 2 seconds.
 
 A run that keeps conflicting with drops makes other writes wait for it. At that size, with two drops a second, it took 15 to 30 seconds, and the slowest drop 6. A run that needs over 15 seconds by itself can get 503 until the drops stop.
 
