@@ -580,6 +580,26 @@ test "however much of the reserve was needed, a later week of uneaten meals is n
   }
 }
 
+// Rule 16. Her next box is cut by the meals that she's thought to have left, so she eats her
+// reserve.
+test "a client who ate on through a mistaken exclusion is noticed after a later uneaten week" (
+  meals_per_week: MostDays,
+  days_before: Few,
+  days_excluded: Few,
+) {
+  var world = World(meals_per_week, 40, :thursday)
+  for _ in 0..=days_before { world.serve_day(wants_to_check: false) }
+  for dish_id in 1..=3 { world.happen(:exclude(dish_id)) }
+  world.real.excluded.clear()
+  world.happen(:days_pass(days_excluded))
+  for dish_id in 1..=3 { world.allow(dish_id) }
+  while world.real.day < 28 { world.serve_day(wants_to_check: false) }
+
+  world.skip_a_week(meals_per_week)
+  world.check()
+  expect world.is_worrying()
+}
+
 // Rules 7 and 16.
 test "however exclusions come and go, uneaten meals are judged the same, counted or thrown out" (
   meals_per_week: Weekly,
