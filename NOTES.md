@@ -70,7 +70,7 @@ Calls
 - A client is eating much less if, out of at least five planned meals, half or fewer were eaten, or more than a week's plan weren't. Exactly a week's plan is enough if that's five meals or more.
 - Wherever an appetite is judged, a week's plan is the smallest that was in force on the report's day or the seven before. A plan that was replaced on the day that it began never was.
 - A check is judged against an earlier check, and a discard of meals that were thought eaten, or a `full` that brings any back, against about the last two weeks. Days away and days with no daily meals don't count. Once a slow eater would have run out by keeping to the plan, a day only counts if the next check finds a daily meal that was there on it. The same goes for a day that only a `full` shows to have had meals.
-- A reserve meal that's eaten on a day that doesn't count isn't among a call's `eaten`. The reserve meals that a check finds gone are put down to such days first, and any others were eaten in place of daily meals. A slow eater's aging reserve that was moved after such a day is taken to have been eaten on it.
+- A reserve meal that's eaten on a day that doesn't count isn't among a call's `eaten`. The reserve meals that a check finds gone are put down to such days first, even ones on which all of the meals were excluded, and any others were eaten in place of daily meals. A slow eater's aging reserve that was moved after such a day is taken to have been eaten on it.
 - If a check finds fewer of an excluded dish than were estimated, on both shelves together, the missing ones are judged as discarded and not as eaten. That goes by what was excluded when the check was recorded, or at the end of its day if it was recorded later.
 - An `eating_less` call goes by the latest report that was judged. But if a late report or absence leaves a check from its day on showing a week's meals uneaten, that raises one too, unless there has been a call about that check's day or a later one.
 - A drop that leaves a dish which the client excludes when it's recorded, whatever its day, succeeds and opens an `excluded_meal` call. A later one adds its dishes to that call, or opens another if it was closed. A late drop of a dish that's no longer excluded opens none.

@@ -198,7 +198,7 @@ Each trade of dishes between two boxes is checked as it's made, and a bad one wo
 
 ### Only tested
 
-- **Against a real home** (src/plain.tests), with generated plans, trips, exclusions, reserves and sealed boxes: the estimate and the next box's need are exact for a client who keeps to the plan. Served for months, such a client never runs out, overflows or is thought to eat too little, and one with at least five meals a week, who eats 45% of them or fewer, is noticed by the second check, unless that came to over half in whole meals. One who stops eating is noticed by a check that finds a week's meals, or a week after one that finds over half of that. From the day after a short box, no meal is missed. Those have ample stock. A week of uneaten meals is noticed after any gaps that the reserve filled. However exclusions come and go, meals that are allowed again are judged the same whether they're counted or thrown out. Old meals may be thrown out before or after a drop. Excluded meals that go missing are judged just as discarded ones are. A `full` brings back just the last meals eaten, and if nothing was really eaten, it brings back the dishes that are there and no others.
+- **Against a real home** (src/plain.tests), with generated plans, trips, exclusions, reserves and sealed boxes: the estimate and the next box's need are exact for a client who keeps to the plan. Served for months, such a client never runs out, overflows or is thought to eat too little, and one with at least five meals a week, who eats 45% of them or fewer, is noticed by the second check, unless that came to over half in whole meals. One who stops eating is noticed by a check that finds a week's meals, or a week after one that finds over half of that. From the day after a short box, no meal is missed. Those have ample stock. A week of uneaten meals is noticed after any gaps that the reserve filled, and after a mistaken exclusion that the client ate on through. However exclusions come and go, meals that are allowed again are judged the same whether they're counted or thrown out. Old meals may be thrown out before or after a drop. Excluded meals that go missing are judged just as discarded ones are. A `full` brings back just the last meals eaten, and if nothing was really eaten, it brings back the dishes that are there and no others.
 - **Against three real homes** (src/plain_service.tests), with generated steps on a running server: loading and saving, delivery days, the restock day, empty boxes, dishes that pile up, sealed boxes that are all held back, calls about meals that were wrongly left or newly excluded, unanswered doors and running out, those calls' revisions, that a check corrects a `full` of groceries, which swaps are refused and what the others change, and rules 1 to 5 of the saved boxes. Rules 3 and 5 are checked after each run, since news can put an unsealed box out of date until the next.
 - **With generated requests to every route:** none gets a 500 or is let in with the wrong role, and each sequence ends with an audit of rules 1 to 5 (src/audit.tests).
 - **By examples:** variety and even shares, raising and closing calls, even from late reports, that notes stay private, opening an older database, that a drop counts once, callers who act at the same time, and that a slow run finishes during deliveries.

@@ -147,6 +147,10 @@ pub type Estimate {
   // first at one of those two kinds of mealtime.
   doubtfully_rotated: Size = 0,
 
+  // The mealtimes since the last check at which there were only excluded meals. A client who eats
+  // those anyway is sent too few once they're allowed, and makes that up from the reserve.
+  excluded_mealtimes: Size = 0,
+
   // The excluded meals that checks have found to be gone.
   cleared_out: Int = 0,
   totals: Totals = Totals {},
@@ -361,6 +365,8 @@ fn Estimate.pass_mealtime(edit self, excluded: [Int]) {
     @doubtful_mealtimes.push(@day)
   } else if @freezer.reserve.edible(excluded) > 0 {
     @reserve_mealtimes += 1
+  } else if @freezer.total() > 0 {
+    @excluded_mealtimes += 1
   }
 
   @pace_carry += @pace
@@ -389,7 +395,7 @@ fn Estimate.shelve(edit self) {
 
   dropped = replace(edit @unshelved, [])
   aging = @freezer.reserve.count(lot => lot.is_aging(@day))
-  @doubtfully_rotated = min(@doubtfully_rotated + aging, @unexpected_mealtimes())
+  @doubtfully_rotated = min(@doubtfully_rotated + aging, @gap_mealtimes())
 
   daily_before = @freezer.daily.total()
   @freezer.receive(@day, dropped)
@@ -470,7 +476,8 @@ fn Estimate.judge_check(edit self, history: History, visit: Visit) {
   if reading?.has_uneaten_week(meals_per_week) == true { @uneaten_week = @finding }
 }
 
-fn Estimate.unexpected_mealtimes(self) -> Size { @doubtful_mealtimes.size + @reserve_mealtimes }
+// The mealtimes since the last check at which the reserve may have been all that there was to eat.
+fn Estimate.gap_mealtimes(self) -> Size { @doubtful_mealtimes.size + @reserve_mealtimes }
 
 // A daily meal that a check finds was there to be eaten at every mealtime since it came. The
 // reserve meals that have gone are put down to the other mealtimes first.
@@ -481,13 +488,15 @@ fn Estimate.settle_doubts(edit self, excluded: [Int], reserve_eaten: Int) {
   }
 
   @totals.expected += confirmed
-  @totals.stopgaps += min(
-    max(reserve_eaten + @doubtfully_rotated, 0),
-    @unexpected_mealtimes() - confirmed,
-  )
+  gaps = @gap_mealtimes() - confirmed
+  in_gaps = min(max(reserve_eaten + @doubtfully_rotated, 0), gaps)
+  after_exclusions = min(max(reserve_eaten - gaps, 0), @excluded_mealtimes)
+  @totals.stopgaps += in_gaps + after_exclusions
+
   @doubtful_mealtimes.clear()
   @reserve_mealtimes = 0
   @doubtfully_rotated = 0
+  @excluded_mealtimes = 0
 }
 
 fn Estimate.mark(edit self, is_check: Bool) {

@@ -284,8 +284,23 @@ test "nor does it hide one if it was then thought to have aged, and joined the d
 
 test "a lifted exclusion hides nothing from a full freezer, or from a slow eater's discard" {
   var history = enrolled().then(0, :drop, [daily(stew, 11)]).then(7, :check, [daily(stew, 7)])
-  history.excluded_dishes = [ExcludedDish { dish_id: stew, since: 8, until: 9 }]
+  history.excluded_dishes = [
+    ExcludedDish { dish_id: stew, since: 8, until: 9, ended_at: Moment.epoch() },
+  ]
   told = each(history.then_full(14, 7), history.then(14, :discard, [daily(stew, 7)]))
   expect told.estimate(14).finding?.reading
     == Reading { since: 7, until: 14, eaten: 0, expected: 6 }
+}
+
+test "a reserve meal that makes up for a box cut by a mistaken exclusion hides nothing" {
+  var history = enrolled()
+    .then(0, :drop, [daily(stew, 7), reserve(stew, 3)])
+    .then(7, :drop, [daily(stew, 6)])
+    .then(14, :drop, [daily(stew, 7)])
+    .then(21, :check, [daily(stew, 7), reserve(stew, 2)])
+  history.excluded_dishes = [
+    ExcludedDish { dish_id: stew, since: 1, until: 2, ended_at: Moment.epoch() },
+  ]
+  expect history.estimate(21).finding?.reading
+    == Reading { since: 0, until: 21, eaten: 13, expected: 20 }
 }
